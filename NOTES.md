@@ -1,0 +1,23 @@
+# Notes
+
+## Open questions about the spec
+SPEC.md is a short brief, so these were decided here. Each is easy to change.
+
+- **When is the cloth done?** When it holds a set number of strips, whatever squares they cover.
+- **When is she discovered?** When the suitors' complaints, added together, reach a set number. If
+  each suitor had an allowance of his own, stripping the loom bare would be the best move.
+- **Does the player know what each suitor memorized?** Yes, and what he would see now. A night is a
+  puzzle with nothing hidden, and a complaint is a price that she chooses to pay.
+- **Does the last day count?** No. The score is the days *before* the one on which the cloth is
+  finished or she is found out.
+
+## Rules that must always hold
+1. I can lift a strip if no other lies across it, and never otherwise.
+2. A suitor grows suspicious only if the very feature that he memorized has changed overnight.
+3. His complaint gives the true evening and morning values, and I was warned of it before I slept.
+4. No strip appears, vanishes or changes in the night: each is on the loom or in my basket. I can
+   relay only a few.
+5. Undo puts back exactly what was there before my last move.
+6. The day only adds strips over the ones that I left.
+7. The game ends when the cloth is done or I'm discovered, and not before. My score is the number
+   of days before that.
