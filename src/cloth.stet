@@ -45,6 +45,19 @@ pub fn Strip.covers(self, square: Square) -> Bool {
   @start.row <= square.row <= @end().row and @start.column <= square.column <= @end().column
 }
 
+// Whether the two strips share a square, even if they run the same way.
+pub fn Strip.crosses(self, other: Strip) -> Bool {
+  claim result == any square: Square { @covers(square) and other.covers(square) }
+
+  // If they share any square, they share this one.
+  first_shared = Square {
+    row: max(@start.row, other.start.row),
+    column: max(@start.column, other.start.column),
+  }
+
+  @covers(first_shared) and other.covers(first_shared)
+}
+
 pub fn Strip.squares(self) -> List<Square> { squares_between(@start, @end()) }
 
 // The squares of a rectangle, row by row.
@@ -61,9 +74,36 @@ pub fn all_squares() -> List<Square> {
   squares_between(Square { row: 0, column: 0 }, Square { row: side - 1, column: side - 1 })
 }
 
+pub fn Square.name(self) -> Text { "{column_name(@column)}{@row + 1}" }
+
+pub fn column_name(column: Coordinate) -> Str { "ABCDEFGH"[column..column + 1] }
+
 pub fn Cloth.new() -> Cloth { Cloth {} }
 
 pub fn Cloth.lay(edit self, strip: Strip) { @strips.push(strip) }
+
+// Whether no other strip lies across the one at this position.
+pub fn Cloth.is_free(self, index: Size) -> Bool {
+  require index < @strips.size
+  claim result
+    == every later in index + 1..@strips.size { not @strips[later].crosses(@strips[index]) }
+
+  not @strips[index + 1..].any(later => later.crosses(@strips[index]))
+}
+
+// Takes a strip off the cloth, or returns none if another lies across it.
+pub fn Cloth.lift(edit self, index: Size) -> Strip? {
+  require index < @strips.size
+  spec before = old @strips
+  claim (result is not none) == (old self).is_free(index)
+  claim match result {
+    some(lifted) => lifted == before[index] and @strips == before[..index] + before[index + 1..]
+    none => @strips == before
+  }
+
+  if not @is_free(index) { return none }
+  @strips.remove(index)
+}
 
 // The position in `strips` of the strip that shows at this square.
 pub fn Cloth.top_at(self, square: Square) -> Size? {

@@ -16,3 +16,22 @@ test "a piece that would overhang the loom slides back onto it" {
   expect piece.placed(at("H7"), :across) == across(:red, "F7", 3)
   expect piece.placed(at("H7"), :down) == down(:red, "H6", 3)
 }
+
+test "a strip comes off only after those that lie across it" {
+  var woven = cloth_of([across(:red, "A2", 3), down(:blue, "B1", 3), across(:green, "A4", 2)])
+  expect woven.lift(0) is none and woven.strips.size == 3
+  expect woven.lift(1) == down(:blue, "B1", 3)
+  expect woven.lift(0) == across(:red, "A2", 3)
+  expect woven.strips == [across(:green, "A4", 2)]
+}
+
+test "a strip that overlaps another end to end pins it, and one that only touches doesn't" {
+  expect not cloth_of([across(:red, "A1", 3), across(:red, "C1", 2)]).is_free(0)
+  expect cloth_of([across(:red, "A1", 3), across(:red, "D1", 2), across(:red, "A2", 3)]).is_free(0)
+}
+
+test "a strip is free just when all of it shows" (woven: Cloth) {
+  for index, strip in woven.strips {
+    expect woven.is_free(index) == strip.squares().all(square => woven.top_at(square) == index)
+  }
+}

@@ -1,5 +1,5 @@
 // Draws the loom and the cloth on it. Each function takes a frame of the loom's own size.
-import extra/tui { Color, Frame, Style }
+import extra/tui { Frame, Style }
 import ./cloth { Cloth, Dye, Square, Strip, side }
 
 const square_width = 4
@@ -13,7 +13,9 @@ const bottom = top + side * square_height
 
 pub const size = (right + 1, bottom + 1)
 
+const black: u8 = 16
 const wood = Style { color: :numbered(137) }
+const cursor_style = Style { color: :numbered(black), background: :numbered(231), bold: true }
 const warp = Style { color: :numbered(239), background: :numbered(234) }
 
 // A strip's letter tells its color without the need to see it.
@@ -26,30 +28,46 @@ table paint(dye: Dye) -> Paint {
   :green  => Paint { letter: "G", bright: 77, dark: 22 }
 }
 
-pub fn column_name(column: cloth.Coordinate) -> Str { "ABCDEFGH"[column..column + 1] }
+// The characters of a box.
+table Outline | top: (Str, Str) | bottom: (Str, Str) | level: Str | upright: Str {
+  solid       | ("╭", "╮")      | ("╰", "╯")         | "─"        | "│"
+  dashed      | ("╭", "╮")      | ("╰", "╯")         | "┄"        | "┊"
+  double      | ("╔", "╗")      | ("╚", "╝")         | "═"        | "║"
+}
+
+// The style for text that names this color.
+pub fn ink(dye: Dye) -> Style { Style { color: :numbered(paint(dye).bright) } }
 
 // The column and row of a square's top left cell.
 fn origin(square: Square) -> (Int, Int) {
   (left + square.column * square_width, top + square.row * square_height)
 }
 
-pub fn draw(woven: Cloth) -> Frame {
+// A strip that can be lifted is bright and has capital letters. The one at the cursor stands out.
+pub fn draw(woven: Cloth, cursor: Square?) -> Frame {
   var frame = Frame.new(size)
   draw_bare_loom(edit frame)
-  for strip in woven.strips {
-    colors = paint(strip.piece.dye)
-    style = Style { color: :numbered(colors.dark), background: :numbered(colors.bright) }
-    draw_strip(edit frame, strip, colors.letter, style)
+  selected = if cursor is some(square) { woven.top_at(square) } else { none }
+  for index, strip in woven.strips {
+    draw_strip(edit frame, strip, woven.is_free(index), selected == index)
   }
 
+  if cursor is some(square) { draw_cursor(edit frame, square) }
   frame
 }
 
+fn draw_cursor(edit frame: Frame, square: Square) {
+  (x, y) = origin(square)
+  frame.put(x + 1, y + 1, "▲▲", cursor_style)
+  frame.put(x, 0, " {cloth.column_name(square.column)} ", cursor_style)
+  frame.put(0, y, "{square.row + 1}", cursor_style)
+}
+
 fn draw_bare_loom(edit frame: Frame) {
-  draw_box(edit frame, (left - 1, top - 1), (right, bottom), wood)
+  draw_box(edit frame, (left - 1, top - 1), (right, bottom), :solid, wood)
   for line in 0..side {
     (x, y) = origin(Square { row: line, column: line })
-    frame.put(x + 1, 0, column_name(line), wood)
+    frame.put(x + 1, 0, cloth.column_name(line), wood)
     frame.put(0, y, "{line + 1}", wood)
   }
 
@@ -60,10 +78,15 @@ fn draw_bare_loom(edit frame: Frame) {
   }
 }
 
-fn draw_strip(edit frame: Frame, strip: Strip, letter: Str, style: Style) {
+fn draw_strip(edit frame: Frame, strip: Strip, is_free: Bool, is_selected: Bool) {
+  colors = paint(strip.piece.dye)
+  (thread, ground) = if is_free { (black, colors.bright) } else { (colors.bright, colors.dark) }
+  style = Style { color: :numbered(thread), background: :numbered(ground), bold: is_selected }
+  outline: Outline = if is_selected { :double } else if is_free { :solid } else { :dashed }
+  letter = if is_free { "{colors.letter}" } else { colors.letter.lower_ascii() }
   (end_x, end_y) = origin(strip.end())
   far_corner = (end_x + square_width - 1, end_y + square_height - 1)
-  draw_box(edit frame, origin(strip.start), far_corner, style)
+  draw_box(edit frame, origin(strip.start), far_corner, outline, style)
   for square in strip.squares() {
     (x, y) = origin(square)
     frame.put(x + 1, y, letter, style)
@@ -71,9 +94,11 @@ fn draw_strip(edit frame: Frame, strip: Strip, letter: Str, style: Style) {
 }
 
 // Draws an outline through two opposite corners, and blanks what's inside it.
-fn draw_box(edit frame: Frame, from: (Int, Int), to: (Int, Int), style: Style) {
+fn draw_box(edit frame: Frame, from: (Int, Int), to: (Int, Int), outline: Outline, style: Style) {
   inner_width = to.0 - from.0 - 1
-  frame.put(from.0, from.1, "╭{"─".repeat(inner_width)}╮", style)
-  for y in from.1 + 1..to.1 { frame.put(from.0, y, "│{" ".repeat(inner_width)}│", style) }
-  frame.put(from.0, to.1, "╰{"─".repeat(inner_width)}╯", style)
+  edge = outline.level.repeat(inner_width)
+  middle = "{outline.upright}{" ".repeat(inner_width)}{outline.upright}"
+  frame.put(from.0, from.1, "{outline.top.0}{edge}{outline.top.1}", style)
+  for y in from.1 + 1..to.1 { frame.put(from.0, y, middle, style) }
+  frame.put(from.0, to.1, "{outline.bottom.0}{edge}{outline.bottom.1}", style)
 }

@@ -1,0 +1,9 @@
+// Pieces of styled text.
+import extra/tui { Run, Style }
+
+pub type Line = List<Run>
+
+pub fn plain(text: Str) -> Run { Run { text } }
+pub fn strong(text: Str) -> Run { Run { text, style: Style { bold: true } } }
+pub fn faint(text: Str) -> Run { Run { text, style: Style { dim: true } } }
+pub fn alarm(text: Str) -> Run { Run { text, style: Style { color: :red, bold: true } } }

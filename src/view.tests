@@ -1,0 +1,49 @@
+// A Session runs the view with no terminal.
+import ./night { Night }
+import ./samples { across, at, cloth_of, down }
+
+// Blue lies across red at D4, where the cursor starts, and green lies apart.
+fn sample() -> App {
+  strips = [across(:red, "C4", 3), down(:blue, "D3", 4), across(:green, "A8", 2)]
+  App { night: Night.new(cloth_of(strips)) }
+}
+
+// Types the keys, and returns the text on the screen.
+fn type_keys(edit app: App, typed: Str) -> Text {
+  var session = ui.Session.new(screen_size)
+  session.send_keys(typed, uses_alt: false)
+  session.render((edit provider) => with ui.View = edit provider { show(edit app) }).text()
+}
+
+fn screen_after(typed: Str) -> Text {
+  var app = sample()
+  type_keys(edit app, typed)
+}
+
+test "the screen lists the strips under the cursor" {
+  expect screen_after("").contains("At D4   blue 4 D3-D6 over red 3 C4-E4")
+}
+
+test "arrows and letters move the cursor, which stops at the edge" {
+  expect screen_after("\x1b[A\x1b[C").contains("At E3")
+  expect screen_after("\x1b[B\x1b[D").contains("At C5")
+  expect screen_after("kkkkkhhhhh").contains("At A1   bare")
+  expect screen_after("jjjjjlllll").contains("At H8")
+}
+
+test "Tab goes round the strips that can be lifted" {
+  expect screen_after("\t").contains("At A8")
+  expect screen_after("\t\t").contains("At D3")
+  expect screen_after("\t\t\t").contains("At A8")
+  expect screen_after("  \t \t").contains("At A8   bare")
+}
+
+test "Space lifts a strip, and u puts it back" {
+  expect screen_after("  ").contains("Basket  red 3  blue 4")
+  expect screen_after("  uu") == screen_after("")
+}
+
+test "a refusal shows until the next key" {
+  expect screen_after("h ").contains("Another strip lies across that one.")
+  expect screen_after("h l") == screen_after("")
+}
