@@ -1,11 +1,18 @@
 // The state of the interface, and what the player can do to it.
 import random
-import ./cloth { Cloth, Square, side }
+import ./cloth { Cloth, Direction, Square, side }
 import ./night { Night }
 import ./weaving
 
+// A piece that's being tried out on the loom. It stays in the basket, at `slot`, until it's laid.
+pub data Held { slot: Size, direction: Direction }
+
+// What the keys are doing just now.
+pub type Mode = playing | holding(Held)
+
 pub data App {
   night: Night,
+  mode: Mode = :playing,
   cursor: Square = Square { row: 3, column: 3 },
   // Why the last key did nothing.
   notice: Text = "",
@@ -16,6 +23,16 @@ pub fn App.new(seed: Int) -> App {
   var woven = Cloth.new(), rng = random.new(seed)
   weaving.weave(edit woven, 10, edit rng)
   App { night: Night.new(woven) }
+}
+
+// The cloth as it would be if the piece in hand were laid.
+pub fn App.shown_cloth(self) -> Cloth {
+  var shown = @night.work.cloth
+  if @mode is :holding(held) {
+    shown.lay(@night.work.basket[held.slot].placed(@cursor, held.direction))
+  }
+
+  shown
 }
 
 // The cursor stops at the loom's edge.
@@ -48,4 +65,24 @@ pub fn App.lift(edit self) {
 
 pub fn App.undo(edit self) {
   @night.undo() catch refusal { @notice = refusal.message }
+}
+
+// Takes the newest piece in hand.
+pub fn App.pick_from_basket(edit self) {
+  if @night.relay_refusal() is some(refusal) { return @notice.add(refusal.message) }
+  @mode = :holding(Held { slot: @night.work.basket.size - 1, direction: :across })
+}
+
+pub fn App.lay(edit self, held: Held) {
+  @mode = :playing
+  @night.relay(held.slot, @cursor, held.direction) catch refusal { @notice = refusal.message }
+}
+
+pub fn Held.turned(self) -> Held {
+  Held { ..self, direction: if @direction is :across { :down } else { :across } }
+}
+
+// The next older piece in the basket, or the newest after the oldest.
+pub fn Held.next(self, basket_size: Size) -> Held {
+  Held { ..self, slot: (@slot - 1).floor_mod(basket_size) }
 }

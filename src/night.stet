@@ -1,14 +1,20 @@
-// One night's work: lifting strips into a basket, and taking moves back.
-import ./cloth { Cloth, Piece, Square }
+// One night's work: lifting strips into a basket, relaying a few, and taking moves back.
+import ./cloth { Cloth, Direction, Piece, Square }
+
+pub const relays_per_night = 3
 
 pub table Refusal | message: Str {
   bare_square     | "There's no strip there."
   pinned          | "Another strip lies across that one."
+  empty_basket    | "The basket is empty. Lift a strip first."
+  no_relays_left  | "There's no time to relay another strip tonight."
   nothing_to_undo | "The cloth is just as it was this evening."
 }
 
+pub type Relays = Int where 0 <= it <= relays_per_night
+
 // How things stand between two moves.
-pub data Work { cloth: Cloth, basket: List<Piece> }
+pub data Work { cloth: Cloth, basket: List<Piece>, relays_left: Relays }
 
 pub type Night {
   pub readonly evening: Cloth,
@@ -16,13 +22,41 @@ pub type Night {
   // How things stood before each move, for undo.
   past: List<Work>,
 }
+  // No strip appears, vanishes or changes in the night.
+  claim accounts_for(@work, @evening)
+  claim every earlier in @past { accounts_for(earlier, @evening) }
+
+// Whether the loom and the basket together hold just the evening's pieces.
+spec fn accounts_for(work: Work, evening: Cloth) -> Bool {
+  every piece: Piece {
+    count_on(work.cloth, piece) + work.basket.count(each => each == piece)
+      == count_on(evening, piece)
+  }
+}
+
+spec fn count_on(woven: Cloth, piece: Piece) -> Int {
+  woven.strips.count(strip => strip.piece == piece)
+}
 
 pub fn Night.new(evening: Cloth) -> Night {
-  Night { evening, work: Work { cloth: evening, basket: [] }, past: [] }
+  claim result.evening == evening and result.work.cloth == evening and result.past.is_empty()
+  claim result.work.relays_left == relays_per_night
+
+  work = Work { cloth: evening, basket: [], relays_left: relays_per_night }
+  Night { evening, work, past: [] }
 }
 
 // Moves the strip that shows at this square into the basket.
 pub fn Night.lift(edit self, square: Square) {
+  spec before = old @work
+  claim succeeds == (before.cloth.top_at(square) is some(index) and before.cloth.is_free(index))
+  claim if succeeds and before.cloth.top_at(square) is some(index) {
+    @work.cloth.strips == before.cloth.strips[..index] + before.cloth.strips[index + 1..]
+  }
+
+  claim if succeeds { @past == old @past + [before] } else { self == old self }
+  claim @evening == old @evening and @work.relays_left == before.relays_left
+
   var next = @work
   top = next.cloth.top_at(square) else fail Refusal.bare_square
   lifted = next.cloth.lift(top) else fail Refusal.pinned
@@ -30,4 +64,36 @@ pub fn Night.lift(edit self, square: Square) {
   @past.push(replace(edit @work, next))
 }
 
-pub fn Night.undo(edit self) { @work = @past.pop() else fail Refusal.nothing_to_undo }
+// Says why no strip can be relaid now, if that's so.
+pub fn Night.relay_refusal(self) -> Refusal? {
+  if @work.relays_left == 0 { return :no_relays_left }
+  if @work.basket.is_empty() { :empty_basket } else { none }
+}
+
+// Lays the basket's piece at position `slot` on top of the cloth.
+pub fn Night.relay(edit self, slot: Size, start: Square, direction: Direction) {
+  require slot < @work.basket.size
+  spec before = old @work
+  claim succeeds == (before.relays_left > 0)
+  claim if succeeds {
+    @work.cloth.strips == before.cloth.strips + [before.basket[slot].placed(start, direction)]
+      and @work.relays_left == before.relays_left - 1
+  }
+
+  claim if succeeds { @past == old @past + [before] } else { self == old self }
+  claim @evening == old @evening
+
+  if @relay_refusal() is some(refusal) { fail refusal }
+  var next = @work
+  next.cloth.lay(next.basket.remove(slot).placed(start, direction))
+  next.relays_left -= 1
+  @past.push(replace(edit @work, next))
+}
+
+pub fn Night.undo(edit self) {
+  claim succeeds == not (old @past).is_empty()
+  claim if succeeds { @past + [@work] == old @past } else { self == old self }
+  claim @evening == old @evening
+
+  @work = @past.pop() else fail Refusal.nothing_to_undo
+}

@@ -31,3 +31,48 @@ test "undo takes back one move at a time" {
   night.undo()
   expect night == crossed()
 }
+
+test "a relaid strip lies on top, even of one that used to pin it" {
+  var night = crossed()
+  night.lift(at("B2"))
+  night.lift(at("B2"))
+  night.relay(0, at("A1"), :across)
+  night.relay(0, at("B1"), :down)
+  expect night.work.cloth.strips == [across(:blue, "A1", 4), down(:red, "B1", 3)]
+  expect night.work.basket.is_empty()
+}
+
+test "lifting a relaid strip doesn't give its relay back, but undo does" {
+  var night = crossed()
+  for _ in 0..3 {
+    night.lift(at("B1"))
+    night.relay(0, at("B1"), :down)
+  }
+
+  night.lift(at("B1"))
+  expect night.relay(0, at("B1"), :down) fails :no_relays_left
+  night.undo()
+  night.undo()
+  expect night.work.relays_left == 1
+}
+
+type Move = lift(Square) | relay(Size, Square, Direction) | undo
+
+test "any night can be undone to the evening's cloth" (evening: Cloth, moves: List<Move>) {
+  var night = Night.new(evening)
+  for move in moves {
+    held = night.work.basket.size
+    {
+      match move {
+        :lift(square) => night.lift(square)
+        :relay(slot, start, direction) => if held > 0 { night.relay(slot % held, start, direction) }
+        :undo => night.undo()
+      }
+    } catch _ {}
+
+    expect night.work.cloth.strips.size + night.work.basket.size == evening.strips.size
+  }
+
+  while not night.past.is_empty() { night.undo() }
+  expect night == Night.new(evening)
+}

@@ -8,6 +8,7 @@ import ./keys
 import ./loom_view
 
 const screen_size = (80, 24)
+const pieces_in_sight = 5
 
 // This runs again after every key or timer, so change the state only inside a handler.
 pub fn show(edit app: App) {
@@ -23,11 +24,12 @@ pub fn show(edit app: App) {
 
 fn screen(app: App) -> Frame {
   var frame = Frame.new(screen_size)
-  work = app.night.work
+  shown = app.shown_cloth()
   frame.put_row(1, 0, [strong("Unpicked by Night")])
-  frame.put_frame(1, 1, loom_view.draw(work.cloth, app.cursor))
-  frame.put_row(1, 20, pile_line(work.cloth, app.cursor))
-  frame.put_row(1, 21, basket_line(work.basket))
+  frame.put_frame(1, 1, loom_view.draw(shown, app.cursor))
+  frame.put_row(1, 20, pile_line(shown, app.cursor))
+  frame.put_row(1, 21, basket_line(app))
+  frame.put_row(65, 21, [faint("Relays left  "), strong("{app.night.work.relays_left}")])
   frame.put_row(1, 22, [alarm(app.notice)])
   frame.put_row(1, 23, hint_line(app))
   frame
@@ -50,11 +52,21 @@ fn pile_line(woven: Cloth, square: Square) -> Line {
   line
 }
 
-// The newest piece comes first, so that it's in sight however full the basket is.
-fn basket_line(basket: [Piece]) -> Line {
+// Lists the newest piece first. The line starts at the piece in hand if that would be out of sight.
+fn basket_line(app: App) -> Line {
+  basket = app.night.work.basket
+  in_hand = if app.mode is :holding(held) { held.slot } else { none }
+  end = if in_hand is some(slot) { min(slot + pieces_in_sight, basket.size) } else { basket.size }
+  start = max(end - pieces_in_sight, 0)
   var line: Line = [faint("Basket  ")]
   if basket.is_empty() { line.push(faint("empty")) }
-  for piece in basket.reversed() { line.extend([piece_run(piece), plain("  ")]) }
+  for slot in reverse start..end {
+    var run = piece_run(basket[slot])
+    if in_hand == slot { run.text = "[{run.text}]" }
+    line.extend([run, plain("  ")])
+  }
+
+  if basket.size > pieces_in_sight { line.push(faint("+{basket.size - pieces_in_sight}")) }
   line
 }
 

@@ -47,3 +47,29 @@ test "a refusal shows until the next key" {
   expect screen_after("h ").contains("Another strip lies across that one.")
   expect screen_after("h l") == screen_after("")
 }
+
+test "a strip in hand is shown where it would lie, and Esc puts it back" {
+  expect screen_after("  r").contains("Basket  [red 3]  blue 4")
+  expect screen_after("  r\ttll").contains("At F4   blue 4 F4-F7")
+  expect screen_after("  r\tt\x1b") == screen_after("  ")
+}
+
+test "Space lays the strip where it was shown" {
+  var app = sample()
+  _ = type_keys(edit app, "  r\ttjjjj")
+  shown = app.shown_cloth()
+  expect type_keys(edit app, " ").contains("Relays left  2")
+  expect app.night.work.cloth == shown and shown.strips.last() == down(:blue, "D5", 4)
+}
+
+test "r says why no strip can be relaid" {
+  expect screen_after("r").contains("The basket is empty.")
+  expect screen_after(" r  r  r  r").contains("no time to relay another")
+}
+
+test "the piece in hand stays in sight in a full basket" {
+  strips = List.filled(7, across(:yellow, "C4", 2)) + [across(:red, "C4", 2)]
+  var app = App { night: Night.new(cloth_of(strips)) }
+  expect type_keys(edit app, "        ").contains("yellow 2  +3")
+  expect type_keys(edit app, "r\t\t\t\t\t\t\t").contains("[red 2]  +3")
+}
