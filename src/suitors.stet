@@ -1,0 +1,43 @@
+// Who the suitors are, and what each chooses to memorize.
+import random
+import ./cloth { Cloth, Square }
+import ./features { Corner, Feature }
+
+// `arrives` is the day of his first visit.
+pub table Suitor | title: Str   | arrives: Int {
+  antinous       | "Antinous"   | 1
+  eurymachus     | "Eurymachus" | 1
+  amphinomus     | "Amphinomus" | 2
+  ctesippus      | "Ctesippus"  | 4
+  leiodes        | "Leiodes"    | 7
+  agelaus        | "Agelaus"    | 11
+}
+
+// A suitor, and the one feature that he'll look at again in the morning.
+pub data Watch { suitor: Suitor, feature: Feature }
+
+// Each suitor who has arrived memorizes something near one of the `fresh` squares, which were woven
+// today. Otherwise he would often stare at a part that the weaver had no wish to touch.
+pub fn memorize(day: Int, woven: Cloth, fresh: [Square], edit rng: random.Rng) -> List<Watch> {
+  var watches = List<Watch>()
+  for suitor in Suitor.all {
+    if suitor.arrives > day { continue }
+    square = rng.choice(fresh) else panic("something is woven every day")
+    watches.push(Watch { suitor, feature: suitor.feature_near(square, woven, edit rng) })
+  }
+
+  watches
+}
+
+fn Suitor.feature_near(self, square: Square, woven: Cloth, edit rng: random.Rng) -> Feature {
+  dye = woven.dye_at(square) else panic("a fresh square is covered")
+  match self {
+    :antinous => :dye_in_line(dye, :row(square.row))
+    :eurymachus => :outline(Corner.nearest(square))
+    :amphinomus => :dye_in_line(dye, :column(square.column))
+    :ctesippus => :dye_at(square)
+    :leiodes =>
+      :gaps_in_line(if rng.chance(0.5) { :row(square.row) } else { :column(square.column) })
+    :agelaus => :dye_in_all(dye)
+  }
+}
