@@ -28,7 +28,7 @@ pub type Night {
 
 // Whether the loom and the basket together hold just the evening's pieces.
 spec fn accounts_for(work: Work, evening: Cloth) -> Bool {
-  every piece: Piece {
+  work.cloth.strips.size + work.basket.size == evening.strips.size and every piece: Piece {
     count_on(work.cloth, piece) + work.basket.count(each => each == piece)
       == count_on(evening, piece)
   }

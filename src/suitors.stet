@@ -1,6 +1,6 @@
 // Who the suitors are, and what each chooses to memorize.
 import random
-import ./cloth { Cloth, Square }
+import ./cloth { Cloth, Square, Strip }
 import ./features { Corner, Feature }
 
 // `arrives` is the day of his first visit.
@@ -16,13 +16,14 @@ pub table Suitor | title: Str   | arrives: Int {
 // A suitor, and the one feature that he'll look at again in the morning.
 pub data Watch { suitor: Suitor, feature: Feature }
 
-// Each suitor who has arrived memorizes something near one of the `fresh` squares, which were woven
+// Each suitor who has arrived memorizes something near one of the `fresh` strips, which were woven
 // today. Otherwise he would often stare at a part that the weaver had no wish to touch.
-pub fn memorize(day: Int, woven: Cloth, fresh: [Square], edit rng: random.Rng) -> List<Watch> {
+pub fn memorize(day: Int, woven: Cloth, fresh: [Strip], edit rng: random.Rng) -> List<Watch> {
+  in_sight = fresh.flat_map(strip => strip.squares())
   var watches = List<Watch>()
   for suitor in Suitor.all {
     if suitor.arrives > day { continue }
-    square = rng.choice(fresh) else panic("something is woven every day")
+    square = rng.choice(in_sight) else panic("something is woven every day")
     watches.push(Watch { suitor, feature: suitor.feature_near(square, woven, edit rng) })
   }
 

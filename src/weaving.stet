@@ -4,6 +4,9 @@ import ./cloth { Cloth, Direction, Dye, Piece, Square, Strip, longest_strip, sho
 
 // Lays `count` new strips over the cloth.
 pub fn weave(edit woven: Cloth, count: Size, edit rng: random.Rng) {
+  claim woven.strips.size == old woven.strips.size + count
+  claim woven.strips[..old woven.strips.size] == old woven.strips
+
   for _ in 0..count { woven.lay(next_strip(woven, edit rng)) }
 }
 

@@ -1,0 +1,133 @@
+// A whole game: each day's weaving, the night's work and the morning's inspection, until it ends.
+import random
+import ./cloth { Cloth, Direction, Square }
+import ./features { Complaint }
+import ./night { Night }
+import ./suitors { Suitor, Watch }
+import ./weaving
+
+pub const strips_on_first_day = 10
+pub const strips_to_finish = 24
+pub const complaints_to_discover = 5
+
+// The same seed and the same moves make the same game.
+pub type Seed = u32
+pub type Day = Int where it >= 1
+pub type Ending = finished | discovered
+pub type Phase = night | morning | over(Ending)
+
+pub type Game {
+  pub readonly seed: Seed,
+  // A night belongs to the day before it.
+  pub readonly day: Day = 1,
+  pub readonly phase: Phase = :night,
+  // In the morning, these two are still last night's.
+  pub readonly night: Night,
+  pub readonly watches: List<Watch>,
+  // Who made each complaint so far.
+  pub readonly complainers: List<Suitor> = [],
+}
+  // The game ends when the cloth is done or the weaver is discovered, and not before.
+  claim (@phase == :over(:finished)) == (@night.evening.strips.size >= strips_to_finish)
+  claim (@phase == :over(:discovered)) == (@complainers.size >= complaints_to_discover)
+
+// How many strips are woven on a day after the first. The pace keeps rising, so every game ends.
+pub fn pace(day: Day) -> Size { 3 + day / 6 }
+
+pub fn Game.new(seed: Seed) -> Game {
+  claim result.phase is :night and result.score() == 0 and result.complainers.is_empty()
+
+  var woven = Cloth.new(), rng = random.stream(seed, 1)
+  weaving.weave(edit woven, strips_on_first_day, edit rng)
+  Game {
+    seed,
+    night: Night.new(woven),
+    watches: suitors.memorize(1, woven, woven.strips, edit rng),
+  }
+}
+
+// The number of days before this one.
+pub fn Game.score(self) -> Int { @day - 1 }
+
+pub fn Game.suspicion(self, suitor: Suitor) -> Size { @complainers.count(each => each == suitor) }
+
+// What a suitor says if he finds this cloth in the morning.
+pub fn Game.complaint(self, watch: Watch, morning: Cloth) -> Complaint? {
+  watch.feature.complaint(@night.evening, morning)
+}
+
+// Who complains of the cloth as it stands. The warning at night and the inspection both ask this.
+pub fn Game.objectors(self) -> List<Suitor> {
+  @watches
+    .filter(watch => @complaint(watch, @night.work.cloth) is not none)
+    .map(watch => watch.suitor)
+}
+
+// How the game would end tomorrow if the weaver went to sleep now.
+pub fn Game.fate(self) -> Ending? {
+  require @phase is :night
+
+  if @complainers.size + @objectors().size >= complaints_to_discover { return :discovered }
+  if @night.work.cloth.strips.size + pace(@day + 1) >= strips_to_finish { :finished } else { none }
+}
+
+pub fn Game.lift(edit self, square: Square) {
+  require @phase is :night
+
+  @night.lift(square)
+}
+
+pub fn Game.relay(edit self, slot: Size, start: Square, direction: Direction) {
+  require @phase is :night
+
+  @night.relay(slot, start, direction)
+}
+
+pub fn Game.undo(edit self) {
+  require @phase is :night
+
+  @night.undo()
+}
+
+// Ends the night, and lets the suitors inspect the cloth.
+pub fn Game.sleep(edit self) {
+  require @phase is :night
+
+  // A suitor's suspicion grows just when the feature that he memorized has changed.
+  claim every suitor: Suitor {
+    @suspicion(suitor)
+      == (old self).suspicion(suitor) + @watches.count(watch => {
+        watch.suitor == suitor
+          and watch.feature.read(@night.evening) != watch.feature.read(@night.work.cloth)
+      })
+  }
+
+  // Nobody suspects a weaver who left the cloth as it was.
+  claim if @night.work.cloth == @night.evening { @complainers == old @complainers }
+  claim @night == old @night and @watches == old @watches
+  claim @score() == (old self).score() + 1 and @phase is not :night
+
+  @complainers.append(@objectors())
+  @day += 1
+  @phase = if @complainers.size >= complaints_to_discover { :over(:discovered) } else { :morning }
+}
+
+// Weaves until the evening, when the suitors memorize the cloth afresh. The basket is emptied.
+pub fn Game.weave(edit self) {
+  require @phase is :morning
+  spec left = old @night.work.cloth.strips
+  claim @night.evening.strips.size == min(left.size + pace(@day), strips_to_finish)
+  claim @night.evening.strips[..left.size] == left and @night.work.cloth == @night.evening
+  claim @day == old @day and @complainers == old @complainers and @phase is not :morning
+
+  var woven = @night.work.cloth, rng = random.stream(@seed, @day)
+  kept = woven.strips.size
+  weaving.weave(edit woven, min(pace(@day), strips_to_finish - kept), edit rng)
+  @night = Night.new(woven)
+  if woven.strips.size >= strips_to_finish {
+    (@phase, @watches) = (:over(:finished), [])
+  } else {
+    @phase = :night
+    @watches = suitors.memorize(@day, woven, woven.strips[kept..], edit rng)
+  }
+}

@@ -1,0 +1,77 @@
+import ./samples { across, at, cloth_of, down }
+
+// A game at night, with just these strips and watches.
+pub fn staged(strips: [cloth.Strip], watches: [Watch], complaints: Size = 0) -> Game {
+  complainers = List.filled(complaints, Suitor.antinous)
+  Game { seed: 1, night: Night.new(cloth_of(strips)), watches, complainers }
+}
+
+// Blue lies across red at B2. Antinous counts the red in row 2, and Ctesippus looks at H8.
+fn watched(complaints: Size) -> Game {
+  watches = [
+    Watch { suitor: :antinous, feature: :dye_in_line(:red, :row(1)) },
+    Watch { suitor: :ctesippus, feature: :dye_at(at("H8")) },
+  ]
+  staged([across(:red, "A2", 3), down(:blue, "B1", 4)], watches, complaints)
+}
+
+test "only the suitor whose feature changed grows suspicious" {
+  var game = watched(0)
+  game.lift(at("B2"))
+  game.sleep()
+  expect game.complainers == [:antinous] and game.phase == :morning
+  expect game.complaint(game.watches[0], game.night.work.cloth)
+    == Complaint { evening: :count(2), morning: :count(3) }
+}
+
+test "relaid strips can restore a feature in another place" {
+  var game = watched(0)
+  game.lift(at("B2"))
+  game.lift(at("B2"))
+  game.relay(1, at("B2"), :across)
+  expect game.objectors() == [:antinous]
+  game.relay(0, at("D1"), :down)
+  game.sleep()
+  expect game.complainers.is_empty()
+}
+
+test "the fifth complaint ends the game, and the fourth doesn't" {
+  earlier = each(3, 4)
+  var game = watched(earlier)
+  game.lift(at("B2"))
+  game.sleep()
+  expect game.phase == if earlier == 4 { :over(:discovered) } else { :morning }
+  expect game.score() == 1
+}
+
+test "a weaver who undoes nothing has finished on the sixth day" (seed: Seed) {
+  var game = Game.new(seed)
+  while game.phase is :night {
+    game.sleep()
+    game.weave()
+  }
+
+  expect game.phase == :over(:finished) and game.score() == 5 and game.complainers.is_empty()
+  expect game.night.evening.strips.size == 24
+}
+
+test "a seed decides the game" {
+  expect Game.new(7) == Game.new(7)
+  expect Game.new(7).night != Game.new(8).night
+}
+
+test "each night's forecast comes true" (seed: Seed, nights: List<List<Square>>) {
+  var game = Game.new(seed)
+  for squares in nights {
+    for square in squares {
+      game.lift(square) catch _ {}
+    }
+
+    forecast = game.fate()
+    game.sleep()
+    if game.phase is :morning { game.weave() }
+    expect game.phase == if forecast is some(ending) { :over(ending) } else { :night }
+    if forecast is not none { break }
+    expect Set.of(game.watches.map(watch => watch.suitor)).size == game.watches.size
+  }
+}
