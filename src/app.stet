@@ -1,8 +1,6 @@
 // The state of the interface, and what the player can do to it.
-import random
 import ./cloth { Cloth, Direction, Square, side }
-import ./night { Night }
-import ./weaving
+import ./game { Game, Seed }
 
 // A piece that's being tried out on the loom. It stays in the basket, at `slot`, until it's laid.
 pub data Held { slot: Size, direction: Direction }
@@ -11,7 +9,7 @@ pub data Held { slot: Size, direction: Direction }
 pub type Mode = playing | holding(Held)
 
 pub data App {
-  night: Night,
+  game: Game,
   mode: Mode = :playing,
   cursor: Square = Square { row: 3, column: 3 },
   // Why the last key did nothing.
@@ -19,17 +17,13 @@ pub data App {
   has_quit: Bool = false,
 }
 
-pub fn App.new(seed: Int) -> App {
-  var woven = Cloth.new(), rng = random.new(seed)
-  weaving.weave(edit woven, 10, edit rng)
-  App { night: Night.new(woven) }
-}
+pub fn App.new(seed: Seed) -> App { App { game: Game.new(seed) } }
 
 // The cloth as it would be if the piece in hand were laid.
 pub fn App.shown_cloth(self) -> Cloth {
-  var shown = @night.work.cloth
+  var shown = @game.night.work.cloth
   if @mode is :holding(held) {
-    shown.lay(@night.work.basket[held.slot].placed(@cursor, held.direction))
+    shown.lay(@game.night.work.basket[held.slot].placed(@cursor, held.direction))
   }
 
   shown
@@ -45,7 +39,7 @@ pub fn App.move_cursor(edit self, rows: Int, columns: Int) {
 
 // Moves the cursor to the next strip that can be lifted, in reading order.
 pub fn App.jump_to_free_strip(edit self) {
-  woven = @night.work.cloth
+  woven = @game.night.work.cloth
   var starts = List<Square>()
   for index, strip in woven.strips {
     if woven.is_free(index) { starts.push(strip.start) }
@@ -60,22 +54,22 @@ pub fn App.jump_to_free_strip(edit self) {
 fn reading_order(square: Square) -> Int { square.row * side + square.column }
 
 pub fn App.lift(edit self) {
-  @night.lift(@cursor) catch refusal { @notice = refusal.message }
+  @game.lift(@cursor) catch refusal { @notice = refusal.message }
 }
 
 pub fn App.undo(edit self) {
-  @night.undo() catch refusal { @notice = refusal.message }
+  @game.undo() catch refusal { @notice = refusal.message }
 }
 
 // Takes the newest piece in hand.
 pub fn App.pick_from_basket(edit self) {
-  if @night.relay_refusal() is some(refusal) { return @notice.add(refusal.message) }
-  @mode = :holding(Held { slot: @night.work.basket.size - 1, direction: :across })
+  if @game.night.relay_refusal() is some(refusal) { return @notice.add(refusal.message) }
+  @mode = :holding(Held { slot: @game.night.work.basket.size - 1, direction: :across })
 }
 
 pub fn App.lay(edit self, held: Held) {
   @mode = :playing
-  @night.relay(held.slot, @cursor, held.direction) catch refusal { @notice = refusal.message }
+  @game.relay(held.slot, @cursor, held.direction) catch refusal { @notice = refusal.message }
 }
 
 pub fn Held.turned(self) -> Held {

@@ -48,7 +48,7 @@ fn press_at_night(edit app: App, key: Key) {
 fn press_while_holding(edit app: App, key: Key, held: Held) {
   match key {
     :char('t') => app.mode = :holding(held.turned())
-    :tab | :char('r') => app.mode = :holding(held.next(app.night.work.basket.size))
+    :tab | :char('r') => app.mode = :holding(held.next(app.game.night.work.basket.size))
     :char(' ') | :enter => app.lay(held)
     :escape | :char('u') | :backspace => app.mode = :playing
     else => {}

@@ -14,7 +14,7 @@ const bottom = top + side * square_height
 pub const size = (right + 1, bottom + 1)
 
 const black: u8 = 16
-const wood = Style { color: :numbered(137) }
+pub const wood = Style { color: :numbered(137) }
 const cursor_style = Style { color: :numbered(black), background: :numbered(231), bold: true }
 const warp = Style { color: :numbered(239), background: :numbered(234) }
 

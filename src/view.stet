@@ -3,6 +3,7 @@ import extra/term_ui as ui
 import extra/tui { Frame, Run }
 import ./app { App }
 import ./cloth { Cloth, Piece, Square }
+import ./hall_view
 import ./ink { Line, alarm, faint, plain, strong }
 import ./keys
 import ./loom_view
@@ -27,9 +28,10 @@ fn screen(app: App) -> Frame {
   shown = app.shown_cloth()
   frame.put_row(1, 0, [strong("Unpicked by Night")])
   frame.put_frame(1, 1, loom_view.draw(shown, app.cursor))
+  for row, line in hall_view.lines(app.game, shown) { frame.put_row(39, 1 + row, line) }
   frame.put_row(1, 20, pile_line(shown, app.cursor))
   frame.put_row(1, 21, basket_line(app))
-  frame.put_row(65, 21, [faint("Relays left  "), strong("{app.night.work.relays_left}")])
+  frame.put_row(65, 21, [faint("Relays left  "), strong("{app.game.night.work.relays_left}")])
   frame.put_row(1, 22, [alarm(app.notice)])
   frame.put_row(1, 23, hint_line(app))
   frame
@@ -54,7 +56,7 @@ fn pile_line(woven: Cloth, square: Square) -> Line {
 
 // Lists the newest piece first. The line starts at the piece in hand if that would be out of sight.
 fn basket_line(app: App) -> Line {
-  basket = app.night.work.basket
+  basket = app.game.night.work.basket
   in_hand = if app.mode is :holding(held) { held.slot } else { none }
   end = if in_hand is some(slot) { min(slot + pieces_in_sight, basket.size) } else { basket.size }
   start = max(end - pieces_in_sight, 0)

@@ -1,11 +1,17 @@
 // A Session runs the view with no terminal.
-import ./night { Night }
-import ./samples { across, at, cloth_of, down }
+import ./game { staged }
+import ./suitors { Watch }
+import ./samples { across, at, down }
 
 // Blue lies across red at D4, where the cursor starts, and green lies apart.
-fn sample() -> App {
+fn sample(complaints: Size = 0) -> App {
   strips = [across(:red, "C4", 3), down(:blue, "D3", 4), across(:green, "A8", 2)]
-  App { night: Night.new(cloth_of(strips)) }
+  watches = [
+    Watch { suitor: :antinous, feature: :dye_in_line(:red, :row(3)) },
+    Watch { suitor: :eurymachus, feature: :outline(:bottom_left) },
+    Watch { suitor: :ctesippus, feature: :dye_at(at("D6")) },
+  ]
+  App { game: staged(strips, watches, complaints) }
 }
 
 // Types the keys, and returns the text on the screen.
@@ -59,7 +65,7 @@ test "Space lays the strip where it was shown" {
   _ = type_keys(edit app, "  r\ttjjjj")
   shown = app.shown_cloth()
   expect type_keys(edit app, " ").contains("Relays left  2")
-  expect app.night.work.cloth == shown and shown.strips.last() == down(:blue, "D5", 4)
+  expect app.game.night.work.cloth == shown and shown.strips.last() == down(:blue, "D5", 4)
 }
 
 test "r says why no strip can be relaid" {
@@ -69,7 +75,41 @@ test "r says why no strip can be relaid" {
 
 test "the piece in hand stays in sight in a full basket" {
   strips = List.filled(7, across(:yellow, "C4", 2)) + [across(:red, "C4", 2)]
-  var app = App { night: Night.new(cloth_of(strips)) }
+  var app = App { game: staged(strips, []) }
   expect type_keys(edit app, "        ").contains("yellow 2  +3")
   expect type_keys(edit app, "r\t\t\t\t\t\t\t").contains("[red 2]  +3")
+}
+
+// The panel beside the loom, with each run of blanks made into one space.
+fn panel(text: Str) -> Text {
+  rows = text.lines()[1..20].map(line => drop_loom(line.char_list()))
+  rows.join(" ").words().list().join(" ")
+}
+
+fn drop_loom(row: [Char]) -> Text {
+  var rest = ""
+  for column, char in row {
+    if column >= 39 { rest.push_char(char) }
+  }
+
+  rest
+}
+
+test "the panel shows what each suitor remembers, and what he would see now" {
+  expect panel(screen_after("")).contains("1 Antinous red in row 4 evening 2 now 2 ✓")
+  lifted = panel(screen_after(" "))
+  expect lifted.contains("2 of 24 strips, +3 tomorrow")
+  expect lifted.contains("Suspicion ◐ ◐ ○ ○ ○ 0 of 5, +2 at dawn")
+  expect lifted.contains("red in row 4 evening 2 now 3 ✗ will see")
+  expect lifted.contains("the color at D6 evening blue now bare ✗ will see")
+}
+
+test "an outline is drawn as it was and as it is" {
+  expect panel(screen_after("\t "))
+    .contains("bottom left outline evening · · · now · · · ✗ will see · · · · · · ████· · · ·")
+}
+
+test "the panel judges a strip in hand before it's laid" {
+  expect panel(screen_after(" r")).contains("red in row 4 evening 2 now 1 ✗")
+  expect panel(screen_after(" rt")).contains("red in row 4 evening 2 now 2 ✓")
 }

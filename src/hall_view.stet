@@ -1,0 +1,135 @@
+// The panel beside the loom: how near the end is, and what each suitor remembers and sees.
+import extra/tui { Run, Style }
+import ./cloth { Cloth, Dye }
+import ./features { Feature, Reading, corner_side }
+import ./game { Game, complaints_to_discover, pace, strips_to_finish }
+import ./ink { Line, alarm, calm, faint, plain, strong }
+import ./loom_view
+import ./suitors { Suitor, Watch }
+
+// `shown` is the cloth on the screen, which may include a strip that's only being tried out.
+pub fn lines(state: Game, shown: Cloth) -> List<Line> {
+  var panel = meters(state, shown)
+  panel.push([])
+  for watch in state.watches { panel.append(suitor_lines(state, watch, shown)) }
+  panel
+}
+
+// Each meter shows in a lighter shade what's still to come before the next evening.
+fn meters(state: Game, shown: Cloth) -> List<Line> {
+  woven = shown.strips.size
+  (due, when) = match state.phase {
+    :night => (pace(state.day + 1), "tomorrow")
+    :morning => (pace(state.day), "today")
+    :over(_) => (0, "")
+  }
+
+  var count: Line = [plain("           {woven} of {strips_to_finish} strips")]
+  if due > 0 {
+    forecast = ", +{due} {when}"
+    count.push(if woven + due >= strips_to_finish { alarm(forecast) } else { faint(forecast) })
+  }
+
+  made = state.complainers.size
+  coming = if state.phase is :night {
+    state.watches.count(watch => state.complaint(watch, shown) is not none)
+  } else {
+    0
+  }
+
+  var suspicion: Line = [
+    strong("Suspicion  "),
+    alarm(meter(made, coming, complaints_to_discover, ["● ", "◐ ", "○ "])),
+    plain(" {made} of {complaints_to_discover}"),
+  ]
+  if coming > 0 { suspicion.push(alarm(", +{coming} at dawn")) }
+  bar = meter(woven, due, strips_to_finish, ["█", "▒", "·"])
+  [[strong("Cloth      "), Run { text: bar, style: loom_view.wood }], count, suspicion]
+}
+
+fn meter(done: Size, coming: Size, limit: Size, marks: [Str; 3]) -> Text {
+  var bar = ""
+  for place in 0..limit {
+    bar.add(
+      if place < done { marks[0] } else if place < done + coming { marks[1] } else { marks[2] }
+    )
+  }
+
+  bar
+}
+
+// The number that stands for a suitor on the loom.
+pub fn badge(suitor: Suitor) -> Text { "{Int(suitor) + 1}" }
+
+fn suitor_lines(state: Game, watch: Watch, shown: Cloth) -> List<Line> {
+  var heading: Line = [faint("{badge(watch.suitor)} "), strong(watch.suitor.title.pad_end(11))]
+  heading.append(describe(watch.feature))
+
+  is_night = state.phase is :night
+  complaint = state.complaint(watch, shown)
+  verdict = match (complaint is none, is_night) {
+    (true, _) => calm("✓")
+    (false, true) => alarm("✗ will see")
+    (false, false) => alarm("✗ objects")
+  }
+
+  before = reading_rows(watch.feature.read(state.night.evening))
+  after = reading_rows(watch.feature.read(shown))
+  var block: List<Line> = [heading]
+  for row in 0..before.size {
+    block.push(
+      if row == 0 {
+        [
+          faint("  evening "),
+          before[0],
+          faint(if is_night { " now " } else { " morning " }),
+          after[0],
+          plain(" "),
+          verdict,
+        ]
+      } else {
+        [
+          plain(" ".repeat(10)),
+          before[row],
+          plain(" ".repeat(if is_night { 5 } else { 9 })),
+          after[row],
+        ]
+      }
+    )
+  }
+
+  past = state.suspicion(watch.suitor)
+  block[0].push(alarm(" {"●".repeat(past)}"))
+  block
+}
+
+fn dye_run(dye: Dye) -> Run { Run { text: dye.name, style: loom_view.ink(dye) } }
+
+fn describe(feature: Feature) -> Line {
+  match feature {
+    :dye_in_line(dye, line) => [dye_run(dye), plain(" in {line_name(line)}")]
+    :gaps_in_line(line) => [plain("bare squares in {line_name(line)}")]
+    :outline(corner) => [plain("{corner.title} outline")]
+    :dye_at(square) => [plain("the color at {square.name()}")]
+    :dye_in_all(dye) => [dye_run(dye), plain(" in the whole cloth")]
+  }
+}
+
+fn line_name(line: features.Line) -> Text {
+  match line {
+    :row(row) => "row {row + 1}"
+    :column(column) => "column {cloth.column_name(column)}"
+  }
+}
+
+// A reading is six columns wide. A shape takes a row for each of its own, and the others take one.
+fn reading_rows(reading: Reading) -> List<Run> {
+  match reading {
+    :count(count) => [strong("{count}".pad_end(6))]
+    :color(none) => [strong("bare  ")]
+    :color(some(dye)) => [Run { text: dye.name.pad_end(6), style: loom_view.ink(dye) }]
+    :shape(covered) => covered.chunks(corner_side).map(row => {
+      plain(row.map(is_covered => if is_covered { "██" } else { "· " }).join(""))
+    })
+  }
+}
