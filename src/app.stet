@@ -6,7 +6,8 @@ import ./game { Game, Seed }
 pub data Held { slot: Size, direction: Direction }
 
 // What the keys are doing just now.
-pub type Mode = playing | holding(Held)
+pub type Mode = playing | holding(Held) | asking(Question)
+pub type Question = sleep | quit
 
 pub data App {
   game: Game,
@@ -14,6 +15,7 @@ pub data App {
   cursor: Square = Square { row: 3, column: 3 },
   // Why the last key did nothing.
   notice: Text = "",
+  earlier_best: Int = 0,
   has_quit: Bool = false,
 }
 
@@ -79,4 +81,29 @@ pub fn Held.turned(self) -> Held {
 // The next older piece in the basket, or the newest after the oldest.
 pub fn Held.next(self, basket_size: Size) -> Held {
   Held { ..self, slot: (@slot - 1).floor_mod(basket_size) }
+}
+
+// Asks first if going to sleep now would cost anything.
+pub fn App.offer_sleep(edit self) {
+  is_safe = @game.objectors().is_empty() and @game.fate() is none
+  if is_safe { @game.sleep() } else { @mode = :asking(:sleep) }
+}
+
+pub fn App.offer_quit(edit self) {
+  if @game.phase is :over(_) { @has_quit = true } else { @mode = :asking(:quit) }
+}
+
+pub fn App.agree(edit self, question: Question) {
+  @mode = :playing
+  match question {
+    :sleep => @game.sleep()
+    :quit => @has_quit = true
+  }
+}
+
+// The best score since the program started, counting this game.
+pub fn App.best_score(self) -> Int { max(@earlier_best, @game.score()) }
+
+pub fn App.restart(edit self, seed: Seed) {
+  self = App { game: Game.new(seed), earlier_best: @best_score() }
 }

@@ -46,6 +46,9 @@ pub fn Game.new(seed: Seed) -> Game {
   }
 }
 
+// Picks a game whose number is short enough to pass on to a friend.
+pub fn random_seed() -> Seed { Seed(Random.below(1_000_000)) }
+
 // The number of days before this one.
 pub fn Game.score(self) -> Int { @day - 1 }
 

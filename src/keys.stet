@@ -1,18 +1,30 @@
 // What each key does, and the line of hints that says so.
 import extra/tui { Key }
-import ./app { App, Held }
+import ./app { App, Held, Question }
+import ./game
 
 // Keys, each with what it does.
 pub fn hints(app: App) -> List<(Str, Str)> {
-  match app.mode {
-    :playing => [("Tab", "next"), ("Space", "lift"), ("r", "relay"), ("u", "undo"), ("q", "quit")]
-    :holding(_) => [
+  match (app.mode, app.game.phase) {
+    (:asking(_), _) => [("y", "yes"), ("n", "no")]
+    (:holding(_), _) => [
       ("←↑↓→", "move"),
       ("t", "turn"),
       ("Tab", "another strip"),
       ("Space", "lay"),
       ("Esc", "put back"),
     ]
+    (:playing, :night) => [
+      ("←↑↓→", "move"),
+      ("Tab", "next"),
+      ("Space", "lift"),
+      ("r", "relay"),
+      ("u", "undo"),
+      ("Enter", "sleep"),
+      ("q", "quit"),
+    ]
+    (:playing, :morning) => [("Enter", "weave"), ("q", "quit")]
+    (:playing, :over(_)) => [("n", "new game"), ("a", "this game again"), ("q", "quit")]
   }
 }
 
@@ -27,11 +39,29 @@ table step(key: Key) -> (Int, Int)? {
 
 pub fn press(edit app: App, key: Key) {
   app.notice.clear()
-  if step(key) is some((rows, columns)) { return app.move_cursor(rows, columns) }
-  if key == :char('q') { app.has_quit = true }
-  match app.mode {
-    :playing => press_at_night(edit app, key)
-    :holding(held) => press_while_holding(edit app, key, held)
+  if app.mode is :asking(question) { return answer(edit app, key, question) }
+  if key == :char('q') { return app.offer_quit() }
+  match app.game.phase {
+    :night => {
+      if step(key) is some((rows, columns)) { return app.move_cursor(rows, columns) }
+      if app.mode is :holding(held) { return press_while_holding(edit app, key, held) }
+      press_at_night(edit app, key)
+    }
+    :morning => if key is :enter | :char(' ') { app.game.weave() }
+    :over(_) => match key {
+      :char('n') => app.restart(game.random_seed())
+      :char('a') => app.restart(app.game.seed)
+      else => {}
+    }
+  }
+}
+
+// Enter isn't an answer, so that holding it down can't lose the game.
+fn answer(edit app: App, key: Key, question: Question) {
+  match key {
+    :char('y') => app.agree(question)
+    :char('n') | :escape => app.mode = :playing
+    else => {}
   }
 }
 
@@ -41,6 +71,7 @@ fn press_at_night(edit app: App, key: Key) {
     :char(' ') => app.lift()
     :char('u') | :backspace => app.undo()
     :char('r') => app.pick_from_basket()
+    :enter => app.offer_sleep()
     else => {}
   }
 }

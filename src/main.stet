@@ -7,15 +7,13 @@ import screen_io { ScreenIo }
 import terminal
 import extra/term_ui as ui
 import ./app { App }
+import ./game
 import ./view
 
 // Unpicked by Night, a patience game of undoing a cloth without being noticed.
 data Options is cli.Cli {
-  seed: u32?,  // play the game with this number, and not a random one
+  seed: game.Seed?,  // play the game with this number, and not a random one
 }
-
-// Random games have numbers below this, which are short enough to pass on to a friend.
-const random_seeds = 1_000_000
 
 // How long the program has to finish after a signal such as SIGTERM.
 const time_to_stop = 5s
@@ -35,7 +33,7 @@ fn run_on_screen(edit app: App) -> ui.Ending {
 
 fn main() -> u8 {
   options = cli.read<Options>("unpicked") catch e { return cli.report(e) }
-  var app = App.new(options.seed else u32(Random.below(random_seeds)))
+  var app = App.new(options.seed else game.random_seed())
   ending = run_on_screen(edit app) catch e {
     return io.report(1, "unpicked: can't use the terminal: {e}")
   }

@@ -7,8 +7,10 @@ import ./hall_view
 import ./ink { Line, alarm, faint, plain, strong }
 import ./keys
 import ./loom_view
+import ./story
 
 const screen_size = (80, 24)
+const panel_column = 39
 const pieces_in_sight = 5
 
 // This runs again after every key or timer, so change the state only inside a handler.
@@ -26,15 +28,37 @@ pub fn show(edit app: App) {
 fn screen(app: App) -> Frame {
   var frame = Frame.new(screen_size)
   shown = app.shown_cloth()
-  frame.put_row(1, 0, [strong("Unpicked by Night")])
-  frame.put_frame(1, 1, loom_view.draw(shown, app.cursor))
-  for row, line in hall_view.lines(app.game, shown) { frame.put_row(39, 1 + row, line) }
-  frame.put_row(1, 20, pile_line(shown, app.cursor))
-  frame.put_row(1, 21, basket_line(app))
-  frame.put_row(65, 21, [faint("Relays left  "), strong("{app.game.night.work.relays_left}")])
-  frame.put_row(1, 22, [alarm(app.notice)])
+  cursor = if app.game.phase is :night { app.cursor } else { none }
+  frame.put_row(1, 0, [strong("Unpicked by Night"), faint("  game {app.game.seed}")])
+  frame.put_row(panel_column, 0, [
+    strong(story.time_of_day(app.game).pad_end(22)),
+    faint("Score "),
+    strong("{app.game.score()}"),
+  ])
+  frame.put_frame(1, 1, loom_view.draw(shown, cursor))
+  for row, line in hall_view.lines(app.game, shown) { frame.put_row(panel_column, 2 + row, line) }
+  for row, line in footer(app, shown) { frame.put_row(1, 20 + row, line) }
+  if message(app) is some(run) {
+    frame.put_row(1, 22, [run, plain(" ".repeat(screen_size.0))])
+  }
+
   frame.put_row(1, 23, hint_line(app))
   frame
+}
+
+// The three rows under the loom.
+fn footer(app: App, shown: Cloth) -> List<Line> {
+  match app.game.phase {
+    :night => [pile_line(shown, app.cursor), basket_line(app), [plain(story.arrivals(app.game))]]
+    :morning => story.morning(app.game)
+    :over(how) => story.ending(app.game, how, app.best_score())
+  }
+}
+
+// A question or a refusal, which takes the place of the footer's last row.
+fn message(app: App) -> Run? {
+  if app.mode is :asking(question) { return alarm(story.question(app.game, question)) }
+  if app.notice.is_empty() { none } else { alarm(app.notice) }
 }
 
 fn piece_run(piece: Piece) -> Run {
@@ -60,7 +84,11 @@ fn basket_line(app: App) -> Line {
   in_hand = if app.mode is :holding(held) { held.slot } else { none }
   end = if in_hand is some(slot) { min(slot + pieces_in_sight, basket.size) } else { basket.size }
   start = max(end - pieces_in_sight, 0)
-  var line: Line = [faint("Basket  ")]
+  var line: Line = [
+    faint("Relays left "),
+    strong("{app.game.night.work.relays_left}"),
+    faint("   Basket  "),
+  ]
   if basket.is_empty() { line.push(faint("empty")) }
   for slot in reverse start..end {
     var run = piece_run(basket[slot])

@@ -64,7 +64,7 @@ test "Space lays the strip where it was shown" {
   var app = sample()
   _ = type_keys(edit app, "  r\ttjjjj")
   shown = app.shown_cloth()
-  expect type_keys(edit app, " ").contains("Relays left  2")
+  expect type_keys(edit app, " ").contains("Relays left 2")
   expect app.game.night.work.cloth == shown and shown.strips.last() == down(:blue, "D5", 4)
 }
 
@@ -89,7 +89,7 @@ fn panel(text: Str) -> Text {
 fn drop_loom(row: [Char]) -> Text {
   var rest = ""
   for column, char in row {
-    if column >= 39 { rest.push_char(char) }
+    if column >= panel_column { rest.push_char(char) }
   }
 
   rest
@@ -112,4 +112,57 @@ test "an outline is drawn as it was and as it is" {
 test "the panel judges a strip in hand before it's laid" {
   expect panel(screen_after(" r")).contains("red in row 4 evening 2 now 1 ✗")
   expect panel(screen_after(" rt")).contains("red in row 4 evening 2 now 2 ✓")
+}
+
+test "a safe night ends at Enter, and Enter again weaves the next day" {
+  morning = screen_after("\r")
+  expect morning.contains("Morning of day 2") and morning.contains("Nobody suspects a thing.")
+  evening = screen_after("\r\r")
+  expect evening.contains("Night 2") and evening.contains("6 of 24 strips")
+  expect evening.contains("Amphinomus has joined the suitors.")
+}
+
+test "a complaint is warned of, and only y accepts it" {
+  warning = screen_after(" \r")
+  expect warning.contains("Antinous and Ctesippus will complain in the morning. Sleep anyway?")
+  expect screen_after(" \r\r\r ") == warning
+  expect screen_after(" \rn") == screen_after(" ")
+}
+
+test "each complaint shows the evening and morning values" {
+  morning = screen_after(" \ry")
+  expect morning.contains("You unpicked 1 strip in the night. Antinous and Ctesippus complained.")
+  expect panel(morning).contains("red in row 4 ● evening 2 morning 3 ✗ objects")
+  expect panel(morning).contains("the color at D6 ● evening blue morning bare ✗ objects")
+  expect panel(morning).contains("2 of 5")
+}
+
+test "the night's keys do nothing in the morning" {
+  expect screen_after(" \ryur\tl") == screen_after(" \ry")
+}
+
+test "discovery ends the game, with its complaints still in sight" {
+  var app = sample(complaints: 3)
+  expect type_keys(edit app, " \r").contains("You will be discovered in the morning.")
+  end = type_keys(edit app, "y")
+  expect end.contains("Discovered!") and end.contains("You held out for 1 day.")
+  expect panel(end).contains("evening 2 morning 3 ✗ objects")
+  expect type_keys(edit app, "\r u") == end
+}
+
+test "completion ends the game, which can be played again" {
+  var app = App.new(7)
+  expect type_keys(edit app, "\r".repeat(20)).contains("The cloth will be finished tomorrow.")
+  end = type_keys(edit app, "y\r")
+  expect end.contains("The cloth is done") and end.contains("You held out for 5 days.")
+  _ = type_keys(edit app, "a")
+  expect app == App { ..App.new(7), earlier_best: 5 }
+}
+
+test "q asks before it abandons a game" {
+  var app = sample()
+  expect type_keys(edit app, "q").contains("Abandon this game") and not app.has_quit
+  expect type_keys(edit app, "n") == screen_after("")
+  _ = type_keys(edit app, "qy")
+  expect app.has_quit
 }

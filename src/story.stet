@@ -1,0 +1,78 @@
+// The words under the loom that tell what has happened, and ask before a costly step.
+import ./app { Question }
+import ./game { Ending, Game }
+import ./ink { Line, alarm, calm, faint, plain, strong }
+import ./suitors { Suitor }
+
+table remark(suitor: Suitor) -> Str {
+  :antinous   => "I can count, my lady, and this row has changed."
+  :eurymachus => "Charming work. But that corner had another shape."
+  :amphinomus => "Forgive me, but this column isn't as I left it."
+  :ctesippus  => "I put my thumb on this very square last night!"
+  :leiodes    => "The gaps are different. That is an ill omen."
+  :agelaus    => "I know what dye costs, and I know how much there was."
+}
+
+// As in "Antinous", "Antinous and Leiodes" or, since a longer list wouldn't fit, "3 suitors".
+fn names(group: [Suitor]) -> Text {
+  if group.size > 2 { return "{group.size} suitors" }
+  group.map(suitor => suitor.title).join(" and ")
+}
+
+fn quote(suitor: Suitor) -> Line { [strong("{suitor.title}: "), plain("“{remark(suitor)}”")] }
+
+pub fn morning(state: Game) -> List<Line> {
+  lost = state.night.work.basket.size
+  loss = if lost == 0 {
+    "The cloth is no shorter."
+  } else {
+    "You unpicked {lost.with_noun("strip", "strips")} in the night."
+  }
+
+  objectors = state.objectors()
+  if objectors.is_empty() {
+    return [[plain("{loss} "), calm("Nobody suspects a thing.")]]
+  }
+
+  [[plain("{loss} "), alarm("{names(objectors)} complained.")]]
+    + objectors.first_items(2).map(quote)
+}
+
+pub fn ending(state: Game, how: Ending, best_score: Int) -> List<Line> {
+  headline = match how {
+    :finished => "The cloth is done, and you must marry."
+    :discovered => "Discovered! {names(state.objectors())} complained, and now they all know."
+  }
+
+  score = state.score().with_noun("day", "days")
+  [
+    [alarm(headline)],
+    [strong("You held out for {score}."), faint("  Best this sitting: {best_score}")],
+  ]
+}
+
+pub fn question(state: Game, asked: Question) -> Text {
+  match asked {
+    :quit => "Abandon this game and quit?"
+    :sleep => match state.fate() {
+      some(:discovered) => "You will be discovered in the morning. Sleep anyway?"
+      some(:finished) => "The cloth will be finished tomorrow. Sleep anyway?"
+      none => "{names(state.objectors())} will complain in the morning. Sleep anyway?"
+    }
+  }
+}
+
+pub fn time_of_day(state: Game) -> Text {
+  match state.phase {
+    :night => "Night {state.day}"
+    :morning | :over(:discovered) => "Morning of day {state.day}"
+    :over(:finished) => "Day {state.day}"
+  }
+}
+
+// Introduces anyone who is here for the first time.
+pub fn arrivals(state: Game) -> Text {
+  if state.day == 1 { return "" }
+  newcomers = Suitor.all.filter(suitor => suitor.arrives == state.day)
+  if newcomers.is_empty() { "" } else { "{names(newcomers)} has joined the suitors." }
+}
