@@ -1,5 +1,5 @@
 // The panel beside the loom: how near the end is, and what each suitor remembers and sees.
-import extra/tui { Run, Style }
+import extra/tui { Color, Run, Style }
 import ./cloth { Cloth, Dye }
 import ./features { Feature, Reading, corner_side }
 import ./game { Game, complaints_to_discover, pace, strips_to_finish }
@@ -7,11 +7,17 @@ import ./ink { Line, alarm, calm, faint, plain, strong }
 import ./loom_view
 import ./suitors { Suitor, Watch }
 
+// With more suitors than this, there's no room for blank rows between them.
+const most_suitors_with_gaps = 4
+
 // `shown` is the cloth on the screen, which may include a strip that's only being tried out.
 pub fn lines(state: Game, shown: Cloth) -> List<Line> {
   var panel = meters(state, shown)
-  panel.push([])
-  for watch in state.watches { panel.append(suitor_lines(state, watch, shown)) }
+  for place, watch in state.watches {
+    if place == 0 or state.watches.size <= most_suitors_with_gaps { panel.push([]) }
+    panel.append(suitor_lines(state, watch, shown))
+  }
+
   panel
 }
 
@@ -59,14 +65,21 @@ fn meter(done: Size, coming: Size, limit: Size, marks: [Str; 3]) -> Text {
 }
 
 // The number that stands for a suitor on the loom.
-pub fn badge(suitor: Suitor) -> Text { "{Int(suitor) + 1}" }
+pub fn badge(suitor: Suitor, is_content: Bool) -> Run {
+  color: Color = if is_content { :cyan } else { :red }
+  Run { text: "{Int(suitor) + 1}", style: Style { color, reverse: true, bold: true } }
+}
 
 fn suitor_lines(state: Game, watch: Watch, shown: Cloth) -> List<Line> {
-  var heading: Line = [faint("{badge(watch.suitor)} "), strong(watch.suitor.title.pad_end(11))]
-  heading.append(describe(watch.feature))
-
   is_night = state.phase is :night
   complaint = state.complaint(watch, shown)
+  var heading: Line = [
+    badge(watch.suitor, complaint is none),
+    strong(" {watch.suitor.title.pad_end(11)}"),
+  ]
+  heading.append(describe(watch.feature))
+  heading.push(alarm(" {"●".repeat(state.suspicion(watch.suitor))}"))
+
   verdict = match (complaint is none, is_night) {
     (true, _) => calm("✓")
     (false, true) => alarm("✗ will see")
@@ -98,8 +111,6 @@ fn suitor_lines(state: Game, watch: Watch, shown: Cloth) -> List<Line> {
     )
   }
 
-  past = state.suspicion(watch.suitor)
-  block[0].push(alarm(" {"●".repeat(past)}"))
   block
 }
 
@@ -108,10 +119,10 @@ fn dye_run(dye: Dye) -> Run { Run { text: dye.name, style: loom_view.ink(dye) } 
 fn describe(feature: Feature) -> Line {
   match feature {
     :dye_in_line(dye, line) => [dye_run(dye), plain(" in {line_name(line)}")]
-    :gaps_in_line(line) => [plain("bare squares in {line_name(line)}")]
+    :gaps_in_line(line) => [plain("gaps in {line_name(line)}")]
     :outline(corner) => [plain("{corner.title} outline")]
     :dye_at(square) => [plain("the color at {square.name()}")]
-    :dye_in_all(dye) => [dye_run(dye), plain(" in the whole cloth")]
+    :dye_in_all(dye) => [dye_run(dye), plain(" all over")]
   }
 }
 

@@ -1,6 +1,7 @@
 // Draws the loom and the cloth on it. Each function takes a frame of the loom's own size.
-import extra/tui { Frame, Style }
+import extra/tui { Frame, Run, Style }
 import ./cloth { Cloth, Dye, Square, Strip, side }
+import ./features { Corner, Feature, Line }
 
 const square_width = 4
 const square_height = 2
@@ -101,4 +102,43 @@ fn draw_box(edit frame: Frame, from: (Int, Int), to: (Int, Int), outline: Outlin
   frame.put(from.0, from.1, "{outline.top.0}{edge}{outline.top.1}", style)
   for y in from.1 + 1..to.1 { frame.put(from.0, y, middle, style) }
   frame.put(from.0, to.1, "{outline.bottom.0}{edge}{outline.bottom.1}", style)
+}
+
+// Puts a suitor's badge beside the part of the cloth that he watches. Each kind of feature has a
+// place of its own, so that two badges for one line don't hide each other.
+pub fn draw_watch(edit frame: Frame, feature: Feature, badge: Run) {
+  (x, y) = match feature {
+    :dye_in_line(_, line) => end_of_line(line, 0)
+    :gaps_in_line(line) => end_of_line(line, 1)
+    :outline(corner) =>
+      (if corner.is_left { left - 1 } else { right }, if corner.is_top { top - 1 } else { bottom })
+    :dye_at(square) => (origin(square).0 + 2, origin(square).1)
+    :dye_in_all(_) => return
+  }
+
+  frame.put_row(x, y, [badge])
+}
+
+fn end_of_line(line: Line, offset: Int) -> (Int, Int) {
+  match line {
+    :row(row) => (right, top + row * square_height + offset)
+    :column(column) => (left + column * square_width + 1 + offset, bottom)
+  }
+}
+
+// Thickens the loom's frame along both sides of a corner.
+pub fn draw_bracket(edit frame: Frame, corner: Corner, style: Style) {
+  for square in corner.squares() {
+    (x, y) = origin(square)
+    frame.put(x, if corner.is_top { top - 1 } else { bottom }, "━".repeat(square_width), style)
+    for row in y..y + square_height {
+      frame.put(if corner.is_left { left - 1 } else { right }, row, "┃", style)
+    }
+  }
+}
+
+// Flags a square whose change gives an outline away.
+pub fn draw_flaw(edit frame: Frame, square: Square, style: Style) {
+  (x, y) = origin(square)
+  frame.put(x + 3, y, "!", style)
 }

@@ -1,8 +1,9 @@
 // Lays out the screen, and passes it the keys.
 import extra/term_ui as ui
-import extra/tui { Frame, Run }
+import extra/tui { Frame, Run, Style }
 import ./app { App }
 import ./cloth { Cloth, Piece, Square }
+import ./game { Game }
 import ./hall_view
 import ./ink { Line, alarm, faint, plain, strong }
 import ./keys
@@ -11,6 +12,7 @@ import ./story
 
 const screen_size = (80, 24)
 const panel_column = 39
+const pile_in_sight = 3
 const pieces_in_sight = 5
 
 // This runs again after every key or timer, so change the state only inside a handler.
@@ -35,7 +37,7 @@ fn screen(app: App) -> Frame {
     faint("Score "),
     strong("{app.game.score()}"),
   ])
-  frame.put_frame(1, 1, loom_view.draw(shown, cursor))
+  frame.put_frame(1, 1, marked_loom(app.game, shown, cursor))
   for row, line in hall_view.lines(app.game, shown) { frame.put_row(panel_column, 2 + row, line) }
   for row, line in footer(app, shown) { frame.put_row(1, 20 + row, line) }
   if message(app) is some(run) {
@@ -43,6 +45,31 @@ fn screen(app: App) -> Frame {
   }
 
   frame.put_row(1, 23, hint_line(app))
+  frame
+}
+
+// The loom, with marks for what the suitors watch. The bracket comes first, as badges may lie on
+// it.
+fn marked_loom(state: Game, shown: Cloth, cursor: Square?) -> Frame {
+  var frame = loom_view.draw(shown, cursor)
+  badges =
+    state.watches.map(watch => hall_view.badge(watch.suitor, state.complaint(watch, shown) is none))
+  for place, watch in state.watches {
+    :outline(corner) = watch.feature else continue
+    style = badges[place].style
+    loom_view.draw_bracket(edit frame, corner, Style { color: style.color })
+    for square in corner.squares() {
+      was_bare = state.night.evening.dye_at(square) is none
+      if was_bare != (shown.dye_at(square) is none) {
+        loom_view.draw_flaw(edit frame, square, style)
+      }
+    }
+  }
+
+  for place, watch in state.watches {
+    loom_view.draw_watch(edit frame, watch.feature, badges[place])
+  }
+
   frame
 }
 
@@ -65,16 +92,17 @@ fn piece_run(piece: Piece) -> Run {
   Run { text: "{piece.dye.name} {piece.length}", style: loom_view.ink(piece.dye) }
 }
 
-// Lists every strip at a square from the top down, since some may be wholly hidden.
+// Lists the strips at a square from the top down, since some may be wholly hidden.
 fn pile_line(woven: Cloth, square: Square) -> Line {
   var line: Line = [faint("At {square.name()}   ")]
   pile = woven.strips.filter(strip => strip.covers(square)).reversed()
   if pile.is_empty() { line.push(faint("bare")) }
-  for depth, strip in pile {
+  for depth, strip in pile.first_items(pile_in_sight) {
     if depth > 0 { line.push(faint(" over ")) }
     line.extend([piece_run(strip.piece), faint(" {strip.start.name()}-{strip.end().name()}")])
   }
 
+  if pile.size > pile_in_sight { line.push(faint(" over {pile.size - pile_in_sight} more")) }
   line
 }
 

@@ -166,3 +166,16 @@ test "q asks before it abandons a game" {
   _ = type_keys(edit app, "qy")
   expect app.has_quit
 }
+
+test "the loom marks what's watched, and the squares that spoil an outline" {
+  before = screen_after("")
+  expect before.lines()[9].contains(" ·   ·   ·  1")
+  expect before.contains("║B4║")
+  expect before.contains("2━━━━━━━━━━━━──") and not before.contains("!")
+  expect screen_after("\t ").contains("8 ┃ · ! · ! ·  ")
+}
+
+test "a deep pile says how much more there is" {
+  var app = App { game: staged(List.filled(12, across(:yellow, "C4", 2)), []) }
+  expect type_keys(edit app, "").contains("yellow 2 C4-D4 over 9 more")
+}
