@@ -15,6 +15,7 @@ pub data App {
   cursor: Square = Square { row: 3, column: 3 },
   // Why the last key did nothing.
   notice: Text = "",
+  is_reading_help: Bool = false,
   earlier_best: Int = 0,
   has_quit: Bool = false,
 }

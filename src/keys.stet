@@ -5,6 +5,7 @@ import ./game
 
 // Keys, each with what it does.
 pub fn hints(app: App) -> List<(Str, Str)> {
+  if app.is_reading_help { return [("Any key", "play")] }
   match (app.mode, app.game.phase) {
     (:asking(_), _) => [("y", "yes"), ("n", "no")]
     (:holding(_), _) => [
@@ -21,6 +22,7 @@ pub fn hints(app: App) -> List<(Str, Str)> {
       ("r", "relay"),
       ("u", "undo"),
       ("Enter", "sleep"),
+      ("?", "help"),
       ("q", "quit"),
     ]
     (:playing, :morning) => [("Enter", "weave"), ("q", "quit")]
@@ -39,6 +41,11 @@ table step(key: Key) -> (Int, Int)? {
 
 pub fn press(edit app: App, key: Key) {
   app.notice.clear()
+  if app.is_reading_help or key == :char('?') {
+    app.is_reading_help = not app.is_reading_help
+    if key != :char('q') { return }
+  }
+
   if app.mode is :asking(question) { return answer(edit app, key, question) }
   if key == :char('q') { return app.offer_quit() }
   match app.game.phase {

@@ -5,6 +5,7 @@ import ./app { App }
 import ./cloth { Cloth, Piece, Square }
 import ./game { Game }
 import ./hall_view
+import ./help_view
 import ./ink { Line, alarm, faint, plain, strong }
 import ./keys
 import ./loom_view
@@ -17,18 +18,41 @@ const pieces_in_sight = 5
 
 // This runs again after every key or timer, so change the state only inside a handler.
 pub fn show(edit app: App) {
-  ui.intercept_keys(event => {
-    :key(key, :plain) = event else return false
-    keys.press(edit app, key)
-    if app.has_quit { ui.quit() }
-    true
-  })
+  ui.with_size((columns, rows) => {
+    if columns < screen_size.0 or rows < screen_size.1 { return ask_for_room(columns, rows) }
+    ui.intercept_keys(event => {
+      :key(key, :plain) = event else return false
+      keys.press(edit app, key)
+      if app.has_quit { ui.quit() }
+      true
+    })
 
-  ui.canvas((edit frame) => frame.put_frame(0, 0, screen(app)))
+    (left, top) = ((columns - screen_size.0) / 2, (rows - screen_size.1) / 2)
+    ui.canvas((edit frame) => frame.put_frame(left, top, screen(app)))
+  })
+}
+
+// The game waits, so that no move is made unseen.
+fn ask_for_room(columns: Size, rows: Size) {
+  ui.text(
+    "The game needs a terminal of {screen_size.0} by {screen_size.1}, and this one is {columns} by {rows}."
+  )
+  ui.text("Enlarge it, or press Ctrl-C to quit.")
 }
 
 fn screen(app: App) -> Frame {
   var frame = Frame.new(screen_size)
+  if app.is_reading_help {
+    for row, line in help_view.lines() { frame.put_row(1, row, line) }
+  } else {
+    draw_game(edit frame, app)
+  }
+
+  frame.put_row(1, 23, hint_line(app))
+  frame
+}
+
+fn draw_game(edit frame: Frame, app: App) {
   shown = app.shown_cloth()
   cursor = if app.game.phase is :night { app.cursor } else { none }
   frame.put_row(1, 0, [strong("Unpicked by Night"), faint("  game {app.game.seed}")])
@@ -43,9 +67,6 @@ fn screen(app: App) -> Frame {
   if message(app) is some(run) {
     frame.put_row(1, 22, [run, plain(" ".repeat(screen_size.0))])
   }
-
-  frame.put_row(1, 23, hint_line(app))
-  frame
 }
 
 // The loom, with marks for what the suitors watch. The bracket comes first, as badges may lie on

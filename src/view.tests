@@ -1,4 +1,5 @@
 // A Session runs the view with no terminal.
+import extra/tui
 import ./game { staged }
 import ./suitors { Watch }
 import ./samples { across, at, down }
@@ -178,4 +179,22 @@ test "the loom marks what's watched, and the squares that spoil an outline" {
 test "a deep pile says how much more there is" {
   var app = App { game: staged(List.filled(12, across(:yellow, "C4", 2)), []) }
   expect type_keys(edit app, "").contains("yellow 2 C4-D4 over 9 more")
+}
+
+test "? shows the rules, and the key that closes them does nothing else" {
+  expect screen_after("?").contains("You must marry")
+  expect screen_after("? ") == screen_after("")
+  expect screen_after(" r??") == screen_after(" r")
+  expect help_view.lines().all(line => tui.row_width(line) < screen_size.0)
+}
+
+test "the game waits while the terminal is too small, and is centered in a large one" {
+  var app = sample(), session = ui.Session.new(each((79, 24), (80, 23)))
+  session.send_keys(" ")
+  small = session.render((edit provider) => with ui.View = edit provider { show(edit app) })
+  expect small.text().contains("needs a terminal of 80 by 24") and app == sample()
+
+  session.resize((100, 30))
+  large = session.render((edit provider) => with ui.View = edit provider { show(edit app) })
+  expect large.text().lines()[3].starts_with("{" ".repeat(11)}Unpicked")
 }
