@@ -1,12 +1,15 @@
 // The state of the interface, and what the player can do to it.
-import ./cloth { Cloth, Direction, Square, side }
+import ./cloth { Cloth, Direction, Square, Strip, side }
 import ./game { Game, Seed }
 
 // A piece that's being tried out on the loom. It stays in the basket, at `slot`, until it's laid.
 pub data Held { slot: Size, direction: Direction }
 
+// The day's work as it's watched: the evening's strips, and how many are on the screen so far.
+pub data Weaving { strips: List<Strip>, laid: Size } where laid <= strips.size
+
 // What the keys are doing just now.
-pub type Mode = playing | holding(Held) | asking(Question)
+pub type Mode = playing | holding(Held) | asking(Question) | weaving(Weaving)
 pub type Question = sleep | quit
 
 pub data App {
@@ -22,11 +25,15 @@ pub data App {
 
 pub fn App.new(seed: Seed) -> App { App { game: Game.new(seed) } }
 
-// The cloth as it would be if the piece in hand were laid.
+// The cloth with the piece in hand, or with as much of the day's weaving as has been watched.
 pub fn App.shown_cloth(self) -> Cloth {
   var shown = @game.night.work.cloth
   if @mode is :holding(held) {
     shown.lay(@game.night.work.basket[held.slot].placed(@cursor, held.direction))
+  }
+
+  if @mode is :weaving(weaving) {
+    for strip in weaving.strips[shown.strips.size..weaving.laid] { shown.lay(strip) }
   }
 
   shown
@@ -107,4 +114,22 @@ pub fn App.best_score(self) -> Int { max(@earlier_best, @game.score()) }
 
 pub fn App.restart(edit self, seed: Seed) {
   self = App { game: Game.new(seed), earlier_best: @best_score() }
+}
+
+// The weaving is settled by the seed, so a copy of the game says what there is to watch.
+pub fn App.start_weaving(edit self) {
+  var evening = copy @game
+  evening.weave()
+  strips = evening.night.evening.strips
+  @mode = :weaving(Weaving { strips, laid: @game.night.work.cloth.strips.size })
+}
+
+pub fn App.show_next_strip(edit self, weaving: Weaving) {
+  if weaving.laid == weaving.strips.size { return @finish_weaving() }
+  @mode = :weaving(Weaving { ..weaving, laid: weaving.laid + 1 })
+}
+
+pub fn App.finish_weaving(edit self) {
+  @mode = :playing
+  @game.weave()
 }

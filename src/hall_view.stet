@@ -23,19 +23,27 @@ pub fn lines(state: Game, shown: Cloth) -> List<Line> {
 
 // Each meter shows in a lighter shade what's still to come before the next evening.
 fn meters(state: Game, shown: Cloth) -> List<Line> {
-  woven = shown.strips.size
   (due, when) = match state.phase {
     :night => (pace(state.day + 1), "tomorrow")
     :morning => (pace(state.day), "today")
     :over(_) => (0, "")
   }
 
+  cloth_meter(shown.strips.size, due, when) + [suspicion_meter(state, shown)]
+}
+
+pub fn cloth_meter(woven: Size, due: Size, when: Str) -> List<Line> {
   var count: Line = [plain("           {woven} of {strips_to_finish} strips")]
   if due > 0 {
     forecast = ", +{due} {when}"
     count.push(if woven + due >= strips_to_finish { alarm(forecast) } else { faint(forecast) })
   }
 
+  bar = meter(woven, due, strips_to_finish, ["█", "▒", "·"])
+  [[strong("Cloth      "), Run { text: bar, style: loom_view.wood }], count]
+}
+
+fn suspicion_meter(state: Game, shown: Cloth) -> Line {
   made = state.complainers.size
   coming = if state.phase is :night {
     state.watches.count(watch => state.complaint(watch, shown) is not none)
@@ -49,8 +57,7 @@ fn meters(state: Game, shown: Cloth) -> List<Line> {
     plain(" {made} of {complaints_to_discover}"),
   ]
   if coming > 0 { suspicion.push(alarm(", +{coming} at dawn")) }
-  bar = meter(woven, due, strips_to_finish, ["█", "▒", "·"])
-  [[strong("Cloth      "), Run { text: bar, style: loom_view.wood }], count, suspicion]
+  suspicion
 }
 
 fn meter(done: Size, coming: Size, limit: Size, marks: [Str; 3]) -> Text {

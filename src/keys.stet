@@ -7,6 +7,7 @@ import ./game
 pub fn hints(app: App) -> List<(Str, Str)> {
   if app.is_reading_help { return [("Any key", "play")] }
   match (app.mode, app.game.phase) {
+    (:weaving(_), _) => [("Any key", "skip")]
     (:asking(_), _) => [("y", "yes"), ("n", "no")]
     (:holding(_), _) => [
       ("←↑↓→", "move"),
@@ -41,6 +42,11 @@ table step(key: Key) -> (Int, Int)? {
 
 pub fn press(edit app: App, key: Key) {
   app.notice.clear()
+  if app.mode is :weaving(_) {
+    app.finish_weaving()
+    if key != :char('q') { return }
+  }
+
   if app.is_reading_help or key == :char('?') {
     app.is_reading_help = not app.is_reading_help
     if key != :char('q') { return }
@@ -54,7 +60,7 @@ pub fn press(edit app: App, key: Key) {
       if app.mode is :holding(held) { return press_while_holding(edit app, key, held) }
       press_at_night(edit app, key)
     }
-    :morning => if key is :enter | :char(' ') { app.game.weave() }
+    :morning => if key is :enter | :char(' ') { app.start_weaving() }
     :over(_) => match key {
       :char('n') => app.restart(game.random_seed())
       :char('a') => app.restart(app.game.seed)

@@ -1,7 +1,7 @@
 // Lays out the screen, and passes it the keys.
 import extra/term_ui as ui
 import extra/tui { Frame, Run, Style }
-import ./app { App }
+import ./app { App, Weaving }
 import ./cloth { Cloth, Piece, Square }
 import ./game { Game }
 import ./hall_view
@@ -12,6 +12,7 @@ import ./loom_view
 import ./story
 
 const screen_size = (80, 24)
+const time_per_strip = 300ms
 const panel_column = 39
 const pile_in_sight = 3
 const pieces_in_sight = 5
@@ -26,6 +27,10 @@ pub fn show(edit app: App) {
       if app.has_quit { ui.quit() }
       true
     })
+
+    if app.mode is :weaving(weaving) and ui.every("shuttle", time_per_strip) {
+      app.show_next_strip(weaving)
+    }
 
     (left, top) = ((columns - screen_size.0) / 2, (rows - screen_size.1) / 2)
     ui.canvas((edit frame) => frame.put_frame(left, top, screen(app)))
@@ -44,6 +49,8 @@ fn screen(app: App) -> Frame {
   var frame = Frame.new(screen_size)
   if app.is_reading_help {
     for row, line in help_view.lines() { frame.put_row(1, row, line) }
+  } else if app.mode is :weaving(weaving) {
+    draw_day(edit frame, app, weaving)
   } else {
     draw_game(edit frame, app)
   }
@@ -52,15 +59,24 @@ fn screen(app: App) -> Frame {
   frame
 }
 
+fn draw_title(edit frame: Frame, state: Game, time_of_day: Str) {
+  frame.put_row(1, 0, [strong("Unpicked by Night"), faint("  game {state.seed}")])
+  score = [faint("Score "), strong("{state.score()}")]
+  frame.put_row(panel_column, 0, [strong(time_of_day.pad_end(22))] + score)
+}
+
+fn draw_day(edit frame: Frame, app: App, weaving: Weaving) {
+  draw_title(edit frame, app.game, "Day {app.game.day}")
+  frame.put_frame(1, 1, loom_view.draw(app.shown_cloth(), none))
+  meter = hall_view.cloth_meter(weaving.laid, weaving.strips.size - weaving.laid, "today")
+  for row, line in meter { frame.put_row(panel_column, 2 + row, line) }
+  frame.put_row(1, 20, [plain("You weave, with the whole hall watching.")])
+}
+
 fn draw_game(edit frame: Frame, app: App) {
   shown = app.shown_cloth()
   cursor = if app.game.phase is :night { app.cursor } else { none }
-  frame.put_row(1, 0, [strong("Unpicked by Night"), faint("  game {app.game.seed}")])
-  frame.put_row(panel_column, 0, [
-    strong(story.time_of_day(app.game).pad_end(22)),
-    faint("Score "),
-    strong("{app.game.score()}"),
-  ])
+  draw_title(edit frame, app.game, story.time_of_day(app.game))
   frame.put_frame(1, 1, marked_loom(app.game, shown, cursor))
   for row, line in hall_view.lines(app.game, shown) { frame.put_row(panel_column, 2 + row, line) }
   for row, line in footer(app, shown) { frame.put_row(1, 20 + row, line) }

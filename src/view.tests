@@ -118,7 +118,7 @@ test "the panel judges a strip in hand before it's laid" {
 test "a safe night ends at Enter, and Enter again weaves the next day" {
   morning = screen_after("\r")
   expect morning.contains("Morning of day 2") and morning.contains("Nobody suspects a thing.")
-  evening = screen_after("\r\r")
+  evening = screen_after("\r\r ")
   expect evening.contains("Night 2") and evening.contains("6 of 24 strips")
   expect evening.contains("Amphinomus has joined the suitors.")
 }
@@ -154,7 +154,7 @@ test "discovery ends the game, with its complaints still in sight" {
 test "completion ends the game, which can be played again" {
   var app = App.new(7)
   expect type_keys(edit app, "\r".repeat(20)).contains("The cloth will be finished tomorrow.")
-  end = type_keys(edit app, "y\r")
+  end = type_keys(edit app, "y\r ")
   expect end.contains("The cloth is done") and end.contains("You held out for 5 days.")
   _ = type_keys(edit app, "a")
   expect app == App { ..App.new(7), earlier_best: 5 }
@@ -197,4 +197,17 @@ test "the game waits while the terminal is too small, and is centered in a large
   session.resize((100, 30))
   large = session.render((edit provider) => with ui.View = edit provider { show(edit app) })
   expect large.text().lines()[3].starts_with("{" ".repeat(11)}Unpicked")
+}
+
+test "the day's strips appear one by one, and end as they do when skipped" {
+  var app = sample(), session = ui.Session.new(screen_size)
+  session.send_keys("\r\r")
+  for strips in 3..=6 {
+    frame = session.render((edit provider) => with ui.View = edit provider { show(edit app) })
+    expect frame.text().contains("Day 2") and frame.text().contains(" {strips} of 24 strips")
+    session.advance(time_per_strip)
+  }
+
+  frame = session.render((edit provider) => with ui.View = edit provider { show(edit app) })
+  expect frame.text() == screen_after("\r\r ")
 }
