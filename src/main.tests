@@ -18,6 +18,13 @@ test "q quits, and the terminal is put back" {
   expect Stdout.out.contains("Unpicked by Night")
 }
 
+test "--seed chooses the game" with Env = FakeEnv { arguments: ["--seed", "4294967295"] } {
+  run_as_written()
+  Stdin.after(1s, " ")
+  Stdin.after(2s, "qy")
+  expect main() == 0 and Stdout.out.contains("4294967295")
+}
+
 test "Ctrl-C isn't a success" {
   run_as_written()
   Stdin.after(1s, "\x03")

@@ -211,3 +211,21 @@ test "the day's strips appear one by one, and end as they do when skipped" {
   frame = session.render((edit provider) => with ui.View = edit provider { show(edit app) })
   expect frame.text() == screen_after("\r\r ")
 }
+
+test "the fullest panel fits on the screen" {
+  watches = [
+    Watch { suitor: :antinous, feature: :dye_in_line(:yellow, :row(3)) },
+    Watch { suitor: :eurymachus, feature: :outline(:bottom_right) },
+    Watch { suitor: :amphinomus, feature: :dye_in_line(:yellow, :column(3)) },
+    Watch { suitor: :ctesippus, feature: :dye_at(at("D4")) },
+    Watch { suitor: :leiodes, feature: :gaps_in_line(:column(3)) },
+    Watch { suitor: :agelaus, feature: :dye_in_all(:yellow) },
+  ]
+  var app = App { game: staged([across(:red, "F8", 3), across(:yellow, "D4", 5)], watches, 4) }
+  for typed in [" \t ", "\r", "y"] {
+    text = type_keys(edit app, typed)
+    lines = hall_view.lines(app.game, app.shown_cloth())
+    expect lines.size <= 18 and lines.all(line => panel_column + tui.row_width(line) <= 80)
+    expect text.count("✗") == 6 and panel(text).contains("yellow all over")
+  }
+}

@@ -1,6 +1,6 @@
 // Types into the built program, PROGRAM, on a terminal of its own, and checks what it draws.
 //
-// Keep this to starting, a key or two and quitting. Test whole screens with a ui.Session.
+// It plays a whole game in which the weaver only sleeps, which lasts five days whatever the seed.
 import exec
 import net
 import settings
@@ -25,14 +25,20 @@ fn main() {
     input_permit: exec.any_input(),
   }
 
-  // To pass arguments, write "{program} ARG" in place of `program`.
   :started(child) = exec.start(program, options) else panic("it didn't start")
   terminal = Exec.stream(child, :input) else panic("it has no terminal")
   var screen = tui.Pane.new(80, 24, 0)
   wait_for(terminal, edit screen, "You must marry")
   terminal.add(" ".bytes)
   wait_for(terminal, edit screen, "Night 1")
-  terminal.add("qy".bytes)
+  for night in 1..=4 {
+    terminal.add("\r\r".bytes)
+    wait_for(terminal, edit screen, "Night {night + 1}")
+  }
+
+  terminal.add("\ry\r".bytes)
+  wait_for(terminal, edit screen, "You held out for 5 days.")
+  terminal.add("q".bytes)
 
   // Read to the end, since it can't end while the terminal's buffer is full.
   while tasks.limit_waits(10s, () => terminal.next()) is not none {}
