@@ -93,8 +93,14 @@ fn suitor_lines(state: Game, watch: Watch, shown: Cloth) -> List<Line> {
     (false, false) => alarm("✗ objects")
   }
 
-  before = reading_rows(watch.feature.read(state.night.evening))
-  after = reading_rows(watch.feature.read(shown))
+  (before, after) = match complaint {
+    some(made) => (reading_rows(made.evening), reading_rows(made.morning))
+    none => {
+      unchanged = reading_rows(watch.feature.read(shown))
+      (unchanged, unchanged)
+    }
+  }
+
   var block: List<Line> = [heading]
   for row in 0..before.size {
     block.push(
