@@ -42,6 +42,11 @@ pub fn Strip.end(self) -> Square {
 }
 
 pub fn Strip.covers(self, square: Square) -> Bool {
+  claim result == match @direction {
+    :across => square.row == @start.row and 0 <= square.column - @start.column < @piece.length
+    :down => square.column == @start.column and 0 <= square.row - @start.row < @piece.length
+  }
+
   @start.row <= square.row <= @end().row and @start.column <= square.column <= @end().column
 }
 
@@ -101,12 +106,26 @@ pub fn Cloth.lift(edit self, index: Size) -> Strip? {
     none => @strips == before
   }
 
+  // Nothing is pulled out from under another strip: a lifted one showed at every square.
+  claim if result is some(lifted) {
+    every square: Square {
+      if lifted.covers(square) { (old self).top_at(square) == index }
+    }
+  }
+
   if not @is_free(index) { return none }
   @strips.remove(index)
 }
 
 // The position in `strips` of the strip that shows at this square.
 pub fn Cloth.top_at(self, square: Square) -> Size? {
+  claim match result {
+    some(top) => top < @strips.size
+      and @strips[top].covers(square)
+      and every later in top + 1..@strips.size { not @strips[later].covers(square) }
+    none => every strip in @strips { not strip.covers(square) }
+  }
+
   @strips.find_last_where(strip => strip.covers(square))
 }
 

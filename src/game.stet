@@ -74,20 +74,32 @@ pub fn Game.fate(self) -> Ending? {
   if @night.work.cloth.strips.size + pace(@day + 1) >= strips_to_finish { :finished } else { none }
 }
 
+// A move at night leaves the score, the suitors and what they remember as they were.
+spec fn Game.differs_only_in_work(self, before: Game) -> Bool {
+  @day == before.day
+    and @phase == before.phase
+    and @complainers == before.complainers
+    and @watches == before.watches
+    and @night.evening == before.night.evening
+}
+
 pub fn Game.lift(edit self, square: Square) {
   require @phase is :night
+  claim @differs_only_in_work(old self)
 
   @night.lift(square)
 }
 
 pub fn Game.relay(edit self, slot: Size, start: Square, direction: Direction) {
   require @phase is :night
+  claim @differs_only_in_work(old self)
 
   @night.relay(slot, start, direction)
 }
 
 pub fn Game.undo(edit self) {
   require @phase is :night
+  claim @differs_only_in_work(old self)
 
   @night.undo()
 }
@@ -109,6 +121,10 @@ pub fn Game.sleep(edit self) {
   claim if @night.work.cloth == @night.evening { @complainers == old @complainers }
   claim @night == old @night and @watches == old @watches
   claim @score() == (old self).score() + 1 and @phase is not :night
+
+  // The night's forecast comes true.
+  claim @complainers == old @complainers + (old self).objectors()
+  claim (@phase == :over(:discovered)) == ((old self).fate() == :discovered)
 
   @complainers.append(@objectors())
   @day += 1
