@@ -21,3 +21,19 @@ SPEC.md is a short brief, so these were decided here. Each is easy to change.
 6. The day only adds strips over the ones that I left.
 7. The game ends when the cloth is done or I'm discovered, and not before. My score is the number
    of days before that.
+
+## Other rules that a player would notice
+- The loom is 8 by 8. A strip is 2 to 5 squares long, in one of four colors.
+- Any newer strip that shares a square with an older one pins it, even if they run the same way.
+- The first day weaves 10 strips. Days 2 to 5 weave 3, and every sixth day raises that by one.
+- Antinous (a color in a row) and Eurymachus (a corner's outline) come on day 1, Amphinomus (a
+  color in a column) on day 2, Ctesippus (one square) on day 4, Leiodes (the gaps in a row or a
+  column) on day 7, and Agelaus (a color all over) on day 11.
+- Each evening a suitor picks a new feature, near a strip that was woven that day.
+- A complaint is never forgotten. The inspection comes before the weaving, so if both ends would
+  come on one day, it's discovery.
+- There's no limit on lifting. A relaid strip may be lifted again, but only undo gives a relay back.
+  Undo reaches back to the evening, and no further.
+- Sleeping asks first if it would bring a complaint or the end. Only `y` agrees.
+- The same seed and the same moves make the same game. The best score lasts until the program ends.
+- In a terminal that's too small, the game ignores keys and waits. Ctrl-C quits at any time.
