@@ -24,6 +24,12 @@ pub type Cloth { pub readonly strips: List<Strip> = [] }
 
 // Places a piece with its first end at `start`, or as near as the loom's edge allows.
 pub fn Piece.placed(self, start: Square, direction: Direction) -> Strip {
+  claim result.piece == self and result.direction == direction and result.covers(start)
+  claim result.start == start or match direction {
+    :across => result.end().column == side - 1
+    :down => result.end().row == side - 1
+  }
+
   last_start = side - @length
   fitted = match direction {
     :across => Square { row: start.row, column: min(start.column, last_start) }

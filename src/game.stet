@@ -74,9 +74,10 @@ pub fn Game.fate(self) -> Ending? {
   if @night.work.cloth.strips.size + pace(@day + 1) >= strips_to_finish { :finished } else { none }
 }
 
-// A move at night leaves the score, the suitors and what they remember as they were.
+// A move at night leaves the seed, the score, the suitors and their memories as they were.
 spec fn Game.differs_only_in_work(self, before: Game) -> Bool {
-  @day == before.day
+  @seed == before.seed
+    and @day == before.day
     and @phase == before.phase
     and @complainers == before.complainers
     and @watches == before.watches
@@ -85,6 +86,10 @@ spec fn Game.differs_only_in_work(self, before: Game) -> Bool {
 
 pub fn Game.lift(edit self, square: Square) {
   require @phase is :night
+  spec before = old @night.work
+  claim succeeds == before.can_lift(square)
+  claim if succeeds { @night.work.follows_lift(before, square) }
+  claim if succeeds { @night.past == old @night.past + [before] } else { self == old self }
   claim @differs_only_in_work(old self)
 
   @night.lift(square)
@@ -92,6 +97,10 @@ pub fn Game.lift(edit self, square: Square) {
 
 pub fn Game.relay(edit self, slot: Size, start: Square, direction: Direction) {
   require @phase is :night
+  spec before = old @night.work
+  claim succeeds == (before.relays_left > 0)
+  claim if succeeds { @night.work.follows_relay(before, slot, start, direction) }
+  claim if succeeds { @night.past == old @night.past + [before] } else { self == old self }
   claim @differs_only_in_work(old self)
 
   @night.relay(slot, start, direction)
@@ -99,6 +108,8 @@ pub fn Game.relay(edit self, slot: Size, start: Square, direction: Direction) {
 
 pub fn Game.undo(edit self) {
   require @phase is :night
+  claim succeeds == not (old @night.past).is_empty()
+  claim if succeeds { @night.past + [@night.work] == old @night.past } else { self == old self }
   claim @differs_only_in_work(old self)
 
   @night.undo()

@@ -20,7 +20,7 @@ pub type Night {
   pub readonly evening: Cloth,
   pub readonly work: Work,
   // How things stood before each move, for undo.
-  past: List<Work>,
+  pub readonly past: List<Work>,
 }
   // No strip appears, vanishes or changes in the night.
   claim accounts_for(@work, @evening)
@@ -38,6 +38,33 @@ spec fn count_on(woven: Cloth, piece: Piece) -> Int {
   woven.strips.count(strip => strip.piece == piece)
 }
 
+// Whether a strip shows at this square, with no other across it.
+pub spec fn Work.can_lift(self, square: Square) -> Bool {
+  @cloth.top_at(square) is some(top) and @cloth.is_free(top)
+}
+
+// Whether the strip that showed at this square has gone to the basket, and nothing else has moved.
+pub spec fn Work.follows_lift(self, before: Work, square: Square) -> Bool {
+  top = before.cloth.top_at(square) else return false
+  @cloth.strips == before.cloth.strips[..top] + before.cloth.strips[top + 1..]
+    and @basket == before.basket + [before.cloth.strips[top].piece]
+    and @relays_left == before.relays_left
+}
+
+// Whether the piece at `slot` has left the basket to lie on top, at the cost of one relay.
+pub spec fn Work.follows_relay(
+  self,
+  before: Work,
+  slot: Size,
+  start: Square,
+  direction: Direction,
+) -> Bool {
+  slot < before.basket.size
+    and @cloth.strips == before.cloth.strips + [before.basket[slot].placed(start, direction)]
+    and @basket == before.basket[..slot] + before.basket[slot + 1..]
+    and @relays_left == before.relays_left - 1
+}
+
 pub fn Night.new(evening: Cloth) -> Night {
   claim result.evening == evening and result.work.cloth == evening and result.past.is_empty()
   claim result.work.relays_left == relays_per_night
@@ -49,13 +76,10 @@ pub fn Night.new(evening: Cloth) -> Night {
 // Moves the strip that shows at this square into the basket.
 pub fn Night.lift(edit self, square: Square) {
   spec before = old @work
-  claim succeeds == (before.cloth.top_at(square) is some(index) and before.cloth.is_free(index))
-  claim if succeeds and before.cloth.top_at(square) is some(index) {
-    @work.cloth.strips == before.cloth.strips[..index] + before.cloth.strips[index + 1..]
-  }
-
+  claim succeeds == before.can_lift(square)
+  claim if succeeds { @work.follows_lift(before, square) }
   claim if succeeds { @past == old @past + [before] } else { self == old self }
-  claim @evening == old @evening and @work.relays_left == before.relays_left
+  claim @evening == old @evening
 
   var next = @work
   top = next.cloth.top_at(square) else fail Refusal.bare_square
@@ -75,11 +99,7 @@ pub fn Night.relay(edit self, slot: Size, start: Square, direction: Direction) {
   require slot < @work.basket.size
   spec before = old @work
   claim succeeds == (before.relays_left > 0)
-  claim if succeeds {
-    @work.cloth.strips == before.cloth.strips + [before.basket[slot].placed(start, direction)]
-      and @work.relays_left == before.relays_left - 1
-  }
-
+  claim if succeeds { @work.follows_relay(before, slot, start, direction) }
   claim if succeeds { @past == old @past + [before] } else { self == old self }
   claim @evening == old @evening
 
