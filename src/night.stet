@@ -26,6 +26,13 @@ pub type Night {
   claim accounts_for(@work, @evening)
   claim every earlier in @past { accounts_for(earlier, @evening) }
 
+  // Each strip that lies where it didn't in the evening has cost a relay.
+  claim has_paid_for_relays(@work, @evening)
+  claim every earlier in @past { has_paid_for_relays(earlier, @evening) }
+
+  // Undo reaches back to the evening, and no further.
+  claim (@past.first() else @work).is_untouched(@evening)
+
 // Whether the loom and the basket together hold just the evening's pieces.
 spec fn accounts_for(work: Work, evening: Cloth) -> Bool {
   work.cloth.strips.size + work.basket.size == evening.strips.size and every piece: Piece {
@@ -36,6 +43,16 @@ spec fn accounts_for(work: Work, evening: Cloth) -> Bool {
 
 spec fn count_on(woven: Cloth, piece: Piece) -> Int {
   woven.strips.count(strip => strip.piece == piece)
+}
+
+spec fn has_paid_for_relays(work: Work, evening: Cloth) -> Bool {
+  work.cloth.strips.count(strip => not evening.strips.has(strip)) + work.relays_left
+    <= relays_per_night
+}
+
+// Whether this is how a night starts: the evening's cloth, an empty basket and every relay.
+pub spec fn Work.is_untouched(self, evening: Cloth) -> Bool {
+  @cloth == evening and @basket.is_empty() and @relays_left == relays_per_night
 }
 
 // Whether a strip shows at this square, with no other across it.
@@ -66,8 +83,7 @@ pub spec fn Work.follows_relay(
 }
 
 pub fn Night.new(evening: Cloth) -> Night {
-  claim result.evening == evening and result.work.cloth == evening and result.past.is_empty()
-  claim result.work.relays_left == relays_per_night
+  claim result.evening == evening and result.work.is_untouched(evening) and result.past.is_empty()
 
   work = Work { cloth: evening, basket: [], relays_left: relays_per_night }
   Night { evening, work, past: [] }
