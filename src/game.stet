@@ -31,11 +31,25 @@ pub type Game {
   claim (@phase == :over(:finished)) == (@night.evening.strips.size >= strips_to_finish)
   claim (@phase == :over(:discovered)) == (@complainers.size >= complaints_to_discover)
 
+  // Nobody watches two features, so nobody can complain twice of one night.
+  claim every suitor: Suitor { @watches.count(watch => watch.suitor == suitor) <= 1 }
+
 // How many strips are woven on a day after the first. The pace keeps rising, so every game ends.
 pub fn pace(day: Day) -> Size { 3 + day / 6 }
 
+// A night starts with three relays, an empty basket and nothing to undo. Each suitor who has
+// arrived has memorized one feature.
+spec fn Game.is_at_dusk(self) -> Bool {
+  @phase is :night
+    and @night.work.is_untouched(@night.evening)
+    and @night.work.relays_left == 3
+    and @night.past.is_empty()
+    and suitors.is_one_for_each_guest(@watches, @day)
+}
+
 pub fn Game.new(seed: Seed) -> Game {
-  claim result.phase is :night and result.score() == 0 and result.complainers.is_empty()
+  claim result.is_at_dusk() and result.night.evening.strips.size == strips_on_first_day
+  claim result.seed == seed and result.score() == 0 and result.complainers.is_empty()
 
   var woven = Cloth.new(), rng = random.stream(seed, 1)
   weaving.weave(edit woven, strips_on_first_day, edit rng)
@@ -130,7 +144,8 @@ pub fn Game.sleep(edit self) {
 
   // Nobody suspects a weaver who left the cloth as it was.
   claim if @night.work.cloth == @night.evening { @complainers == old @complainers }
-  claim @night == old @night and @watches == old @watches
+  claim every suitor: Suitor { @suspicion(suitor) <= (old self).suspicion(suitor) + 1 }
+  claim @night == old @night and @watches == old @watches and @seed == old @seed
   claim @score() == (old self).score() + 1 and @phase is not :night
 
   // The night's forecast comes true.
@@ -148,7 +163,8 @@ pub fn Game.weave(edit self) {
   spec left = old @night.work.cloth.strips
   claim @night.evening.strips.size == min(left.size + pace(@day), strips_to_finish)
   claim @night.evening.strips[..left.size] == left and @night.work.cloth == @night.evening
-  claim @day == old @day and @complainers == old @complainers and @phase is not :morning
+  claim @day == old @day and @complainers == old @complainers and @seed == old @seed
+  claim @is_at_dusk() or @phase == :over(:finished)
 
   var woven = @night.work.cloth, rng = random.stream(@seed, @day)
   kept = woven.strips.size

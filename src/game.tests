@@ -1,13 +1,19 @@
 import ./samples { across, at, cloth_of, down }
 
+// A number of complaints that doesn't yet end the game.
+pub type Tolerated = Int where 0 <= it < complaints_to_discover
+
 // A game at night, with just these strips and watches.
-pub fn staged(strips: [cloth.Strip], watches: [Watch], complaints: Size = 0) -> Game {
+pub fn staged(strips: [cloth.Strip], watches: [Watch], complaints: Tolerated = 0) -> Game {
+  require strips.size < strips_to_finish
+  require Set.of(watches.map(watch => watch.suitor)).size == watches.size
+
   complainers = List.filled(complaints, Suitor.antinous)
   Game { seed: 1, night: Night.new(cloth_of(strips)), watches, complainers }
 }
 
 // Blue lies across red at B2. Antinous counts the red in row 2, and Ctesippus looks at H8.
-fn watched(complaints: Size) -> Game {
+fn watched(complaints: Tolerated) -> Game {
   watches = [
     Watch { suitor: :antinous, feature: :dye_in_line(:red, :row(1)) },
     Watch { suitor: :ctesippus, feature: :dye_at(at("H8")) },

@@ -16,9 +16,18 @@ pub table Suitor | title: Str   | arrives: Int {
 // A suitor, and the one feature that he'll look at again in the morning.
 pub data Watch { suitor: Suitor, feature: Feature }
 
+// Whether each suitor who has arrived by this day has just one watch, and the others have none.
+pub spec fn is_one_for_each_guest(watches: [Watch], day: Int) -> Bool {
+  every suitor: Suitor {
+    watches.count(watch => watch.suitor == suitor) == if suitor.arrives <= day { 1 } else { 0 }
+  }
+}
+
 // Each suitor who has arrived memorizes something near one of the `fresh` strips, which were woven
 // today. Otherwise he would often stare at a part that the weaver had no wish to touch.
 pub fn memorize(day: Int, woven: Cloth, fresh: [Strip], edit rng: random.Rng) -> List<Watch> {
+  claim is_one_for_each_guest(result, day)
+
   in_sight = fresh.flat_map(strip => strip.squares())
   var watches = List<Watch>()
   for suitor in Suitor.all {

@@ -1,11 +1,11 @@
 // A Session runs the view with no terminal.
 import extra/tui
-import ./game { staged }
+import ./game { Tolerated, staged }
 import ./suitors { Watch }
 import ./samples { across, at, down }
 
 // Blue lies across red at D4, where the cursor starts, and green lies apart.
-fn sample(complaints: Size = 0) -> App {
+fn sample(complaints: Tolerated = 0) -> App {
   strips = [across(:red, "C4", 3), down(:blue, "D3", 4), across(:green, "A8", 2)]
   watches = [
     Watch { suitor: :antinous, feature: :dye_in_line(:red, :row(3)) },
