@@ -73,6 +73,13 @@ pub fn Strip.squares(self) -> List<Square> { squares_between(@start, @end()) }
 
 // The squares of a rectangle, row by row.
 pub fn squares_between(top_left: Square, bottom_right: Square) -> List<Square> {
+  require top_left.row <= bottom_right.row and top_left.column <= bottom_right.column
+  spec width = bottom_right.column - top_left.column + 1
+  claim result.size == (bottom_right.row - top_left.row + 1) * width
+  claim every place, square in result {
+    square.row == top_left.row + place / width and square.column == top_left.column + place % width
+  }
+
   var squares = List<Square>()
   for row in top_left.row..=bottom_right.row {
     for column in top_left.column..=bottom_right.column { squares.push(Square { row, column }) }
@@ -137,6 +144,11 @@ pub fn Cloth.top_at(self, square: Square) -> Size? {
 
 // The color that shows at this square, or none if it's bare.
 pub fn Cloth.dye_at(self, square: Square) -> Dye? {
+  claim match @top_at(square) {
+    some(top) => result == @strips[top].piece.dye
+    none => result is none
+  }
+
   top = try @top_at(square)
   @strips[top].piece.dye
 }

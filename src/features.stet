@@ -26,6 +26,13 @@ pub type Reading = count(Size) | shape(List<Bool>) | color(Dye?)
 pub data Complaint { evening: Reading, morning: Reading }
 
 pub fn Line.squares(self) -> List<Square> {
+  claim result.size == side and every along, square in result {
+    match self {
+      :row(row) => square.row == row and square.column == along
+      :column(column) => square.row == along and square.column == column
+    }
+  }
+
   match self {
     :row(row) => squares_between(Square { row, column: 0 }, Square { row, column: side - 1 })
     :column(column) => squares_between(Square { row: 0, column }, Square { row: side - 1, column })
@@ -58,7 +65,38 @@ pub fn Feature.squares(self) -> List<Square> {
   }
 }
 
+// How many squares of a line show this color, or are bare if it's none.
+spec fn count_in_line(woven: Cloth, line: Line, dye: Dye?) -> Int {
+  match line {
+    :row(row) => range_list(0, 8).count(column => woven.dye_at(Square { row, column }) == dye)
+    :column(column) => range_list(0, 8).count(row => woven.dye_at(Square { row, column }) == dye)
+  }
+}
+
+spec fn count_all_over(woven: Cloth, dye: Dye) -> Int {
+  range_list(0, 64).count(cell => woven.dye_at(Square { row: cell / 8, column: cell % 8 }) == dye)
+}
+
+// Whether `covered` says, row by row, which of a corner's nine squares aren't bare.
+spec fn is_outline(covered: [Bool], woven: Cloth, corner: Corner) -> Bool {
+  top = if corner is :top_left | :top_right { 0 } else { 5 }
+  left = if corner is :top_left | :bottom_left { 0 } else { 5 }
+  covered.size == 9 and every cell in 0..9 {
+    square = Square { row: top + cell / 3, column: left + cell % 3 }
+    covered[cell] == (woven.dye_at(square) is not none)
+  }
+}
+
 pub fn Feature.read(self, woven: Cloth) -> Reading {
+  // This names the squares afresh, so that a slip in `squares` can't change the claim too.
+  claim match self {
+    :dye_in_line(dye, line) => result is :count(count) and count == count_in_line(woven, line, dye)
+    :gaps_in_line(line) => result is :count(count) and count == count_in_line(woven, line, none)
+    :outline(corner) => result is :shape(covered) and is_outline(covered, woven, corner)
+    :dye_at(square) => result == :color(woven.dye_at(square))
+    :dye_in_all(dye) => result is :count(count) and count == count_all_over(woven, dye)
+  }
+
   showing = @squares().map(square => woven.dye_at(square))
   match self {
     :dye_in_line(dye, _) | :dye_in_all(dye) => :count(showing.count(each => each == dye))
