@@ -64,10 +64,22 @@ pub fn App.jump_to_free_strip(edit self) {
 fn reading_order(square: Square) -> Int { square.row * side + square.column }
 
 pub fn App.lift(edit self) {
+  spec before = old @game.night.work
+  claim if before.can_lift(@cursor) {
+    @game.night.work.follows_lift(before, @cursor)
+  } else {
+    @game == old @game
+  }
+
   @game.lift(@cursor) catch refusal { @notice = refusal.message }
 }
 
 pub fn App.undo(edit self) {
+  claim match (old @game.night.past).last() {
+    some(earlier) => @game.night.work == earlier
+    none => @game == old @game
+  }
+
   @game.undo() catch refusal { @notice = refusal.message }
 }
 
@@ -78,6 +90,11 @@ pub fn App.pick_from_basket(edit self) {
 }
 
 pub fn App.lay(edit self, held: Held) {
+  // The strip lands just where it was shown, so the suitors see what the panel said they would.
+  claim if old @mode == :holding(held) and old @game.night.work.relays_left > 0 {
+    @game.night.work.cloth == (old self).shown_cloth()
+  }
+
   @mode = :playing
   @game.relay(held.slot, @cursor, held.direction) catch refusal { @notice = refusal.message }
 }
@@ -113,6 +130,9 @@ pub fn App.agree(edit self, question: Question) {
 pub fn App.best_score(self) -> Int { max(@earlier_best, @game.score()) }
 
 pub fn App.restart(edit self, seed: Seed) {
+  claim @earlier_best == max(old @earlier_best, (old @game).score())
+  claim @game.seed == seed and @game.score() == 0
+
   self = App { game: Game.new(seed), earlier_best: @best_score() }
 }
 

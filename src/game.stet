@@ -31,6 +31,9 @@ pub type Game {
   claim (@phase == :over(:finished)) == (@night.evening.strips.size >= strips_to_finish)
   claim (@phase == :over(:discovered)) == (@complainers.size >= complaints_to_discover)
 
+  // Every game ends, since day 126 weaves a whole cloth.
+  claim @day < 126 or (@day == 126 and @phase is not :night)
+
   // Nobody watches two features, so nobody can complain twice of one night.
   claim every suitor: Suitor { @watches.count(watch => watch.suitor == suitor) <= 1 }
 
@@ -70,6 +73,13 @@ pub fn Game.suspicion(self, suitor: Suitor) -> Size { @complainers.count(each =>
 
 // What a suitor says if he finds this cloth in the morning.
 pub fn Game.complaint(self, watch: Watch, morning: Cloth) -> Complaint? {
+  spec before = watch.feature.read(@night.evening)
+  spec after = watch.feature.read(morning)
+  claim match result {
+    some(made) => before != after and made.evening == before and made.morning == after
+    none => before == after
+  }
+
   watch.feature.complaint(@night.evening, morning)
 }
 
@@ -151,6 +161,8 @@ pub fn Game.sleep(edit self) {
   // The night's forecast comes true.
   claim @complainers == old @complainers + (old self).objectors()
   claim (@phase == :over(:discovered)) == ((old self).fate() == :discovered)
+  claim ((old self).fate() == :finished)
+    == (@phase is :morning and @night.work.cloth.strips.size + pace(@day) >= strips_to_finish)
 
   @complainers.append(@objectors())
   @day += 1

@@ -61,6 +61,15 @@ test "a weaver who undoes nothing has finished on the sixth day" (seed: Seed) {
   expect game.night.evening.strips.size == 24
 }
 
+test pace {
+  2  => 3
+  5  => 3
+  6  => 4
+  11 => 4
+  12 => 5
+  18 => 6
+}
+
 test "a seed decides the game" {
   expect Game.new(7) == Game.new(7)
   expect Game.new(7).night != Game.new(8).night

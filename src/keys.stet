@@ -41,6 +41,22 @@ table step(key: Key) -> (Int, Int)? {
 }
 
 pub fn press(edit app: App, key: Key) {
+  spec before = old app
+  spec has_agreed =
+    before.mode == :asking(:sleep) and not before.is_reading_help and key == :char('y')
+
+  // No key brings a complaint, or a night that ends the game, without a question first.
+  claim if app.game.complainers.size > before.game.complainers.size { has_agreed }
+  claim if before.game.phase is :night and app.game.phase is not :night {
+    has_agreed or before.game.fate() is none
+  }
+
+  // Nothing moves while that question is open, so it's still true when she answers.
+  claim if before.mode == :asking(:sleep) and not has_agreed { app.game == before.game }
+
+  // The best score is never lost, even to a new game, and only this game's score can raise it.
+  claim app.best_score() == max(before.best_score(), app.game.score())
+
   app.notice.clear()
   if app.mode is :weaving(_) {
     app.finish_weaving()

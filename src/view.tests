@@ -160,6 +160,17 @@ test "completion ends the game, which can be played again" {
   expect app == App { ..App.new(7), earlier_best: 5 }
 }
 
+// Sleeps through a whole game, which lasts five days.
+const idle_game = "\r".repeat(20) + "y\r "
+
+test "the best score outlasts shorter games" {
+  var app = App { ..App.new(7), earlier_best: 9 }
+  for again in ["a", "n", "a"] {
+    expect type_keys(edit app, idle_game).contains("You held out for 5 days.  Best this sitting: 9")
+    expect type_keys(edit app, again).contains("Night 1")
+  }
+}
+
 test "q asks before it abandons a game" {
   var app = sample()
   expect type_keys(edit app, "q").contains("Abandon this game") and not app.has_quit
