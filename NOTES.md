@@ -34,6 +34,7 @@ SPEC.md is a short brief, so these were decided here. Each is easy to change.
   come on one day, it's discovery.
 - There's no limit on lifting. A relaid strip may be lifted again, but only undo gives a relay back.
   Undo reaches back to the evening, and no further.
-- Sleeping asks first if it would bring a complaint or the end. Only `y` agrees.
+- Sleeping asks first if it would bring a complaint or the end. Only `y` agrees. If it would bring
+  both a complaint and the finished cloth, the question says both.
 - The same seed and the same moves make the same game. The best score lasts until the program ends.
 - In a terminal that's too small, the game ignores keys and waits. Ctrl-C quits at any time.

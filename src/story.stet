@@ -54,11 +54,17 @@ pub fn ending(state: Game, how: Ending, best_score: Int) -> List<Line> {
 pub fn question(state: Game, asked: Question) -> Text {
   match asked {
     :quit => "Abandon this game and quit?"
-    :sleep => match state.fate() {
-      some(:discovered) => "You will be discovered in the morning. Sleep anyway?"
-      some(:finished) => "The cloth will be finished tomorrow. Sleep anyway?"
-      none => "{names(state.objectors())} will complain in the morning. Sleep anyway?"
-    }
+    :sleep => warning(state.fate(), state.objectors())
+  }
+}
+
+// With the two longest names, the warning of both a complaint and the finish just fills its row.
+fn warning(fate: Ending?, objectors: [Suitor]) -> Text {
+  match fate {
+    some(:discovered) => "You will be discovered in the morning. Sleep anyway?"
+    some(:finished) if objectors.is_empty() => "The cloth will be finished tomorrow. Sleep anyway?"
+    some(:finished) => "{names(objectors)} will complain, and the cloth will be finished. Sleep?"
+    none => "{names(objectors)} will complain in the morning. Sleep anyway?"
   }
 }
 

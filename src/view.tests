@@ -130,6 +130,28 @@ test "a complaint is warned of, and only y accepts it" {
   expect screen_after(" \rn") == screen_after(" ")
 }
 
+// Lifting at D4 offends these suitors, and leaves a cloth that tomorrow's three strips will finish.
+fn last_night(watchers: [suitors.Suitor], complaints: Tolerated = 0) -> App {
+  watches = watchers.map(suitor => Watch { suitor, feature: :dye_at(at("D4")) })
+  strips = List.filled(21, across(:green, "A8", 2)) + [across(:red, "C4", 3)]
+  App { game: staged(strips, watches, complaints) }
+}
+
+test "a night that brings both a complaint and the finished cloth warns of both" {
+  // These two have the longest names.
+  var app = last_night([:eurymachus, :amphinomus])
+  expect type_keys(edit app, " \r")
+    .contains("Eurymachus and Amphinomus will complain, and the cloth will be finished. Sleep?")
+  expect type_keys(edit app, "y").contains("Eurymachus and Amphinomus complained.")
+  expect type_keys(edit app, "\r ").contains("The cloth is done")
+}
+
+test "discovery comes before the weaving that would have finished the cloth" {
+  var app = last_night([:antinous], complaints: 4)
+  expect type_keys(edit app, " \r").contains("You will be discovered in the morning.")
+  expect type_keys(edit app, "y\r ").contains("Discovered! Antinous complained")
+}
+
 test "each complaint shows the evening and morning values" {
   morning = screen_after(" \ry")
   expect morning.contains("You unpicked 1 strip in the night. Antinous and Ctesippus complained.")
