@@ -1,6 +1,10 @@
 // A Session runs the view with no terminal.
+import random
 import extra/tui
+import ./features { Corner, Feature }
 import ./game { Tolerated, staged }
+import ./reader { Page }
+import ./weaving
 import ./suitors { Watch }
 import ./samples { across, at, down }
 
@@ -260,5 +264,52 @@ test "the fullest panel fits on the screen" {
     lines = hall_view.lines(app.game, app.shown_cloth())
     expect lines.size <= 18 and lines.all(line => panel_column + tui.row_width(line) <= 80)
     expect text.count("✗") == 6 and panel(text).contains("yellow all over")
+  }
+}
+
+// Draws the screen without a Session, which would recover from a panic, and checks that the loom on
+// it is the cloth that it should show.
+pub fn read_screen(app: App) -> Page {
+  page = Page.new(screen(app).text())
+  if app.is_reading_help { return page }
+  woven = app.shown_cloth()
+  loom = page.loom()
+  expect loom.size == 64
+  for spot in loom {
+    top = woven.top_at(at(spot.name))
+    expect spot.color
+      == if top is some(index) { woven.strips[index].piece.dye.name } else { "bare" }
+    expect spot.is_capital == (top is some(index) and woven.is_free(index))
+  }
+
+  page
+}
+
+fn every_feature() -> List<Feature> {
+  var all = Corner.all.map(corner => Feature.outline(corner))
+  all.append(cloth.all_squares().map(square => Feature.dye_at(square)))
+  all.append(cloth.Dye.all.map(dye => Feature.dye_in_all(dye)))
+  for place in 0..cloth.side {
+    for line in [features.Line.row(place), :column(place)] {
+      all.push(:gaps_in_line(line))
+      all.append(cloth.Dye.all.map(dye => Feature.dye_in_line(dye, line)))
+    }
+  }
+
+  all
+}
+
+test "every feature is named, marked and valued as it's seen on the loom" {
+  var woven = Cloth.new(), rng = random.new(1)
+  weaving.weave(edit woven, 20, edit rng)
+  for feature in every_feature() {
+    var app = App { game: staged(woven.strips, [Watch { suitor: :leiodes, feature }]) }
+    evening = read_screen(app).loom()
+    for strip in reverse woven.strips[8..] { app.game.lift(strip.start) }
+    read_screen(app).check_suitors(evening, is_night: true)
+    app.game.sleep()
+    morning = read_screen(app)
+    morning.check_suitors(evening, is_night: false)
+    expect morning.entries().map(entry => entry.complaints) == [app.game.complainers.size]
   }
 }

@@ -1,0 +1,193 @@
+// Reads the screen's text as a player would: by the labels round the loom, the letters on the
+// strips and the words in the panel. It imports none of the game, so it can't share its mistakes.
+
+// The columns and rows of the loom's frame, and where the panel starts.
+const left_edge = 3
+const right_edge = 36
+const top_edge = 2
+const bottom_edge = 19
+const panel_start = 39
+
+pub type Page { rows: List<List<Char>> }
+
+// A square, such as "C4", which is "bare" or shows a color. A flagged one has a "!".
+pub data Spot { name: Text, color: Text, is_capital: Bool, is_flagged: Bool }
+
+// A suitor's part of the panel. A value is a number, a color, or a shape such as "##./#../...".
+pub data Entry {
+  badge: Char,
+  suitor: Text,
+  feature: Text,
+  complaints: Size,
+  evening: Text,
+  // This is "now" or "morning", and `later` is the value that follows it.
+  when: Text,
+  later: Text,
+  verdict: Text,
+}
+
+table color_of(mark: Char) -> Str? {
+  'r'  => "red"
+  'b'  => "blue"
+  'y'  => "yellow"
+  'g'  => "green"
+  '·'  => "bare"
+  else => none
+}
+
+pub fn Page.new(screen: Str) -> Page { Page { rows: screen.lines().map(row => row.char_list()) } }
+
+fn Page.cell(self, x: Int, y: Int) -> Char { @rows[y].get(x) else ' ' }
+
+// Part of a row, with each run of blanks made into one space.
+pub fn Page.text(self, y: Int, from: Int = 0, to: Int = 80) -> Text {
+  var text = ""
+  for x in from..to { text.push_char(@cell(x, y)) }
+  text.words().list().join(" ")
+}
+
+pub fn Page.panel_row(self, y: Int) -> Text { @text(y, panel_start) }
+
+// Every square, row by row. Its letter is under its column's label, and beside its row's.
+pub fn Page.loom(self) -> List<Spot> {
+  var spots = List<Spot>()
+  for y in top_edge..bottom_edge {
+    if @cell(1, y) == ' ' { continue }
+    for x in left_edge..right_edge {
+      if @cell(x, 1) == ' ' { continue }
+      mark = @cell(x, y)
+      spots.push(Spot {
+        name: "{@cell(x, 1)}{@cell(1, y)}",
+        color: color_of(mark.lower_ascii()) else panic("{mark} isn't a color"),
+        is_capital: mark is 'A'..='Z',
+        is_flagged: @cell(x + 2, y) == '!',
+      })
+    }
+  }
+
+  spots
+}
+
+// Where this badge is on the loom, in the panel's words, such as "column C" or "top left outline".
+fn Page.places_of(self, badge: Char) -> List<Text> {
+  var places = List<Text>()
+  for y in top_edge..=bottom_edge {
+    for x in left_edge..=right_edge {
+      if @cell(x, y) == badge { places.push(@place_name(x, y)) }
+    }
+  }
+
+  places
+}
+
+fn Page.place_name(self, x: Int, y: Int) -> Text {
+  // A badge may be one cell past its label.
+  row = @text(y, 1, 2) + @text(y - 1, 1, 2)
+  column = @text(1, x - 1, x + 1)
+  end = if y == top_edge { "top" } else if y == bottom_edge { "bottom" } else { "" }
+  flank = if x == left_edge { "left" } else if x == right_edge { "right" } else { "" }
+  match (end.is_empty(), flank.is_empty()) {
+    (false, false) => "{end} {flank} outline"
+    (false, true) => "column {column}"
+    (true, false) => "row {row}"
+    (true, true) => "at {column}{row}"
+  }
+}
+
+pub fn Page.entries(self) -> List<Entry> {
+  var entries = List<Entry>()
+  for y in top_edge..bottom_edge {
+    if @cell(panel_start, y).is_digit() { entries.push(@entry(y)) }
+  }
+
+  entries
+}
+
+fn Page.entry(self, y: Int) -> Entry {
+  heading = @panel_row(y)
+  title = heading.replace("●", "").words().map(word => "{word}")
+  words = @panel_row(y + 1).words().map(word => "{word}")
+  when = words.first_where(word => word is "now" | "morning") else panic("there's only one value")
+  verdict_at = words.find_where(word => word is "✓" | "✗") else panic("there's no verdict")
+  expect words[0] == "evening"
+  (evening, later) = if title.has("outline") {
+    start = panel_start + "  evening ".size
+    (@shape(start, y + 1), @shape(start + 8 + when.size, y + 1))
+  } else {
+    (words[1], words[3])
+  }
+
+  Entry {
+    badge: @cell(panel_start, y),
+    suitor: title[1],
+    feature: title[2..].join(" "),
+    complaints: heading.count("●"),
+    evening,
+    when,
+    later,
+    verdict: words[verdict_at..].join(" "),
+  }
+}
+
+fn Page.shape(self, x: Int, top: Int) -> Text {
+  rows = [top, top + 1, top + 2].map(y => @text(y, x, x + 6))
+  rows.join("/").replace("██", "#").replace("·", ".").replace(" ", "")
+}
+
+// The squares that the panel's words for a feature point to.
+fn spots_of(feature: Str, loom: [Spot]) -> List<Spot> {
+  (columns, rows) = match feature.words().list() {
+    [_, "in", "row", row] => ("ABCDEFGH", row)
+    [_, "in", "column", column] => (column, "12345678")
+    ["top", "left", "outline"] => ("ABC", "123")
+    ["top", "right", "outline"] => ("FGH", "123")
+    ["bottom", "left", "outline"] => ("ABC", "678")
+    ["bottom", "right", "outline"] => ("FGH", "678")
+    ["the", "color", "at", name] => (name[..1], name[1..])
+    [_, "all", "over"] => ("ABCDEFGH", "12345678")
+    else => panic("{feature} isn't a feature")
+  }
+
+  loom.filter(spot => columns.contains(spot.name[..1]) and rows.contains(spot.name[1..]))
+}
+
+// What a player would find if she worked the feature out for herself.
+fn value_of(feature: Str, loom: [Spot]) -> Text {
+  colors = spots_of(feature, loom).map(spot => spot.color)
+  match feature.words().list() {
+    [_, _, "outline"] => {
+      marks = colors.map(color => if color == "bare" { "." } else { "#" })
+      marks.chunks(3).map(row => row.join("")).join("/")
+    }
+    ["the", ..] => colors[0]
+    ["gaps", ..] => "{colors.count(color => color == "bare")}"
+    [dye, ..] => "{colors.count(color => color == dye)}"
+    [] => panic("the feature has no name")
+  }
+}
+
+// Checks each suitor's values, verdict and marks against the loom, as it was in the evening and as
+// it is on this page.
+pub fn Page.check_suitors(self, evening: [Spot], is_night: Bool) {
+  loom = @loom()
+  var flaws = List<Text>()
+  for entry in @entries() {
+    expect entry.evening == value_of(entry.feature, evening)
+    expect entry.later == value_of(entry.feature, loom)
+    expect entry.when == if is_night { "now" } else { "morning" }
+    objection = if is_night { "✗ will see" } else { "✗ objects" }
+    expect entry.verdict == if entry.evening == entry.later { "✓" } else { objection }
+
+    places = @places_of(entry.badge)
+    expect places.size == if entry.feature.ends_with("all over") { 0 } else { 1 }
+    expect places.all(place => entry.feature.ends_with(place))
+
+    if not entry.feature.ends_with("outline") { continue }
+    before = spots_of(entry.feature, evening)
+    for place, spot in spots_of(entry.feature, loom) {
+      if (spot.color == "bare") != (before[place].color == "bare") { flaws.push(spot.name) }
+    }
+  }
+
+  expect loom.filter(spot => spot.is_flagged).map(spot => spot.name) == flaws
+}
