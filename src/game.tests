@@ -12,6 +12,17 @@ pub fn staged(strips: [cloth.Strip], watches: [Watch], complaints: Tolerated = 0
   Game { seed: 1, night: Night.new(cloth_of(strips)), watches, complainers }
 }
 
+// The night of a later day, which has woven over this many older strips.
+pub fn joined_on(day: Day, kept: Size, seed: Seed) -> Game {
+  require 2 <= day <= 30 and kept + pace(day) < strips_to_finish
+
+  var woven = Cloth.new(), rng = random.new(seed)
+  weaving.weave(edit woven, kept, edit rng)
+  var game = Game { seed, day, phase: :morning, night: Night.new(woven), watches: [] }
+  game.weave()
+  game
+}
+
 // Blue lies across red at B2. Antinous counts the red in row 2, and Ctesippus looks at H8.
 fn watched(complaints: Tolerated) -> Game {
   watches = [

@@ -1,4 +1,7 @@
 import random
+import ./game { Seed, joined_on }
+import ./onlooker { Onlooker }
+import ./view { read_screen }
 
 // The keys that make moves come up more often, so that a run gets well into a game.
 const likely_keys: List<Key> = [
@@ -34,4 +37,42 @@ test "whatever is typed, no complaint comes without a question first" (seed: u32
       expect before.mode == :asking(:sleep) and key == :char('y')
     }
   }
+}
+
+// Random keys seldom last a week, so some runs join a game on a later day.
+type Start = first_night | later(day: LaterDay, kept: Kept)
+type LaterDay = Int where 2 <= it <= 30
+type Kept = Int where 0 <= it <= 15
+
+// Presses random keys with an onlooker at the screen, and returns the sights that she saw.
+fn play_watched(start: Start, seed: Seed) -> Set<Text> {
+  var app = match start {
+    :first_night => App.new(seed)
+    :later(day, kept) => App { game: joined_on(day, kept, seed) }
+  }
+
+  var onlooker = Onlooker.new(app.game.day), rng = random.new(seed)
+  for _ in 0..200 {
+    onlooker.look(read_screen(app))
+    press(edit app, any_key(edit rng))
+  }
+
+  onlooker.sights
+}
+
+test "whatever is typed, the screen tells the truth" (start: Start, seed: Seed) {
+  _ = play_watched(start, seed)
+}
+
+test "the onlooker sees every kind of warning, and both endings" {
+  var sights = play_watched(:first_night, 1)
+  for day in 2..=18 { sights.add_all(play_watched(:later(day, 15), Seed(day))) }
+  expect sights.keys().sorted() == [
+    "discovered",
+    "finished",
+    "warned of a complaint",
+    "warned of both",
+    "warned of discovery",
+    "warned of the finish",
+  ]
 }

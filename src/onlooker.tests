@@ -1,0 +1,199 @@
+// Someone who knows the rules in NOTES.md, and looks at the screen after every key. She keeps her
+// own count of the days and the complaints, and expects all that the screen says to agree with it.
+import ./reader { Entry, Page, Spot }
+
+type Stage = night | morning | over
+
+pub type Onlooker {
+  day: Int,
+  best: Int = 0,
+  // What the last page showed, apart from the rules and the day's weaving.
+  stage: Stage = :morning,
+  evening: List<Spot> = [],
+  memorized: List<Text> = [],
+  complainers: List<Text> = [],
+  // How things stood on the night's latest page.
+  loom: List<Spot> = [],
+  strips: Int? = none,
+  objectors: List<Text> = [],
+  was_asked: Bool = false,
+  // The kinds of question and ending that she has seen, so a test can tell how far it got.
+  pub readonly sights: Set<Text> = Set(),
+}
+
+const guests: List<(Text, Int)> = [
+  ("Antinous", 1),
+  ("Eurymachus", 1),
+  ("Amphinomus", 2),
+  ("Ctesippus", 4),
+  ("Leiodes", 7),
+  ("Agelaus", 11),
+]
+
+fn pace_on(day: Int) -> Int {
+  var pace = 3
+  for earlier in 2..=day {
+    if earlier % 6 == 0 { pace += 1 }
+  }
+
+  pace
+}
+
+fn names(group: [Text]) -> Text {
+  match group {
+    [one] => one
+    [first, second] => "{first} and {second}"
+    else => "{group.size} suitors"
+  }
+}
+
+fn strips_on(page: Page) -> Int {
+  page.panel_row(3).cut(' ').0.to_int() else panic("the strips aren't counted")
+}
+
+fn memorized_on(page: Page) -> List<Text> {
+  page.entries().map(entry => "{entry.suitor}: {entry.feature}")
+}
+
+// She starts to watch as this day's night begins, in a game that has had no complaints.
+pub fn Onlooker.new(day: Int) -> Onlooker { Onlooker { day } }
+
+pub fn Onlooker.look(edit self, page: Page) {
+  title = page.panel_row(0)
+  if title.is_empty() { return }  // This is the page of rules.
+  if title.starts_with("Night") {
+    if @stage is not :night { @begin_night(page) }
+    @check_night(page)
+  } else if title.starts_with("Morning") {
+    if @stage is :night { @begin_morning() }
+    @check_morning(page)
+  } else {
+    @check_day(page)
+  }
+}
+
+fn Onlooker.left_at_dawn(self) -> Int { @strips else panic("no night has been seen") }
+
+fn Onlooker.begin_night(edit self, page: Page) {
+  if @stage is :over {
+    (@day, @complainers) = (1, [])
+    expect strips_on(page) == 10
+  } else if @strips is some(left) {
+    expect strips_on(page) == left + pace_on(@day)
+  }
+
+  expect strips_on(page) < 24 and page.text(21) == "Relays left 3 Basket empty"
+  expect page.entries().map(entry => entry.suitor)
+    == guests.filter(guest => guest.1 <= @day).map(guest => guest.0)
+  (@stage, @evening, @memorized) = (:night, page.loom(), memorized_on(page))
+}
+
+fn Onlooker.check_night(edit self, page: Page) {
+  @check_title(page, "Night")
+  @check_entries(page, is_night: true)
+  (@loom, @strips) = (page.loom(), strips_on(page))
+  @objectors =
+    page.entries().filter(entry => entry.evening != entry.later).map(entry => entry.suitor)
+  @check_cloth_meter(page, strips_on(page), pace_on(@day + 1), "tomorrow")
+  @check_suspicion_meter(page, @objectors.size)
+
+  @was_asked = page.text(22).contains("Sleep")
+  if @was_asked {
+    (kind, words) = @warning() else panic("there's nothing to warn of")
+    expect page.text(22) == words
+    @sights.add(kind)
+  }
+}
+
+// The kind of question that sleeping now should bring, and its words.
+fn Onlooker.warning(self) -> (Text, Text)? {
+  if @complainers.size + @objectors.size >= 5 {
+    return ("warned of discovery", "You will be discovered in the morning. Sleep anyway?")
+  }
+
+  who = names(@objectors)
+  match (@objectors.is_empty(), @left_at_dawn() + pace_on(@day + 1) >= 24) {
+    (true, false) => none
+    (true, true) => ("warned of the finish", "The cloth will be finished tomorrow. Sleep anyway?")
+    (false, false) => ("warned of a complaint", "{who} will complain in the morning. Sleep anyway?")
+    (false, true) =>
+      ("warned of both", "{who} will complain, and the cloth will be finished. Sleep?")
+  }
+}
+
+fn Onlooker.begin_morning(edit self) {
+  expect @was_asked == (@warning() is not none)
+  @complainers.extend(@objectors)
+  @best = max(@best, @day)
+  @day += 1
+  @stage = :morning
+}
+
+fn Onlooker.check_morning(edit self, page: Page) {
+  @check_title(page, "Morning of day")
+  expect page.loom() == @loom
+  @check_entries(page, is_night: false)
+  @check_suspicion_meter(page, 0)
+  if @complainers.size >= 5 {
+    @check_cloth_meter(page, @left_at_dawn(), 0, "")
+    @check_ending(page, "Discovered! {names(@objectors)} complained, and now they all know.")
+    @sights.add("discovered")
+    return
+  }
+
+  @check_cloth_meter(page, @left_at_dawn(), pace_on(@day), "today")
+  if @objectors.is_empty() {
+    expect page.text(20).ends_with(". Nobody suspects a thing.")
+  } else {
+    expect page.text(20).ends_with(". {names(@objectors)} complained.")
+    expect page.text(21).starts_with("{@objectors[0]}: “") and page.text(21).ends_with("”")
+  }
+}
+
+// A day's page shows either the weaving as it starts, or the finished cloth.
+fn Onlooker.check_day(edit self, page: Page) {
+  @check_title(page, "Day")
+  left = @left_at_dawn()
+  if page.text(20).starts_with("You weave") {
+    expect page.loom().map(spot => spot.color) == @loom.map(spot => spot.color)
+    return @check_cloth_meter(page, left, min(pace_on(@day), 24 - left), "today")
+  }
+
+  expect left + pace_on(@day) >= 24
+  @check_cloth_meter(page, 24, 0, "")
+  @check_ending(page, "The cloth is done, and you must marry.")
+  @sights.add("finished")
+}
+
+fn Onlooker.check_ending(edit self, page: Page, headline: Str) {
+  expect page.text(20) == headline
+  days = if @day == 2 { "1 day" } else { "{@day - 1} days" }
+  expect page.text(21) == "You held out for {days}. Best this sitting: {@best}"
+  @stage = :over
+}
+
+fn Onlooker.check_title(self, page: Page, time_of_day: Str) {
+  expect page.panel_row(0) == "{time_of_day} {@day} Score {@day - 1}"
+}
+
+fn Onlooker.check_entries(self, page: Page, is_night: Bool) {
+  page.check_suitors(@evening, is_night)
+  expect memorized_on(page) == @memorized
+  for entry in page.entries() {
+    expect entry.complaints == @complainers.count(name => name == entry.suitor)
+  }
+}
+
+fn Onlooker.check_cloth_meter(self, page: Page, woven: Int, due: Int, when: Str) {
+  expect page.panel_row(3) == "{woven} of 24 strips" + if due > 0 { ", +{due} {when}" } else { "" }
+  bar = page.panel_row(2)
+  expect bar.count("█") == woven and bar.count("▒") == min(due, 24 - woven)
+}
+
+fn Onlooker.check_suspicion_meter(self, page: Page, coming: Int) {
+  made = @complainers.size
+  marks = "●".repeat(made) + "◐".repeat(coming) + "○○○○○"
+  bar = marks.char_list()[..5].map(mark => "{mark}").join(" ")
+  forecast = if coming > 0 { ", +{coming} at dawn" } else { "" }
+  expect page.panel_row(4) == "Suspicion {bar} {made} of 5{forecast}"
+}
