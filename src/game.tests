@@ -101,3 +101,15 @@ test "each night's forecast comes true" (seed: Seed, nights: List<List<Square>>)
     expect Set.of(game.watches.map(watch => watch.suitor)).size == game.watches.size
   }
 }
+
+test "each evening's features are near a strip that was woven that day" (seed: Seed) {
+  game = joined_on(11, 15, seed)
+  fresh = game.night.evening.strips[15..]
+  expect fresh.size == 4 and game.watches.size == 6
+  for watch in game.watches {
+    expect fresh.flat_map(strip => strip.squares()).any(square => match watch.feature {
+      :outline(corner) => features.Corner.nearest(square) == corner
+      else => watch.feature.squares().has(square)
+    })
+  }
+}

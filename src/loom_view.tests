@@ -25,3 +25,20 @@ test "the cursor marks its square, and the strip that shows there" {
   frame = draw(cloth_of([across(:red, "A1", 2)]), at("B1"))
   expect top_left(frame, 11, 4)[2..] == ["1 │╔R═══R═╗", "  │╚════▲▲╝"]
 }
+
+test "a corner's bracket runs along its own two sides" {
+  (corner, edge_row, edge_columns, flank_column, flank_rows) = each(
+    (Corner.top_left, 1, (3, 14), 2, (2, 7)),
+    (Corner.top_right, 1, (23, 34), 35, (2, 7)),
+    (Corner.bottom_left, 18, (3, 14), 2, (12, 17)),
+    (Corner.bottom_right, 18, (23, 34), 35, (12, 17)),
+  )
+  var frame = draw(Cloth.new(), none)
+  draw_bracket(edit frame, corner, wood)
+  for y, row in frame.text().lines() {
+    for x, mark in row.char_list() {
+      expect (mark == '━') == (y == edge_row and edge_columns.0 <= x <= edge_columns.1)
+      expect (mark == '┃') == (x == flank_column and flank_rows.0 <= y <= flank_rows.1)
+    }
+  }
+}

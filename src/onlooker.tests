@@ -10,6 +10,7 @@ pub type Onlooker {
   // What the last page showed, apart from the rules and the day's weaving.
   stage: Stage = :morning,
   evening: List<Spot> = [],
+  strips_at_dusk: Int = 0,
   memorized: List<Text> = [],
   complainers: List<Text> = [],
   // How things stood on the night's latest page.
@@ -86,6 +87,7 @@ fn Onlooker.begin_night(edit self, page: Page) {
   expect page.entries().map(entry => entry.suitor)
     == guests.filter(guest => guest.1 <= @day).map(guest => guest.0)
   (@stage, @evening, @memorized) = (:night, page.loom(), memorized_on(page))
+  @strips_at_dusk = strips_on(page)
 }
 
 fn Onlooker.check_night(edit self, page: Page) {
@@ -142,11 +144,23 @@ fn Onlooker.check_morning(edit self, page: Page) {
   }
 
   @check_cloth_meter(page, @left_at_dawn(), pace_on(@day), "today")
-  if @objectors.is_empty() {
-    expect page.text(20).ends_with(". Nobody suspects a thing.")
+  loss = match @strips_at_dusk - @left_at_dawn() {
+    0 => "The cloth is no shorter."
+    1 => "You unpicked 1 strip in the night."
+    lost => "You unpicked {lost} strips in the night."
+  }
+
+  news = if @objectors.is_empty() {
+    "Nobody suspects a thing."
   } else {
-    expect page.text(20).ends_with(". {names(@objectors)} complained.")
-    expect page.text(21).starts_with("{@objectors[0]}: “") and page.text(21).ends_with("”")
+    "{names(@objectors)} complained."
+  }
+
+  expect page.text(20) == "{loss} {news}"
+  for place, name in @objectors.first_items(2) {
+    row = page.text(21 + place)
+    is_hidden = place == 1 and row == "Abandon this game and quit?"
+    expect is_hidden or (row.starts_with("{name}: “") and row.ends_with("”"))
   }
 }
 

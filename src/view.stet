@@ -79,10 +79,14 @@ fn draw_game(edit frame: Frame, app: App) {
   draw_title(edit frame, app.game, story.time_of_day(app.game))
   frame.put_frame(1, 1, marked_loom(app.game, shown, cursor))
   for row, line in hall_view.lines(app.game, shown) { frame.put_row(panel_column, 2 + row, line) }
-  for row, line in footer(app, shown) { frame.put_row(1, 20 + row, line) }
+  var below = footer(app, shown)
   if message(app) is some(run) {
-    frame.put_row(1, 22, [run, plain(" ".repeat(screen_size.0))])
+    // Blanks can't cover the last row, since `put_row` drops those at the end of a line.
+    below.truncate(2)
+    frame.put_row(1, 22, [run])
   }
+
+  for row, line in below { frame.put_row(1, 20 + row, line) }
 }
 
 // The loom, with marks for what the suitors watch. The bracket comes first, as badges may lie on

@@ -59,9 +59,19 @@ test "a refusal shows until the next key" {
   expect screen_after("h l") == screen_after("")
 }
 
+test "a question or a refusal leaves nothing of a longer row that it replaces" {
+  expect screen_after(" \ry").lines()[22].contains("I put my thumb on this very square")
+  expect screen_after(" \ryq").lines()[22].trim() == "Abandon this game and quit?"
+
+  // The second night starts with "Amphinomus has joined the suitors."
+  expect screen_after("\r\r q").lines()[22].trim() == "Abandon this game and quit?"
+  expect screen_after("\r\r kkkhhh ").lines()[22].trim() == "There's no strip there."
+}
+
 test "a strip in hand is shown where it would lie, and Esc puts it back" {
   expect screen_after("  r").contains("Basket  [red 3]  blue 4")
   expect screen_after("  r\ttll").contains("At F4   blue 4 F4-F7")
+  expect screen_after("  rtt") == screen_after("  r")
   expect screen_after("  r\tt\x1b") == screen_after("  ")
 }
 
@@ -197,6 +207,28 @@ test "the best score outlasts shorter games" {
   }
 }
 
+test "n starts another game, which q leaves without asking once it's over" {
+  var app = App.new(4_000_000)
+  _ = type_keys(edit app, idle_game + "n")
+  expect app == App { ..App.new(app.game.seed), earlier_best: 5 } and app.game.seed != 4_000_000
+  _ = type_keys(edit app, idle_game + "q")
+  expect app.has_quit
+}
+
+test "a move's other keys do just what its first does" {
+  (before, first, other) = each(
+    (" ", "u", "\x7f"),
+    (" r", " ", "\r"),
+    (" r", "\x1b", "u"),
+    (" r", "\x1b", "\x7f"),
+    ("  r", "\t", "r"),
+    (" \r", "n", "\x1b"),
+    ("\r", "\r", " "),
+  )
+  expect screen_after(before + other) == screen_after(before + first)
+  expect screen_after(before + first) != screen_after(before)
+}
+
 test "q asks before it abandons a game" {
   var app = sample()
   expect type_keys(edit app, "q").contains("Abandon this game") and not app.has_quit
@@ -211,6 +243,23 @@ test "the loom marks what's watched, and the squares that spoil an outline" {
   expect before.contains("║B4║")
   expect before.contains("2━━━━━━━━━━━━──") and not before.contains("!")
   expect screen_after("\t ").contains("8 ┃ · ! · ! ·  ")
+}
+
+// The color of each bold run of this text on the screen, from the top down.
+fn colors_of(text: Str, take app: App, typed: Str) -> List<tui.Color> {
+  _ = type_keys(edit app, typed)
+  runs = screen(app).runs().join([])
+  runs.filter(run => run.text == text and run.style.bold).map(run => run.style.color)
+}
+
+test "a badge turns red, on the loom and in the panel, when its suitor would object" {
+  expect colors_of("1", sample(), "") == [:cyan, :cyan]
+  expect colors_of("1", sample(), " ") == [:red, :red]
+}
+
+test "the forecast turns red on the night that it would finish the cloth" {
+  expect colors_of(", +3 tomorrow", last_night([]), " ") == [:red]
+  expect colors_of(", +3 tomorrow", last_night([]), " \t ").is_empty()
 }
 
 test "a deep pile says how much more there is" {
