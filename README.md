@@ -34,25 +34,46 @@ It needs a UTF-8 terminal of at least 80 by 24, and looks best in 256 colors. It
 `?` shows the rules, and `q` quits.
 
 ## What's proved
-These are proved of the rules' code, for every cloth and every move.
+These are proved of the game's rules, for every cloth and every move. The proofs cover calls that
+return, so they don't rule out a panic.
 - The strip that shows at a square can be lifted just when no later strip shares a square with it.
-- No strip appears, vanishes or changes its color or length in the night. Each relay uses up one of
-  the night's three, and none is allowed after that.
-- A refused move changes nothing, and undo restores exactly what was there before the last move.
-- A suitor's suspicion grows just when his feature's value has changed, and his complaint holds the
-  evening and morning values. A cloth that's left as it was draws no complaint. Working out a
-  feature's value is only tested, against a plain painted grid.
+  That strip goes to the basket, and no other moves.
+- A night starts with three relays, an empty basket and nothing to undo. A strip from the basket can
+  be relaid just while a relay is left, and uses one up. So at most three lie in new places.
+- No strip appears, vanishes or changes its color or length in the night.
+- A refused move changes nothing. Undo restores exactly what was there before the last move, and
+  reaches back to the evening and no further.
+- Each evening, each suitor who has arrived memorizes exactly one feature. Its value comes from the
+  colors that show on its own row, column, corner or square, or on the whole loom.
+- A suitor's suspicion grows, by one, just when that value has changed, and his complaint holds the
+  evening and morning values. A cloth that's left as it was draws no complaint.
 - The day only adds strips over those that were left.
-- The game is over just when an evening's cloth has 24 strips or there have been five complaints.
-  The score starts at 0, and rises by one for each night slept.
+- The game is over just when an evening's cloth has 24 strips or there have been five complaints,
+  and no game goes past day 126. The score starts at 0, and rises by one for each night slept.
+
+These are proved of the interface's state. They stop short of what's drawn.
+- No key brings a complaint, or ends the last night of a game, except `y` to the question before
+  sleep. Nothing in the game changes while that question is open.
+- A lift acts on the square at the cursor, and a strip in hand is laid where it was being tried.
+- No key lowers the best score, even by starting a new game.
 
 ## What's only tested
-The screen and the keys, including the values that the panel prints and the warnings before sleep.
-So are where new strips fall, what the suitors choose to memorize, and the game's balance. That a
-strip fits on the loom, and that moves are made only at night, are checked at run time.
+- **All that's drawn,** including the values in a complaint and the words of each warning. Every
+  feature's name, badge and values are checked against the loom as it's drawn. In random games, a
+  plain model of the rules reads the screen after each key, and checks the panel, the forecasts, the
+  warnings and the scores. Colors and the strip-by-strip weaving have only a few fixed cases.
+- Which key makes which move, and passing the keys from the terminal to the game.
+- How many strips a day weaves and where they fall, the day on which each suitor arrives, which
+  feature he chooses, and the game's balance.
+
+## What's checked at run time
+A strip fits on the loom, moves are made only at night and weaving only in the morning, and a piece
+that's relaid is in the basket. A breach would be a panic.
 
 ## The code
 - The rules are in src/: `cloth`, `weaving`, `night`, `features`, `suitors` and `game`.
 - `app` is the interface's state, and `keys` changes it.
 - `view` lays out the screen from `loom_view`, `hall_view`, `help_view`, `story` and `ink`.
 - src/balance.tests has three simple players, and test/run.stet plays the built program.
+- src/reader.tests reads a screen's text, and src/onlooker.tests is the model that judges it. Keep
+  both apart from the game's code, so that one slip can't change the game and its check.
