@@ -54,15 +54,16 @@ return, so they don't rule out a panic.
 These are proved of the interface's state. They stop short of what's drawn.
 - No key brings a complaint, or ends the last night of a game, except `y` to the question before
   sleep. Nothing in the game changes while that question is open.
-- A lift acts on the square at the cursor, and a strip in hand is laid where it was being tried.
+- At night, Space lifts the strip at the cursor just when it's free. A strip in hand is laid where
+  it was being tried.
 - No key lowers the best score, even by starting a new game.
 
 ## What's only tested
 - **All that's drawn,** including the values in a complaint and the words of each warning. Every
   feature's name, badge and values are checked against the loom as it's drawn. In random games, a
   plain model of the rules reads the screen after each key, and checks the panel, the forecasts, the
-  warnings and the scores. Colors and the strip-by-strip weaving have only a few fixed cases.
-- Which key makes which move, and passing the keys from the terminal to the game.
+  warnings and the scores. Styles and the strip-by-strip weaving have only a few fixed cases.
+- Which of the other keys makes which move, and passing the keys from the terminal to the game.
 - How many strips a day weaves and where they fall, the day on which each suitor arrives, which
   feature he chooses, and the game's balance.
 

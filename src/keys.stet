@@ -54,6 +54,15 @@ pub fn press(edit app: App, key: Key) {
   // Nothing moves while that question is open, so it's still true when she answers.
   claim if before.mode == :asking(:sleep) and not has_agreed { app.game == before.game }
 
+  // A game that ignored her would meet those, so Space does lift, and y does sleep.
+  spec work = before.game.night.work
+  spec is_playing = before.mode is :playing and not before.is_reading_help
+  claim if is_playing and before.game.phase is :night and key == :char(' ') {
+    work.can_lift(before.cursor) == app.game.night.work.follows_lift(work, before.cursor)
+  }
+
+  claim if has_agreed { app.game.score() == before.game.score() + 1 }
+
   // The best score is never lost, even to a new game, and only this game's score can raise it.
   claim app.best_score() == max(before.best_score(), app.game.score())
 
