@@ -237,6 +237,10 @@ test "q asks before it abandons a game" {
   expect app.has_quit
 }
 
+test "a strip is still in hand after she thinks better of quitting" {
+  expect screen_after("  r\ttllqn") == screen_after("  r\ttll")
+}
+
 test "the loom marks what's watched, and the squares that spoil an outline" {
   before = screen_after("")
   expect before.lines()[9].contains(" ·   ·   ·  1")
