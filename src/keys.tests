@@ -39,6 +39,35 @@ test "whatever is typed, no complaint comes without a question first" (seed: u32
   }
 }
 
+// What opens a question or the rules, and a key that dismisses it.
+const interruptions: List<(Key, Key)> = [
+  (:char('q'), :char('n')),
+  (:char('q'), :escape),
+  (:enter, :char('n')),
+  (:enter, :escape),
+  (:char('?'), :char(' ')),
+]
+
+fn is_interrupted(app: App) -> Bool { app.is_reading_help or app.mode is :asking(_) }
+
+test "dismissing a question or the rules leaves everything as it was" (seed: Seed) {
+  var app = App.new(seed), rng = random.new(seed)
+  for _ in 0..200 {
+    press(edit app, any_key(edit rng))
+
+    // Any key skips the weaving, so there's no going back to that.
+    if is_interrupted(app) or app.mode is :weaving(_) { continue }
+    app.notice.clear()
+    for (opener, closer) in interruptions {
+      var trial = copy app
+      press(edit trial, opener)
+      if not is_interrupted(trial) { continue }
+      press(edit trial, closer)
+      expect trial == app
+    }
+  }
+}
+
 // Random keys seldom last a week, so some runs join a game on a later day.
 type Start = first_night | later(day: LaterDay, kept: Kept)
 type LaterDay = Int where 2 <= it <= 30
