@@ -9,19 +9,21 @@ pub data Held { slot: Size, direction: Direction }
 pub data Weaving { strips: List<Strip>, laid: Size } where laid <= strips.size
 
 // What the keys are doing just now.
-pub type Mode = playing | holding(Held) | asking(Question) | weaving(Weaving)
+pub type Mode = playing | holding(Held) | weaving(Weaving)
 pub type Question = sleep | quit
 
 pub data App {
   game: Game,
   mode: Mode = :playing,
+  // A question or the rules lie over the mode, which goes on as it was once they're dismissed.
+  question: Question? = none,
+  is_reading_help: Bool = false,
   cursor: Square = Square { row: 3, column: 3 },
   // Why the last key did nothing.
   notice: Text = "",
-  is_reading_help: Bool = false,
   earlier_best: Int = 0,
   has_quit: Bool = false,
-}
+} where question != :sleep or mode is :playing
 
 pub fn App.new(seed: Seed) -> App { App { game: Game.new(seed) } }
 
@@ -111,15 +113,15 @@ pub fn Held.next(self, basket_size: Size) -> Held {
 // Asks first if going to sleep now would cost anything.
 pub fn App.offer_sleep(edit self) {
   is_safe = @game.objectors().is_empty() and @game.fate() is none
-  if is_safe { @game.sleep() } else { @mode = :asking(:sleep) }
+  if is_safe { @game.sleep() } else { @question = :sleep }
 }
 
 pub fn App.offer_quit(edit self) {
-  if @game.phase is :over(_) { @has_quit = true } else { @mode = :asking(:quit) }
+  if @game.phase is :over(_) { @has_quit = true } else { @question = :quit }
 }
 
 pub fn App.agree(edit self, question: Question) {
-  @mode = :playing
+  @question = none
   match question {
     :sleep => @game.sleep()
     :quit => @has_quit = true

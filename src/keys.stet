@@ -6,9 +6,9 @@ import ./game
 // Keys, each with what it does.
 pub fn hints(app: App) -> List<(Str, Str)> {
   if app.is_reading_help { return [("Any key", "play")] }
+  if app.question is not none { return [("y", "yes"), ("n", "no")] }
   match (app.mode, app.game.phase) {
     (:weaving(_), _) => [("Any key", "skip")]
-    (:asking(_), _) => [("y", "yes"), ("n", "no")]
     (:holding(_), _) => [
       ("←↑↓→", "move"),
       ("t", "turn"),
@@ -42,8 +42,7 @@ table step(key: Key) -> (Int, Int)? {
 
 pub fn press(edit app: App, key: Key) {
   spec before = old app
-  spec has_agreed =
-    before.mode == :asking(:sleep) and not before.is_reading_help and key == :char('y')
+  spec has_agreed = before.question == :sleep and not before.is_reading_help and key == :char('y')
 
   // No key brings a complaint, or a night that ends the game, without a question first.
   claim if app.game.complainers.size > before.game.complainers.size { has_agreed }
@@ -52,11 +51,12 @@ pub fn press(edit app: App, key: Key) {
   }
 
   // Nothing moves while that question is open, so it's still true when she answers.
-  claim if before.mode == :asking(:sleep) and not has_agreed { app.game == before.game }
+  claim if before.question == :sleep and not has_agreed { app.game == before.game }
 
   // A game that ignored her would meet those, so Space does lift, and y does sleep.
   spec work = before.game.night.work
-  spec is_playing = before.mode is :playing and not before.is_reading_help
+  spec is_playing =
+    before.mode is :playing and before.question is none and not before.is_reading_help
   claim if is_playing and before.game.phase is :night and key == :char(' ') {
     work.can_lift(before.cursor) == app.game.night.work.follows_lift(work, before.cursor)
   }
@@ -77,7 +77,7 @@ pub fn press(edit app: App, key: Key) {
     if key != :char('q') { return }
   }
 
-  if app.mode is :asking(question) { return answer(edit app, key, question) }
+  if app.question is some(question) { return answer(edit app, key, question) }
   if key == :char('q') { return app.offer_quit() }
   match app.game.phase {
     :night => {
@@ -98,7 +98,7 @@ pub fn press(edit app: App, key: Key) {
 fn answer(edit app: App, key: Key, question: Question) {
   match key {
     :char('y') => app.agree(question)
-    :char('n') | :escape => app.mode = :playing
+    :char('n') | :escape => app.question = none
     else => {}
   }
 }

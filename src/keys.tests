@@ -34,7 +34,7 @@ test "whatever is typed, no complaint comes without a question first" (seed: u32
     press(edit app, key)
     _ = app.shown_cloth()
     if app.game.complainers.size > before.game.complainers.size {
-      expect before.mode == :asking(:sleep) and key == :char('y')
+      expect before.question == :sleep and key == :char('y')
     }
   }
 }
@@ -48,7 +48,7 @@ const interruptions: List<(Key, Key)> = [
   (:char('?'), :char(' ')),
 ]
 
-fn is_interrupted(app: App) -> Bool { app.is_reading_help or app.mode is :asking(_) }
+fn is_interrupted(app: App) -> Bool { app.is_reading_help or app.question is not none }
 
 test "dismissing a question or the rules leaves everything as it was" (seed: Seed) {
   var app = App.new(seed), rng = random.new(seed)

@@ -125,7 +125,7 @@ fn footer(app: App, shown: Cloth) -> List<Line> {
 
 // A question or a refusal, which takes the place of the footer's last row.
 fn message(app: App) -> Run? {
-  if app.mode is :asking(question) { return alarm(story.question(app.game, question)) }
+  if app.question is some(question) { return alarm(story.question(app.game, question)) }
   if app.notice.is_empty() { none } else { alarm(app.notice) }
 }
 
