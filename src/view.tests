@@ -237,6 +237,12 @@ test "q asks before it abandons a game" {
   expect app.has_quit
 }
 
+test "q during the last day's weaving shows the ending, and doesn't quit unasked" {
+  var app = App.new(7)
+  expect type_keys(edit app, "\r".repeat(20) + "y\r").contains("You weave")
+  expect type_keys(edit app, "q").contains("You held out for 5 days.") and not app.has_quit
+}
+
 test "a strip is still in hand after she thinks better of quitting" {
   expect screen_after("  r\ttllqn") == screen_after("  r\ttll")
 }
