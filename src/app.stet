@@ -23,7 +23,7 @@ pub data App {
   notice: Text = "",
   earlier_best: Int = 0,
   has_quit: Bool = false,
-} where question != :sleep or mode is :playing
+} where question != :sleep or mode is :playing, question is none or mode is not :weaving(_)
 
 pub fn App.new(seed: Seed) -> App { App { game: Game.new(seed) } }
 

@@ -50,7 +50,16 @@ pub fn press(edit app: App, key: Key) {
     has_agreed or before.game.fate() is none
   }
 
-  // Nothing moves while that question is open, so it's still true when she answers.
+  // She can't quit a game, or lose it to a new one, until she has seen its end or said y.
+  spec is_under_way = before.game.phase is not :over(_)
+  spec has_agreed_to_quit =
+    before.question == :quit and not before.is_reading_help and key == :char('y')
+  claim if is_under_way { app.has_quit == (before.has_quit or has_agreed_to_quit) }
+  claim if is_under_way {
+    app.game.seed == before.game.seed and app.game.day >= before.game.day
+  }
+
+  // Nothing moves while the question before sleep is open, so it's still true when she answers.
   claim if before.question == :sleep and not has_agreed { app.game == before.game }
 
   // A game that ignored her would meet those, so Space does lift, and y does sleep.
