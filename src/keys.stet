@@ -78,7 +78,9 @@ pub fn press(edit app: App, key: Key) {
   app.notice.clear()
   if app.mode is :weaving(_) {
     app.finish_weaving()
-    if key != :char('q') { return }
+
+    // If that finished the cloth, q would quit before she had seen the ending.
+    if key != :char('q') or app.game.phase is :over(_) { return }
   }
 
   if app.is_reading_help or key == :char('?') {
