@@ -196,6 +196,12 @@ test "completion ends the game, which can be played again" {
   expect app == App { ..App.new(7), earlier_best: 5 }
 }
 
+test "the last morning forecasts just the strips that will finish the cloth" {
+  var app = App.new(7)
+  expect type_keys(edit app, "\r".repeat(20) + "y").contains("22 of 24 strips, +2 today")
+  expect type_keys(edit app, "\r").contains("22 of 24 strips, +2 today")
+}
+
 // Sleeps through a whole game, which lasts five days.
 const idle_game = "\r".repeat(20) + "y\r "
 
