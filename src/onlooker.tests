@@ -75,12 +75,15 @@ pub fn Onlooker.look(edit self, page: Page) {
 
 fn Onlooker.left_at_dawn(self) -> Int { @strips else panic("no night has been seen") }
 
+// The strips that today adds. Each screen that says "today" has to promise just what then appears.
+fn Onlooker.due_today(self) -> Int { min(pace_on(@day), 24 - @left_at_dawn()) }
+
 fn Onlooker.begin_night(edit self, page: Page) {
   if @stage is :over {
     (@day, @complainers) = (1, [])
     expect strips_on(page) == 10
   } else if @strips is some(left) {
-    expect strips_on(page) == left + pace_on(@day)
+    expect strips_on(page) == left + @due_today()
   }
 
   expect strips_on(page) < 24 and page.text(21) == "Relays left 3 Basket empty"
@@ -143,7 +146,7 @@ fn Onlooker.check_morning(edit self, page: Page) {
     return
   }
 
-  @check_cloth_meter(page, @left_at_dawn(), pace_on(@day), "today")
+  @check_cloth_meter(page, @left_at_dawn(), @due_today(), "today")
   loss = match @strips_at_dusk - @left_at_dawn() {
     0 => "The cloth is no shorter."
     1 => "You unpicked 1 strip in the night."
@@ -170,10 +173,10 @@ fn Onlooker.check_day(edit self, page: Page) {
   left = @left_at_dawn()
   if page.text(20).starts_with("You weave") {
     expect page.loom().map(spot => spot.color) == @loom.map(spot => spot.color)
-    return @check_cloth_meter(page, left, min(pace_on(@day), 24 - left), "today")
+    return @check_cloth_meter(page, left, @due_today(), "today")
   }
 
-  expect left + pace_on(@day) >= 24
+  expect left + @due_today() == 24
   @check_cloth_meter(page, 24, 0, "")
   @check_ending(page, "The cloth is done, and you must marry.")
   @sights.add("finished")
