@@ -26,8 +26,8 @@ SPEC.md is a short brief, so these were decided here. Each is easy to change.
 - The loom is 8 by 8. A strip is 2 to 5 squares long, in one of four colors.
 - Any newer strip that shares a square with an older one pins it, even if they run the same way.
 - The first day weaves 10 strips. Days 2 to 5 weave 3, and every sixth day raises that by one.
-- The forecast, such as "+3 tomorrow", is the day's full pace, even if fewer strips would finish the
-  cloth. The weaving itself stops when the cloth is done.
+- The weaving stops when the cloth is done. The morning's forecast, such as "+2 today", is just what
+  will be woven. The night's, such as "+4 tomorrow", is the full pace.
 - Antinous (a color in a row) and Eurymachus (a corner's outline) come on day 1, Amphinomus (a
   color in a column) on day 2, Ctesippus (one square) on day 4, Leiodes (the gaps in a row or a
   column) on day 7, and Agelaus (a color all over) on day 11.

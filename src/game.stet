@@ -169,6 +169,13 @@ pub fn Game.sleep(edit self) {
   @phase = if @complainers.size >= complaints_to_discover { :over(:discovered) } else { :morning }
 }
 
+// How many strips today will add. The weaving stops when the cloth is done.
+pub fn Game.due_today(self) -> Size {
+  require @phase is :morning
+
+  min(pace(@day), strips_to_finish - @night.work.cloth.strips.size)
+}
+
 // Weaves until the evening, when the suitors memorize the cloth afresh. The basket is emptied.
 pub fn Game.weave(edit self) {
   require @phase is :morning
@@ -178,9 +185,9 @@ pub fn Game.weave(edit self) {
   claim @day == old @day and @complainers == old @complainers and @seed == old @seed
   claim @is_at_dusk() or @phase == :over(:finished)
 
-  var woven = @night.work.cloth, rng = random.stream(@seed, @day)
+  var woven = copy @night.work.cloth, rng = random.stream(@seed, @day)
   kept = woven.strips.size
-  weaving.weave(edit woven, min(pace(@day), strips_to_finish - kept), edit rng)
+  weaving.weave(edit woven, @due_today(), edit rng)
   @night = Night.new(woven)
   if woven.strips.size >= strips_to_finish {
     (@phase, @watches) = (:over(:finished), [])

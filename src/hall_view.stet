@@ -24,8 +24,9 @@ pub fn lines(state: Game, shown: Cloth) -> List<Line> {
 // Each meter shows in a lighter shade what's still to come before the next evening.
 fn meters(state: Game, shown: Cloth) -> List<Line> {
   (due, when) = match state.phase {
+    // At night it's the full pace, since that says how many strips she has to lift.
     :night => (pace(state.day + 1), "tomorrow")
-    :morning => (pace(state.day), "today")
+    :morning => (state.due_today(), "today")
     :over(_) => (0, "")
   }
 
