@@ -1,3 +1,4 @@
+import ./hues { hue }
 import ./samples { across, at, cloth_of, down }
 
 // The start of the first rows of a frame.
@@ -41,4 +42,10 @@ test "a corner's bracket runs along its own two sides" {
       expect (mark == '┃') == (x == flank_column and flank_rows.0 <= y <= flank_rows.1)
     }
   }
+}
+
+test "a pinned blue strip is still blue on a terminal with 16 colors" {
+  runs = draw(cloth_of([across(:blue, "A1", 3), down(:red, "C1", 2)]), none).runs().join([])
+  expect runs.filter(run => run.text.contains("b")).map(run => hue(run.style.background))
+    == ["blue"]
 }
