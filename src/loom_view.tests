@@ -1,4 +1,4 @@
-import ./hues { hue }
+import ./hues { code, hue }
 import ./samples { across, at, cloth_of, down }
 
 // The start of the first rows of a frame.
@@ -48,4 +48,20 @@ test "a pinned blue strip is still blue on a terminal with 16 colors" {
   runs = draw(cloth_of([across(:blue, "A1", 3), down(:red, "C1", 2)]), none).runs().join([])
   expect runs.filter(run => run.text.contains("b")).map(run => hue(run.style.background))
     == ["blue"]
+}
+
+test "with 16 colors, each strip keeps its dye, and the loom isn't red" (woven: Cloth) {
+  for run in draw(woven, none).runs().join([]) {
+    if run.style.background is :usual {
+      // This is the frame or a label, where red means that a suitor objects.
+      expect hue(run.style.color) != "red"
+      continue
+    }
+
+    for dye in Dye.all {
+      if not run.text.lower_ascii().contains(dye.name[..1]) { continue }
+      expect hue(run.style.background) == dye.name
+      expect code(run.style.color) != code(run.style.background)
+    }
+  }
 }
