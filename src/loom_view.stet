@@ -15,16 +15,17 @@ const bottom = top + side * square_height
 pub const size = (right + 1, bottom + 1)
 
 const black: u8 = 16
-pub const wood = Style { color: :numbered(137) }
+pub const wood = Style { color: :numbered(136) }
 const cursor_style = Style { color: :numbered(black), background: :numbered(231), bold: true }
 const warp = Style { color: :numbered(239), background: :numbered(234) }
 
-// A strip's letter tells its color without the need to see it.
+// A strip's letter tells its color without the need to see it. The numbers are of 256 colors, and
+// each has to keep its hue on a terminal with only 16.
 data Paint { letter: Str, bright: u8, dark: u8 }
 
 table paint(dye: Dye) -> Paint {
   :red    => Paint { letter: "R", bright: 203, dark: 88 }
-  :blue   => Paint { letter: "B", bright: 75, dark: 25 }
+  :blue   => Paint { letter: "B", bright: 75, dark: 19 }
   :yellow => Paint { letter: "Y", bright: 221, dark: 94 }
   :green  => Paint { letter: "G", bright: 77, dark: 22 }
 }
