@@ -3,6 +3,7 @@ import random
 import extra/tui
 import ./features { Corner, Feature }
 import ./game { Tolerated, staged }
+import ./hues { hue }
 import ./reader { Page }
 import ./weaving
 import ./suitors { Watch }
@@ -276,6 +277,29 @@ test "a badge turns red, on the loom and in the panel, when its suitor would obj
 test "the forecast turns red on the night that it would finish the cloth" {
   expect colors_of(", +3 tomorrow", last_night([]), " ") == [:red]
   expect colors_of(", +3 tomorrow", last_night([]), " \t ").is_empty()
+}
+
+test "a color's name is in its own ink, in the panel, the pile and the basket" {
+  (dye, other) = (each(cloth.Dye.all), each(cloth.Dye.all))
+  strips = [dye, other, dye, other].map(each_dye => across(each_dye, "C4", 3))
+  watches = [
+    Watch { suitor: :antinous, feature: :dye_in_line(dye, :row(3)) },
+    Watch { suitor: :ctesippus, feature: :dye_at(at("D4")) },
+    Watch { suitor: :agelaus, feature: :dye_in_all(other) },
+  ]
+  var app = App { game: staged(strips, watches) }
+  _ = type_keys(edit app, each("  ", "  r\t"))
+  var names_seen = 0
+  for run in screen(app).runs().join([]) {
+    for word in run.text.replace("[", "").words() {
+      if cloth.Dye.from_name(word) is none { continue }
+      expect hue(run.style.color) == word
+      names_seen += 1
+    }
+  }
+
+  // The panel has four and the basket two. The pile has two, and the strip in hand.
+  expect names_seen == if app.mode is :holding(_) { 9 } else { 8 }
 }
 
 test "a deep pile says how much more there is" {
