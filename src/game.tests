@@ -12,6 +12,10 @@ pub fn staged(strips: [cloth.Strip], watches: [Watch], complaints: Tolerated = 0
   Game { seed: 1, night: Night.new(cloth_of(strips)), watches, complainers }
 }
 
+// With any pair of these, the cloth isn't yet done by the evening.
+pub type LaterDay = Int where 2 <= it <= 30
+pub type Kept = Int where 0 <= it <= 15
+
 // The night of a later day, which has woven over this many older strips.
 pub fn joined_on(day: Day, kept: Size, seed: Seed) -> Game {
   require 2 <= day <= 30 and kept + pace(day) < strips_to_finish

@@ -1,5 +1,5 @@
 import random
-import ./game { Seed, joined_on }
+import ./game { Kept, LaterDay, Seed, joined_on }
 import ./onlooker { Onlooker }
 import ./view { read_screen }
 
@@ -70,8 +70,6 @@ test "dismissing a question or the rules leaves everything as it was" (seed: See
 
 // Random keys seldom last a week, so some runs join a game on a later day.
 type Start = first_night | later(day: LaterDay, kept: Kept)
-type LaterDay = Int where 2 <= it <= 30
-type Kept = Int where 0 <= it <= 15
 
 // Presses random keys with an onlooker at the screen, and returns the sights that she saw.
 fn play_watched(start: Start, seed: Seed) -> Set<Text> {

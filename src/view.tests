@@ -2,7 +2,7 @@
 import random
 import extra/tui
 import ./features { Corner, Feature }
-import ./game { Tolerated, staged }
+import ./game { Kept, LaterDay, Seed, Tolerated, joined_on, staged }
 import ./hues { hue }
 import ./reader { Page }
 import ./weaving
@@ -336,6 +336,34 @@ test "the day's strips appear one by one, and end as they do when skipped" {
 
   frame = session.render((edit provider) => with ui.View = edit provider { show(edit app) })
   expect frame.text() == screen_after("\r\r ")
+}
+
+test "any day is shown strip by strip, and may be skipped at any strip" (
+  day: LaterDay,
+  kept: Kept,
+  seed: Seed,
+) {
+  var app = App { game: joined_on(day, kept, seed) }, session = ui.Session.new(screen_size)
+  app.game.sleep()
+  var evening = copy app
+  evening.game.weave()
+  strips = evening.game.night.evening.strips
+
+  session.send_keys("\r")
+  for laid in app.game.night.work.cloth.strips.size..=strips.size {
+    _ = session.render((edit provider) => with ui.View = edit provider { show(edit app) })
+    expect app.shown_cloth().strips == strips[..laid]
+    due = if laid < strips.size { ", +{strips.size - laid} today" } else { "" }
+    expect read_screen(app).panel_row(3) == "{laid} of 24 strips{due}"
+
+    var skipped = copy app
+    _ = type_keys(edit skipped, "\r")
+    expect skipped == evening
+    session.advance(time_per_strip)
+  }
+
+  _ = session.render((edit provider) => with ui.View = edit provider { show(edit app) })
+  expect app == evening
 }
 
 test "the fullest panel fits on the screen" {
