@@ -27,9 +27,10 @@ pub type Game {
   // Who made each complaint so far.
   pub readonly complainers: List<Suitor> = [],
 }
-  // The game ends when the cloth is done or the weaver is discovered, and not before.
-  claim (@phase == :over(:finished)) == (@night.evening.strips.size >= strips_to_finish)
-  claim (@phase == :over(:discovered)) == (@complainers.size >= complaints_to_discover)
+  // The game ends when the cloth is done or the weaver is discovered, and not before. The numbers
+  // are written out, so that a slip in a constant can't change the claim too.
+  claim (@phase == :over(:finished)) == (@night.evening.strips.size >= 24)
+  claim (@phase == :over(:discovered)) == (@complainers.size >= 5)
 
   // Every game ends, since day 126 weaves a whole cloth.
   claim @day < 126 or (@day == 126 and @phase is not :night)
@@ -102,6 +103,7 @@ pub fn Game.fate(self) -> Ending? {
 spec fn Game.differs_only_in_work(self, before: Game) -> Bool {
   @seed == before.seed
     and @day == before.day
+    and @score() == before.score()
     and @phase == before.phase
     and @complainers == before.complainers
     and @watches == before.watches
@@ -183,6 +185,7 @@ pub fn Game.weave(edit self) {
   claim @night.evening.strips.size == min(left.size + pace(@day), strips_to_finish)
   claim @night.evening.strips[..left.size] == left and @night.work.cloth == @night.evening
   claim @day == old @day and @complainers == old @complainers and @seed == old @seed
+  claim @score() == (old self).score()
   claim @is_at_dusk() or @phase == :over(:finished)
 
   var woven = copy @night.work.cloth, rng = random.stream(@seed, @day)

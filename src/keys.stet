@@ -72,6 +72,16 @@ pub fn press(edit app: App, key: Key) {
 
   claim if has_agreed { app.game.score() == before.game.score() + 1 }
 
+  // Space and Enter lay a strip in hand just where it was shown.
+  spec is_holding =
+    before.mode is :holding(_) and before.question is none and not before.is_reading_help
+  claim if is_holding
+      and before.game.phase is :night
+      and work.relays_left > 0
+      and key is :char(' ') | :enter {
+    app.game.night.work.cloth == before.shown_cloth()
+  }
+
   // The best score is never lost, even to a new game, and only this game's score can raise it.
   claim app.best_score() == max(before.best_score(), app.game.score())
 
