@@ -12,6 +12,8 @@ pub data Weaving { strips: List<Strip>, laid: Size } where laid <= strips.size
 pub type Mode = playing | holding(Held) | weaving(Weaving)
 pub type Question = sleep | quit
 
+pub type Step = Int where -1 <= it <= 1
+
 pub data App {
   game: Game,
   mode: Mode = :playing,
@@ -23,9 +25,28 @@ pub data App {
   notice: Text = "",
   earlier_best: Int = 0,
   has_quit: Bool = false,
-} where question != :sleep or mode is :playing, question is none or mode is not :weaving(_)
+}
+  where mode.suits(game),
+    question != :sleep or (mode is :playing and game.phase is :night),
+    question is none or mode is not :weaving(_)
+
+// A piece in hand can always be laid, and the weaving that's watched is still to be done.
+fn Mode.suits(self, state: Game) -> Bool {
+  work = state.night.work
+  match self {
+    :playing => true
+    :holding(held) =>
+      state.phase is :night and held.slot < work.basket.size and work.relays_left > 0
+    :weaving(weaving) => state.phase is :morning and work.cloth.strips.size <= weaving.laid
+  }
+}
 
 pub fn App.new(seed: Seed) -> App { App { game: Game.new(seed) } }
+
+// Whether it's night, with no piece in hand and no question open.
+pub fn App.is_free_to_move(self) -> Bool {
+  @game.phase is :night and @mode is :playing and @question is none
+}
 
 // The cloth with the piece in hand, or with as much of the day's weaving as has been watched.
 pub fn App.shown_cloth(self) -> Cloth {
@@ -42,7 +63,7 @@ pub fn App.shown_cloth(self) -> Cloth {
 }
 
 // The cursor stops at the loom's edge.
-pub fn App.move_cursor(edit self, rows: Int, columns: Int) {
+pub fn App.move_cursor(edit self, rows: Step, columns: Step) {
   @cursor = Square {
     row: (@cursor.row + rows).clamp(0, side - 1),
     column: (@cursor.column + columns).clamp(0, side - 1),
@@ -66,6 +87,7 @@ pub fn App.jump_to_free_strip(edit self) {
 fn reading_order(square: Square) -> Int { square.row * side + square.column }
 
 pub fn App.lift(edit self) {
+  require @is_free_to_move()
   spec before = old @game.night.work
   claim if before.can_lift(@cursor) {
     @game.night.work.follows_lift(before, @cursor)
@@ -77,6 +99,7 @@ pub fn App.lift(edit self) {
 }
 
 pub fn App.undo(edit self) {
+  require @is_free_to_move()
   claim match (old @game.night.past).last() {
     some(earlier) => @game.night.work == earlier
     none => @game == old @game
@@ -87,18 +110,20 @@ pub fn App.undo(edit self) {
 
 // Takes the newest piece in hand.
 pub fn App.pick_from_basket(edit self) {
+  require @is_free_to_move()
+
   if @game.night.relay_refusal() is some(refusal) { return @notice.add(refusal.message) }
   @mode = :holding(Held { slot: @game.night.work.basket.size - 1, direction: :across })
 }
 
 pub fn App.lay(edit self, held: Held) {
+  require @mode == :holding(held)
+
   // The strip lands just where it was shown, so the suitors see what the panel said they would.
-  claim if old @mode == :holding(held) and old @game.night.work.relays_left > 0 {
-    @game.night.work.cloth == (old self).shown_cloth()
-  }
+  claim @game.night.work.cloth == (old self).shown_cloth()
 
   @mode = :playing
-  @game.relay(held.slot, @cursor, held.direction) catch refusal { @notice = refusal.message }
+  @game.relay(held.slot, @cursor, held.direction) catch _ { panic("a piece in hand has a relay") }
 }
 
 pub fn Held.turned(self) -> Held {
@@ -107,20 +132,28 @@ pub fn Held.turned(self) -> Held {
 
 // The next older piece in the basket, or the newest after the oldest.
 pub fn Held.next(self, basket_size: Size) -> Held {
+  require @slot < basket_size
+
   Held { ..self, slot: (@slot - 1).floor_mod(basket_size) }
 }
 
 // Asks first if going to sleep now would cost anything.
 pub fn App.offer_sleep(edit self) {
+  require @is_free_to_move()
+
   is_safe = @game.objectors().is_empty() and @game.fate() is none
   if is_safe { @game.sleep() } else { @question = :sleep }
 }
 
 pub fn App.offer_quit(edit self) {
+  require @mode is not :weaving(_)
+
   if @game.phase is :over(_) { @has_quit = true } else { @question = :quit }
 }
 
 pub fn App.agree(edit self, question: Question) {
+  require @question == question
+
   @question = none
   match question {
     :sleep => @game.sleep()
@@ -140,6 +173,8 @@ pub fn App.restart(edit self, seed: Seed) {
 
 // The weaving is settled by the seed, so a copy of the game says what there is to watch.
 pub fn App.start_weaving(edit self) {
+  require @game.phase is :morning and @question is none
+
   var evening = copy @game
   evening.weave()
   strips = evening.night.evening.strips
@@ -147,11 +182,15 @@ pub fn App.start_weaving(edit self) {
 }
 
 pub fn App.show_next_strip(edit self, weaving: Weaving) {
+  require @mode == :weaving(weaving)
+
   if weaving.laid == weaving.strips.size { return @finish_weaving() }
   @mode = :weaving(Weaving { ..weaving, laid: weaving.laid + 1 })
 }
 
 pub fn App.finish_weaving(edit self) {
+  require @mode is :weaving(_)
+
   @mode = :playing
   @game.weave()
 }

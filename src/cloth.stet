@@ -69,7 +69,11 @@ pub fn Strip.crosses(self, other: Strip) -> Bool {
   @covers(first_shared) and other.covers(first_shared)
 }
 
-pub fn Strip.squares(self) -> List<Square> { squares_between(@start, @end()) }
+pub fn Strip.squares(self) -> List<Square> {
+  claim result.size == @piece.length and every square in result { @covers(square) }
+
+  squares_between(@start, @end())
+}
 
 // The squares of a rectangle, row by row.
 pub fn squares_between(top_left: Square, bottom_right: Square) -> List<Square> {

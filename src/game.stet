@@ -12,7 +12,7 @@ pub const complaints_to_discover = 5
 
 // The same seed and the same moves make the same game.
 pub type Seed = u32
-pub type Day = Int where it >= 1
+pub type Day = Int where 1 <= it <= 126  // No game lasts longer, as Game claims.
 pub type Ending = finished | discovered
 pub type Phase = night | morning | over(Ending)
 
@@ -122,7 +122,7 @@ pub fn Game.lift(edit self, square: Square) {
 }
 
 pub fn Game.relay(edit self, slot: Size, start: Square, direction: Direction) {
-  require @phase is :night
+  require @phase is :night and slot < @night.work.basket.size
   spec before = old @night.work
   claim succeeds == (before.relays_left > 0)
   claim if succeeds { @night.work.follows_relay(before, slot, start, direction) }

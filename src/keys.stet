@@ -1,6 +1,8 @@
 // What each key does, and the line of hints that says so.
+must not panic
+
 import extra/tui { Key }
-import ./app { App, Held, Question }
+import ./app { App, Held, Question, Step }
 import ./game
 
 // Keys, each with what it does.
@@ -32,7 +34,7 @@ pub fn hints(app: App) -> List<(Str, Str)> {
 }
 
 // The rows and columns that a key moves the cursor by.
-table step(key: Key) -> (Int, Int)? {
+table step(key: Key) -> (Step, Step)? {
   :up or :char('k')    => (-1, 0)
   :down or :char('j')  => (1, 0)
   :left or :char('h')  => (0, -1)
@@ -75,10 +77,7 @@ pub fn press(edit app: App, key: Key) {
   // Space and Enter lay a strip in hand just where it was shown.
   spec is_holding =
     before.mode is :holding(_) and before.question is none and not before.is_reading_help
-  claim if is_holding
-      and before.game.phase is :night
-      and work.relays_left > 0
-      and key is :char(' ') | :enter {
+  claim if is_holding and key is :char(' ') | :enter {
     app.game.night.work.cloth == before.shown_cloth()
   }
 
@@ -117,6 +116,8 @@ pub fn press(edit app: App, key: Key) {
 
 // Enter isn't an answer, so that holding it down can't lose the game.
 fn answer(edit app: App, key: Key, question: Question) {
+  require app.question == question
+
   match key {
     :char('y') => app.agree(question)
     :char('n') | :escape => app.question = none
@@ -125,6 +126,8 @@ fn answer(edit app: App, key: Key, question: Question) {
 }
 
 fn press_at_night(edit app: App, key: Key) {
+  require app.is_free_to_move()
+
   match key {
     :tab => app.jump_to_free_strip()
     :char(' ') => app.lift()
@@ -136,6 +139,8 @@ fn press_at_night(edit app: App, key: Key) {
 }
 
 fn press_while_holding(edit app: App, key: Key, held: Held) {
+  require app.mode == :holding(held)
+
   match key {
     :char('t') => app.mode = :holding(held.turned())
     :tab | :char('r') => app.mode = :holding(held.next(app.game.night.work.basket.size))

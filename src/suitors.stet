@@ -26,6 +26,7 @@ pub spec fn is_one_for_each_guest(watches: [Watch], day: Int) -> Bool {
 // Each suitor who has arrived memorizes something near one of the `fresh` strips, which were woven
 // today. Otherwise he would often stare at a part that the weaver had no wish to touch.
 pub fn memorize(day: Int, woven: Cloth, fresh: [Strip], edit rng: random.Rng) -> List<Watch> {
+  require not fresh.is_empty() and fresh.all(strip => woven.strips.has(strip))
   claim is_one_for_each_guest(result, day)
 
   in_sight = fresh.flat_map(strip => strip.squares())
@@ -40,6 +41,8 @@ pub fn memorize(day: Int, woven: Cloth, fresh: [Strip], edit rng: random.Rng) ->
 }
 
 fn Suitor.feature_near(self, square: Square, woven: Cloth, edit rng: random.Rng) -> Feature {
+  require woven.dye_at(square) is not none
+
   dye = woven.dye_at(square) else panic("a fresh square is covered")
   match self {
     :antinous => :dye_in_line(dye, :row(square.row))
