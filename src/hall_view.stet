@@ -102,6 +102,7 @@ fn suitor_lines(state: Game, watch: Watch, shown: Cloth) -> List<Line> {
     }
   }
 
+  if after.size != before.size { panic("two readings of one feature have the same form") }
   var block: List<Line> = [heading]
   for row in 0..before.size {
     block.push(

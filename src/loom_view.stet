@@ -14,6 +14,9 @@ const bottom = top + side * square_height
 
 pub const size = (right + 1, bottom + 1)
 
+// A column and a row of the frame.
+type Cell = (Size, Size)
+
 const black: u8 = 16
 pub const wood = Style { color: :numbered(136) }
 const cursor_style = Style { color: :numbered(black), background: :numbered(231), bold: true }
@@ -40,8 +43,8 @@ table Outline | top: (Str, Str) | bottom: (Str, Str) | level: Str | upright: Str
 // The style for text that names this color.
 pub fn ink(dye: Dye) -> Style { Style { color: :numbered(paint(dye).bright) } }
 
-// The column and row of a square's top left cell.
-fn origin(square: Square) -> (Int, Int) {
+// A square's top left cell.
+fn origin(square: Square) -> Cell {
   (left + square.column * square_width, top + square.row * square_height)
 }
 
@@ -96,7 +99,7 @@ fn draw_strip(edit frame: Frame, strip: Strip, is_free: Bool, is_selected: Bool)
 }
 
 // Draws an outline through two opposite corners, and blanks what's inside it.
-fn draw_box(edit frame: Frame, from: (Int, Int), to: (Int, Int), outline: Outline, style: Style) {
+fn draw_box(edit frame: Frame, from: Cell, to: Cell, outline: Outline, style: Style) {
   inner_width = to.0 - from.0 - 1
   edge = outline.level.repeat(inner_width)
   middle = "{outline.upright}{" ".repeat(inner_width)}{outline.upright}"
@@ -120,7 +123,7 @@ pub fn draw_watch(edit frame: Frame, feature: Feature, badge: Run) {
   frame.put_row(x, y, [badge])
 }
 
-fn end_of_line(line: Line, offset: Int) -> (Int, Int) {
+fn end_of_line(line: Line, offset: u8) -> Cell {
   match line {
     :row(row) => (right, top + row * square_height + offset)
     :column(column) => (left + column * square_width + 1 + offset, bottom)

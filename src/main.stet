@@ -1,6 +1,8 @@
 // unpicked [--seed N]
 //
 // Plays Unpicked by Night on the terminal.
+must only panic explicitly
+
 import cli
 import io
 import screen_io { ScreenIo }

@@ -52,6 +52,8 @@ pub fn ending(state: Game, how: Ending, best_score: Int) -> List<Line> {
 }
 
 pub fn question(state: Game, asked: Question) -> Text {
+  require asked is not :sleep or state.phase is :night
+
   match asked {
     :quit => "Abandon this game and quit?"
     :sleep => warning(state.fate(), state.objectors())
