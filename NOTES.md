@@ -10,6 +10,12 @@ SPEC.md is a short brief, so these were decided here. Each is easy to change.
   puzzle with nothing hidden, and a complaint is a price that she chooses to pay.
 - **Does the last day count?** No. The score is the days *before* the one on which the cloth is
   finished or she is found out.
+- **Should a late "skip" cost a night?** The weaving ends by itself, in 1.2 seconds on the early
+  days. An Enter that was meant to skip it, but comes just after, sleeps through the new night with
+  no question and no undo. The weaving could wait for a key, or sleeping could ask first if nothing
+  has been lifted. Either adds a key to some nights.
+- **Should the night's forecast stop at the finished cloth?** It doesn't. At 22 of 24 strips it may
+  say "+4 tomorrow", though only two would be woven, since the full pace tells her how many to lift.
 
 ## Rules that must always hold
 1. I can lift a strip if no other lies across it, and never otherwise.
@@ -27,16 +33,22 @@ SPEC.md is a short brief, so these were decided here. Each is easy to change.
 - Any newer strip that shares a square with an older one pins it, even if they run the same way.
 - The first day weaves 10 strips. Days 2 to 5 weave 3, and every sixth day raises that by one.
 - The weaving stops when the cloth is done. The morning's forecast, such as "+2 today", is just what
-  will be woven. The night's, such as "+4 tomorrow", is the full pace.
+  will be woven.
 - Antinous (a color in a row) and Eurymachus (a corner's outline) come on day 1, Amphinomus (a
   color in a column) on day 2, Ctesippus (one square) on day 4, Leiodes (the gaps in a row or a
   column) on day 7, and Agelaus (a color all over) on day 11.
-- Each evening a suitor picks a new feature, near a strip that was woven that day.
+- Each evening a suitor picks a feature afresh, near a strip that was woven that day. It may happen
+  to be the same as yesterday's. Agelaus watches the whole loom, so his number isn't marked on it.
 - A complaint is never forgotten. The inspection comes before the weaving, so if both ends would
   come on one day, it's discovery.
 - There's no limit on lifting. A relaid strip may be lifted again, but only undo gives a relay back.
   Undo reaches back to the evening, and no further.
+- A strip in hand starts at the cursor, or as near as the loom's edge allows. Backspace does what
+  `u` does, and in the morning Space weaves, as Enter does.
 - Sleeping asks first if it would bring a complaint or the end. Only `y` agrees. If it would bring
   both a complaint and the finished cloth, the question says both.
+- `q` asks first until the game is over. Saying no, or closing the rules, leaves everything as it
+  was, even a strip in hand. Any key skips the weaving, and on the last day even `q` stops at the
+  ending.
 - The same seed and the same moves make the same game. The best score lasts until the program ends.
 - In a terminal that's too small, the game ignores keys and waits. Ctrl-C quits at any time.

@@ -34,8 +34,7 @@ It needs a UTF-8 terminal of at least 80 by 24, and looks best in 256 colors. It
 `?` shows the rules, and `q` quits.
 
 ## What's proved
-These are proved of the game's rules, for every cloth and every move. The proofs cover calls that
-return, so they don't rule out a panic.
+These are proved of the game's rules, for every cloth and every move.
 - The strip that shows at a square can be lifted just when no later strip shares a square with it.
   That strip goes to the basket, and no other moves.
 - A night starts with three relays, an empty basket and nothing to undo. A strip from the basket can
@@ -54,22 +53,29 @@ return, so they don't rule out a panic.
 These are proved of the interface's state. They stop short of what's drawn.
 - No key brings a complaint, or ends the last night of a game, except `y` to the question before
   sleep. Nothing in the game changes while that question is open.
-- At night, Space lifts the strip at the cursor just when it's free. A strip in hand is laid where
-  it was being tried.
+- Until a game is over, no key quits except `y` to the question before quitting, and no key changes
+  the game's number or takes it back to an earlier day. Ctrl-C is handled outside this.
+- At night, Space lifts the strip at the cursor just when it's free. Space or Enter lays a strip in
+  hand where it was being tried.
 - No key lowers the best score, even by starting a new game.
+- No key can make the rules or the interface's state panic.
 
 ## What's only tested
 - **All that's drawn,** including the values in a complaint and the words of each warning. Every
   feature's name, badge and values are checked against the loom as it's drawn. In random games, a
   plain model of the rules reads the screen after each key, and checks the panel, the forecasts, the
-  warnings and the scores. Styles and the strip-by-strip weaving have only a few fixed cases.
+  warnings and the scores. The strip-by-strip weaving is checked on generated days, and the strips'
+  colors on generated cloths, as a terminal with 16 colors shows them. Other styles have only a few
+  fixed cases.
 - Which of the other keys makes which move, and passing the keys from the terminal to the game.
+- That dismissing a question or the rules leaves the cursor and the strip in hand as they were.
 - How many strips a day weaves and where they fall, the day on which each suitor arrives, which
   feature he chooses, and the game's balance.
 
 ## What's checked at run time
-A strip fits on the loom, moves are made only at night and weaving only in the morning, and a piece
-that's relaid is in the basket. A breach would be a panic.
+The panel checks that a feature's evening and morning values take the same number of rows, and would
+panic if they didn't. The rest of the drawing code is proved to keep its indexes and sums in range,
+but that proof doesn't cover the terminal library that it calls.
 
 ## The code
 - The rules are in src/: `cloth`, `weaving`, `night`, `features`, `suitors` and `game`.

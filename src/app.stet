@@ -12,6 +12,7 @@ pub data Weaving { strips: List<Strip>, laid: Size } where laid <= strips.size
 pub type Mode = playing | holding(Held) | weaving(Weaving)
 pub type Question = sleep | quit
 
+// How many rows or columns one key moves the cursor by.
 pub type Step = Int where -1 <= it <= 1
 
 pub data App {
