@@ -1,21 +1,10 @@
 # Notes
 
 ## Open questions about the spec
-SPEC.md is a short brief, so these were decided here. Each is easy to change.
-
-- **When is the cloth done?** When it holds a set number of strips, whatever squares they cover.
-- **When is she discovered?** When the suitors' complaints, added together, reach a set number. If
-  each suitor had an allowance of his own, stripping the loom bare would be the best move.
-- **Does the player know what each suitor memorized?** Yes, and what he would see now. A night is a
-  puzzle with nothing hidden, and a complaint is a price that she chooses to pay.
-- **Does the last day count?** No. The score is the days *before* the one on which the cloth is
-  finished or she is found out.
 - **Should a late "skip" cost a night?** The weaving ends by itself, in 1.2 seconds on the early
   days. An Enter that was meant to skip it, but comes just after, sleeps through the new night with
   no question and no undo. The weaving could wait for a key, or sleeping could ask first if nothing
   has been lifted. Either adds a key to some nights.
-- **Should the night's forecast stop at the finished cloth?** It doesn't. At 22 of 24 strips it may
-  say "+4 tomorrow", though only two would be woven, since the full pace tells her how many to lift.
 
 ## Rules that must always hold
 1. I can lift a strip if no other lies across it, and never otherwise.
@@ -27,13 +16,22 @@ SPEC.md is a short brief, so these were decided here. Each is easy to change.
 6. The day only adds strips over the ones that I left.
 7. The game ends when the cloth is done or I'm discovered, and not before. My score is the number
    of days before that.
+8. A key that the game doesn't list never makes a move, answers a question, or starts or quits a
+   game.
+9. The same seed and the same moves make the same game, from one version to the next.
 
 ## Other rules that a player would notice
 - The loom is 8 by 8. A strip is 2 to 5 squares long, in one of four colors.
 - Any newer strip that shares a square with an older one pins it, even if they run the same way.
 - The first day weaves 10 strips. Days 2 to 5 weave 3, and every sixth day raises that by one.
+- The cloth is done when it holds a set number of strips, whatever squares they cover.
+- She is discovered when the suitors' complaints, added together, reach a set number.
+- The player knows what each suitor memorized, and what he would see now.
+- The last day doesn't count. The score is the days *before* the one on which the cloth is finished
+  or she is found out.
 - The weaving stops when the cloth is done. The morning's forecast, such as "+2 today", is just what
-  will be woven.
+  will be woven. The night's gives the full pace, even "+4 tomorrow" at 22 of 24 strips, since that
+  tells her how many to lift.
 - Antinous (a color in a row) and Eurymachus (a corner's outline) come on day 1, Amphinomus (a
   color in a column) on day 2, Ctesippus (one square) on day 4, Leiodes (the gaps in a row or a
   column) on day 7, and Agelaus (a color all over) on day 11.
@@ -50,5 +48,10 @@ SPEC.md is a short brief, so these were decided here. Each is easy to change.
 - `q` asks first until the game is over. Saying no, or closing the rules, leaves everything as it
   was, even a strip in hand. Any key skips the weaving, and on the last day even `q` stops at the
   ending.
-- The same seed and the same moves make the same game. The best score lasts until the program ends.
+- A key that the game doesn't list, such as a capital letter, changes nothing beyond clearing a
+  passing notice. It still skips the weaving and closes the rules.
+- The hints at night, in the morning and at the ending include "? help".
+- The panel draws each square of an outline apart from its neighbors, across and down. On the loom,
+  a changed square has a `!`.
+- The best score lasts until the program ends.
 - In a terminal that's too small, the game ignores keys and waits. Ctrl-C quits at any time.
