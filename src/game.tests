@@ -117,3 +117,32 @@ test "each evening's features are near a strip that was woven that day" (seed: S
     })
   }
 }
+
+// The values were recorded from the game, and hold later versions to it.
+test "game 7, with each evening's top strip lifted, goes as it always has" {
+  var game = Game.new(7), first_features = List<features.Feature>()
+  while game.phase is :night {
+    first_features.push(game.watches[0].feature)
+    strips = game.night.evening.strips
+    game.lift(strips[strips.size - 1].start)
+    game.sleep()
+    if game.phase is :morning { game.weave() }
+  }
+
+  expect first_features == [
+    :dye_in_line(:red, :row(3)),
+    :dye_in_line(:blue, :row(6)),
+    :dye_in_line(:red, :row(5)),
+    :dye_in_line(:blue, :row(2)),
+    :dye_in_line(:blue, :row(1)),
+  ]
+  expect game.complainers == [:antinous, :amphinomus, :amphinomus, :eurymachus, :amphinomus]
+  woven = game.night.evening.strips.map(
+    strip => "{strip.piece.dye.name} {strip.start.name()}-{strip.end().name()}"
+  )
+  expect woven.chunks(6).map(row => row.join(", ")) == [
+    "yellow E2-E5, blue H3-H7, blue B8-F8, red D8-E8, red G3-G6, green B6-B7",
+    "blue A5-A6, blue F3-F6, yellow A5-D5, yellow D3-F3, blue B7-C7, green D4-D7",
+    "red D6-G6, green D2-F2, yellow E1-E3, yellow E2-H2, blue G1-G2, blue C1-E1",
+  ]
+}
