@@ -102,6 +102,8 @@ fn panel(text: Str) -> Text {
   rows.join(" ").words().list().join(" ")
 }
 
+fn panel_title(text: Str) -> Text { Page.new(text).panel_row(0) }
+
 fn drop_loom(row: [Char]) -> Text {
   var rest = ""
   for column, char in row {
@@ -136,6 +138,22 @@ test "a safe night ends at Enter, and Enter again weaves the next day" {
   evening = screen_after("\r\r ")
   expect evening.contains("Night 2") and evening.contains("6 of 24 strips")
   expect evening.contains("Amphinomus has joined the suitors.")
+}
+
+const untouched_question = "You haven't touched the cloth tonight. Sleep anyway?"
+
+test "an Enter that comes too late to skip the weaving doesn't sleep through the night" {
+  var app = App.new(7), session = ui.Session.new(screen_size)
+  session.send_keys("\ry\r")
+  for _ in 0..13 {
+    _ = session.render((edit provider) => with ui.View = edit provider { show(edit app) })
+    session.advance(100ms)
+  }
+
+  expect type_keys(edit app, "").contains("Night 2")
+  late = type_keys(edit app, "\r")
+  expect panel_title(late) == "Night 2 Score 1" and late.contains("13 of 24 strips")
+  expect late.contains(untouched_question)
 }
 
 test "a complaint is warned of, and only y accepts it" {
