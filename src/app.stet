@@ -185,6 +185,9 @@ pub fn App.start_weaving(edit self) {
 pub fn App.show_next_strip(edit self, weaving: Weaving) {
   require @mode == :weaving(weaving)
 
+  // The clock calls this with no key pressed, so it must never take a night from her.
+  claim @game.day == old @game.day
+
   if weaving.laid == weaving.strips.size { return @finish_weaving() }
   @mode = :weaving(Weaving { ..weaving, laid: weaving.laid + 1 })
 }

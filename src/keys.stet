@@ -52,6 +52,13 @@ pub fn press(edit app: App, key: Key) {
     has_agreed or before.game.fate() is none
   }
 
+  // No night goes by without a move, unless she said y. That includes a night that this very key
+  // began, by skipping the weaving.
+  spec has_moved = before.game.phase is :night and not before.game.night.past.is_empty()
+  claim if app.game.day > before.game.day {
+    app.game.day == before.game.day + 1 and (has_moved or has_agreed)
+  }
+
   // She can't quit a game, or lose it to a new one, until she has seen its end or said y.
   spec is_under_way = before.game.phase is not :over(_)
   spec has_agreed_to_quit =
@@ -70,6 +77,15 @@ pub fn press(edit app: App, key: Key) {
     before.mode is :playing and before.question is none and not before.is_reading_help
   claim if is_playing and before.game.phase is :night and key == :char(' ') {
     work.can_lift(before.cursor) == app.game.night.work.follows_lift(work, before.cursor)
+  }
+
+  // Enter sleeps at once after a move that costs nothing, and otherwise asks.
+  claim if is_playing and before.game.phase is :night and key == :enter {
+    if has_moved and before.game.objectors().is_empty() and before.game.fate() is none {
+      app.game.phase is :morning and app.question is none
+    } else {
+      app.question == :sleep and app.game == before.game
+    }
   }
 
   claim if has_agreed { app.game.score() == before.game.score() + 1 }

@@ -98,6 +98,7 @@ test "the onlooker sees every kind of warning, and both endings" {
     "discovered",
     "finished",
     "warned of a complaint",
+    "warned of an idle night",
     "warned of both",
     "warned of discovery",
     "warned of the finish",

@@ -17,6 +17,7 @@ pub type Onlooker {
   loom: List<Spot> = [],
   strips: Int? = none,
   objectors: List<Text> = [],
+  has_moved: Bool = false,
   was_asked: Bool = false,
   // The kinds of question and ending that she has seen, so a test can tell how far it got.
   pub readonly sights: Set<Text> = Set(),
@@ -102,6 +103,8 @@ fn Onlooker.check_night(edit self, page: Page) {
   @check_cloth_meter(page, strips_on(page), pace_on(@day + 1), "tomorrow")
   @check_suspicion_meter(page, @objectors.size)
 
+  // A move that stands has left a strip in the basket, or used a relay.
+  @has_moved = page.text(21) != "Relays left 3 Basket empty"
   @was_asked = page.text(22).contains("Sleep")
   if @was_asked {
     (kind, words) = @warning() else panic("there's nothing to warn of")
@@ -118,7 +121,9 @@ fn Onlooker.warning(self) -> (Text, Text)? {
 
   who = names(@objectors)
   match (@objectors.is_empty(), @left_at_dawn() + pace_on(@day + 1) >= 24) {
-    (true, false) => none
+    (true, false) if @has_moved => none
+    (true, false) =>
+      ("warned of an idle night", "You haven't touched the cloth tonight. Sleep anyway?")
     (true, true) => ("warned of the finish", "The cloth will be finished tomorrow. Sleep anyway?")
     (false, false) => ("warned of a complaint", "{who} will complain in the morning. Sleep anyway?")
     (false, true) =>
