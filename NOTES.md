@@ -1,10 +1,7 @@
 # Notes
 
 ## Open questions about the spec
-- **Should a late "skip" cost a night?** The weaving ends by itself, in 1.2 seconds on the early
-  days. An Enter that was meant to skip it, but comes just after, sleeps through the new night with
-  no question and no undo. The weaving could wait for a key, or sleeping could ask first if nothing
-  has been lifted. Either adds a key to some nights.
+None.
 
 ## Rules that must always hold
 1. I can lift a strip if no other lies across it, and never otherwise.
@@ -19,6 +16,7 @@
 8. A key that the game doesn't list never makes a move, answers a question, or starts or quits a
    game.
 9. The same seed and the same moves make the same game, from one version to the next.
+10. I never sleep through a night with no move made, unless I answer `y` to a question.
 
 ## Other rules that a player would notice
 - The loom is 8 by 8. A strip is 2 to 5 squares long, in one of four colors.
@@ -43,11 +41,15 @@
   Undo reaches back to the evening, and no further.
 - A strip in hand starts at the cursor, or as near as the loom's edge allows. Backspace does what
   `u` does, and in the morning Space weaves, as Enter does.
-- Sleeping asks first if it would bring a complaint or the end. Only `y` agrees. If it would bring
-  both a complaint and the finished cloth, the question says both.
+- Sleeping asks first if it would bring a complaint or the end. If it would bring both a complaint
+  and the finished cloth, the question says both.
+- Otherwise it asks "You haven't touched the cloth tonight. Sleep anyway?" if there's nothing to
+  undo. A move that's left to undo counts, even if the cloth looks as it did in the evening. She is
+  never asked twice.
+- At any question, only `y` agrees, `n` or Esc declines, and Enter is no answer.
 - `q` asks first until the game is over. Saying no, or closing the rules, leaves everything as it
-  was, even a strip in hand. Any key skips the weaving, and on the last day even `q` stops at the
-  ending.
+  was, even a strip in hand. The weaving ends by itself, and any key skips it. On the last day even
+  `q` stops at the ending.
 - A key that the game doesn't list, such as a capital letter, changes nothing beyond clearing a
   passing notice. It still skips the weaving and closes the rules.
 - The hints at night, in the morning and at the ending include "? help".

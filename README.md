@@ -18,6 +18,7 @@ It needs a UTF-8 terminal of at least 80 by 24, and looks best in 256 colors. It
   morning.
 - The panel shows what each suitor memorized, and what he would see now. If those differ in the
   morning, he complains. At five complaints in all, you are discovered.
+- Sleeping asks first if it would bring a complaint or the end, or if you have made no move.
 - Your score is the number of days before either end. Doing nothing lasts 5, careful lifting about
   14, and cunning 20 or more.
 
@@ -53,6 +54,9 @@ These are proved of the game's rules, for every cloth and every move.
 These are proved of the interface's state. They stop short of what's drawn.
 - No key brings a complaint, or ends the last night of a game, except `y` to the question before
   sleep. Nothing in the game changes while that question is open.
+- No key takes you past a night with nothing to undo, except `y` to that question, and one `y` is
+  enough. The weaving's clock never does. Enter sleeps without asking just when there's a move to
+  undo and neither a complaint nor the end would follow.
 - Until a game is over, no key quits except `y` to the question before quitting, and no key changes
   the game's number or takes it back to an earlier day. Ctrl-C is handled outside this.
 - At night, Space lifts the strip at the cursor just when it's free. Space or Enter lays a strip in

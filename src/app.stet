@@ -138,12 +138,14 @@ pub fn Held.next(self, basket_size: Size) -> Held {
   Held { ..self, slot: (@slot - 1).floor_mod(basket_size) }
 }
 
-// Asks first if going to sleep now would cost anything.
+// Asks first if going to sleep now would cost anything. With no move made, it would cost the night,
+// and the key may only have been meant to skip the weaving.
 pub fn App.offer_sleep(edit self) {
   require @is_free_to_move()
 
   is_safe = @game.objectors().is_empty() and @game.fate() is none
-  if is_safe { @game.sleep() } else { @question = :sleep }
+  has_moved = not @game.night.past.is_empty()
+  if is_safe and has_moved { @game.sleep() } else { @question = :sleep }
 }
 
 pub fn App.offer_quit(edit self) {

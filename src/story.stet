@@ -66,6 +66,8 @@ fn warning(fate: Ending?, objectors: [Suitor]) -> Text {
     some(:discovered) => "You will be discovered in the morning. Sleep anyway?"
     some(:finished) if objectors.is_empty() => "The cloth will be finished tomorrow. Sleep anyway?"
     some(:finished) => "{names(objectors)} will complain, and the cloth will be finished. Sleep?"
+    // With no complaint and no end ahead, she's only asked if she has made no move.
+    none if objectors.is_empty() => "You haven't touched the cloth tonight. Sleep anyway?"
     none => "{names(objectors)} will complain in the morning. Sleep anyway?"
   }
 }

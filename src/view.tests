@@ -65,8 +65,8 @@ test "a question or a refusal leaves nothing of a longer row that it replaces" {
   expect screen_after(" \ryq").lines()[22].trim() == "Abandon this game and quit?"
 
   // The second night starts with "Amphinomus has joined the suitors."
-  expect screen_after("\r\r q").lines()[22].trim() == "Abandon this game and quit?"
-  expect screen_after("\r\r kkkhhh ").lines()[22].trim() == "There's no strip there."
+  expect screen_after("\ry\r q").lines()[22].trim() == "Abandon this game and quit?"
+  expect screen_after("\ry\r kkkhhh ").lines()[22].trim() == "There's no strip there."
 }
 
 test "a strip in hand is shown where it would lie, and Esc puts it back" {
@@ -132,15 +132,40 @@ test "the panel judges a strip in hand before it's laid" {
   expect panel(screen_after(" rt")).contains("red in row 4 evening 2 now 2 ✓")
 }
 
-test "a safe night ends at Enter, and Enter again weaves the next day" {
-  morning = screen_after("\r")
+test "a night that's slept through brings the morning, and Enter weaves the next day" {
+  morning = screen_after("\ry")
   expect morning.contains("Morning of day 2") and morning.contains("Nobody suspects a thing.")
-  evening = screen_after("\r\r ")
+  evening = screen_after("\ry\r ")
   expect evening.contains("Night 2") and evening.contains("6 of 24 strips")
   expect evening.contains("Amphinomus has joined the suitors.")
 }
 
+fn game_7_after(typed: Str) -> Text {
+  var app = App.new(7)
+  type_keys(edit app, typed)
+}
+
 const untouched_question = "You haven't touched the cloth tonight. Sleep anyway?"
+
+test "sleeping with no move made asks first, and Enter is no answer" {
+  asked = game_7_after("\r")
+  expect asked.contains(untouched_question) and panel_title(asked) == "Night 1 Score 0"
+  expect game_7_after("\r" + each("n", "\x1b")) == game_7_after("")
+  expect game_7_after("\r".repeat(30)) == asked
+}
+
+test "a safe move ends the night at Enter, unless it's undone" {
+  expect game_7_after("\t").contains("At A5   yellow 4 A5-D5")
+  expect game_7_after("\t \r").contains("You unpicked 1 strip in the night.")
+  expect game_7_after("\t u\r").contains(untouched_question)
+}
+
+test "a strip that's laid back where it was counts as a move" {
+  var app = App.new(7)
+  _ = type_keys(edit app, "\t r ")
+  expect app.shown_cloth().strips.last() == across(:yellow, "A5", 4)
+  expect type_keys(edit app, "\r").contains("The cloth is no shorter.")
+}
 
 test "an Enter that comes too late to skip the weaving doesn't sleep through the night" {
   var app = App.new(7), session = ui.Session.new(screen_size)
@@ -206,9 +231,22 @@ test "discovery ends the game, with its complaints still in sight" {
   expect type_keys(edit app, "\r u") == end
 }
 
+// Sleeps through four nights untouched, and skips each day's weaving.
+const to_last_idle_night = "\ry\r\r".repeat(4)
+
+test "an untouched night that would finish the cloth asks only about that" {
+  var app = App.new(7)
+  asked = type_keys(edit app, to_last_idle_night + "\r")
+  expect panel_title(asked) == "Night 5 Score 4" and asked.contains("22 of 24 strips")
+  expect asked.lines()[22].trim() == "The cloth will be finished tomorrow. Sleep anyway?"
+  expect panel_title(type_keys(edit app, "y")) == "Morning of day 6 Score 5"
+  expect type_keys(edit app, "\r ").contains("You held out for 5 days.")
+}
+
 test "completion ends the game, which can be played again" {
   var app = App.new(7)
-  expect type_keys(edit app, "\r".repeat(20)).contains("The cloth will be finished tomorrow.")
+  expect type_keys(edit app, to_last_idle_night + "\r".repeat(20))
+    .contains("The cloth will be finished tomorrow.")
   end = type_keys(edit app, "y\r ")
   expect end.contains("The cloth is done") and end.contains("You held out for 5 days.")
   _ = type_keys(edit app, "a")
@@ -217,12 +255,12 @@ test "completion ends the game, which can be played again" {
 
 test "the last morning forecasts just the strips that will finish the cloth" {
   var app = App.new(7)
-  expect type_keys(edit app, "\r".repeat(20) + "y").contains("22 of 24 strips, +2 today")
+  expect type_keys(edit app, to_last_idle_night + "\ry").contains("22 of 24 strips, +2 today")
   expect type_keys(edit app, "\r").contains("22 of 24 strips, +2 today")
 }
 
 // Sleeps through a whole game, which lasts five days.
-const idle_game = "\r".repeat(20) + "y\r "
+const idle_game = to_last_idle_night + "\ry\r "
 
 test "the best score outlasts shorter games" {
   var app = App { ..App.new(7), earlier_best: 9 }
@@ -248,7 +286,7 @@ test "a move's other keys do just what its first does" {
     (" r", "\x1b", "\x7f"),
     ("  r", "\t", "r"),
     (" \r", "n", "\x1b"),
-    ("\r", "\r", " "),
+    ("\ry", "\r", " "),
   )
   expect screen_after(before + other) == screen_after(before + first)
   expect screen_after(before + first) != screen_after(before)
@@ -264,7 +302,7 @@ test "q asks before it abandons a game" {
 
 test "q during the last day's weaving shows the ending, and doesn't quit unasked" {
   var app = App.new(7)
-  expect type_keys(edit app, "\r".repeat(20) + "y\r").contains("You weave")
+  expect type_keys(edit app, to_last_idle_night + "\ry\r").contains("You weave")
   expect type_keys(edit app, "q").contains("You held out for 5 days.") and not app.has_quit
 }
 
@@ -345,7 +383,7 @@ test "the game waits while the terminal is too small, and is centered in a large
 
 test "the day's strips appear one by one, and end as they do when skipped" {
   var app = sample(), session = ui.Session.new(screen_size)
-  session.send_keys("\r\r")
+  session.send_keys("\ry\r")
   for strips in 3..=6 {
     frame = session.render((edit provider) => with ui.View = edit provider { show(edit app) })
     expect frame.text().contains("Day 2") and frame.text().contains(" {strips} of 24 strips")
@@ -353,7 +391,7 @@ test "the day's strips appear one by one, and end as they do when skipped" {
   }
 
   frame = session.render((edit provider) => with ui.View = edit provider { show(edit app) })
-  expect frame.text() == screen_after("\r\r ")
+  expect frame.text() == screen_after("\ry\r ")
 }
 
 test "any day is shown strip by strip, and may be skipped at any strip" (

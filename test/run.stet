@@ -32,7 +32,7 @@ fn main() {
   terminal.add(" ".bytes)
   wait_for(terminal, edit screen, "Night 1")
   for night in 1..=4 {
-    terminal.add("\r\r".bytes)
+    terminal.add("\ry\r".bytes)
     wait_for(terminal, edit screen, "Night {night + 1}")
   }
 
