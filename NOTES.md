@@ -1,7 +1,9 @@
 # Notes
 
 ## Open questions about the spec
-None.
+- **Do Backspace, and Space in the morning, count as listed keys?** They do here, so they work as
+  they did: Backspace does what `u` does, and Space weaves as Enter does. README.md lists both, but
+  no screen does. Each could be added to the page of rules, or dropped.
 
 ## Rules that must always hold
 1. I can lift a strip if no other lies across it, and never otherwise.
@@ -39,8 +41,7 @@ None.
   come on one day, it's discovery.
 - There's no limit on lifting. A relaid strip may be lifted again, but only undo gives a relay back.
   Undo reaches back to the evening, and no further.
-- A strip in hand starts at the cursor, or as near as the loom's edge allows. Backspace does what
-  `u` does, and in the morning Space weaves, as Enter does.
+- A strip in hand starts at the cursor, or as near as the loom's edge allows.
 - Sleeping asks first if it would bring a complaint or the end. If it would bring both a complaint
   and the finished cloth, the question says both.
 - Otherwise it asks "You haven't touched the cloth tonight. Sleep anyway?" if there's nothing to

@@ -29,10 +29,11 @@ It needs a UTF-8 terminal of at least 80 by 24, and looks best in 256 colors. It
 | Space | lift | lay it |
 | r | take a strip from the basket | take another |
 | t | | turn it |
-| u | undo | put it back, as Esc does |
+| u, or Backspace | undo | put it back, as Esc does |
 | Enter | sleep | lay it |
 
-`?` shows the rules, and `q` quits.
+In the morning, Enter or Space weaves. At the ending, `n` starts a new game and `a` the same one
+again. A question takes `y` for yes, and `n` or Esc for no. `?` shows the rules, and `q` quits.
 
 ## What's proved
 These are proved of the game's rules, for every cloth and every move.
@@ -59,6 +60,8 @@ These are proved of the interface's state. They stop short of what's drawn.
   undo and neither a complaint nor the end would follow.
 - Until a game is over, no key quits except `y` to the question before quitting, and no key changes
   the game's number or takes it back to an earlier day. Ctrl-C is handled outside this.
+- A key that isn't listed for the moment changes nothing, beyond clearing a notice, skipping the
+  weaving or closing the rules. The listed keys are those under "Playing".
 - At night, Space lifts the strip at the cursor just when it's free. Space or Enter lays a strip in
   hand where it was being tried.
 - No key lowers the best score, even by starting a new game.
@@ -71,7 +74,7 @@ These are proved of the interface's state. They stop short of what's drawn.
   warnings and the scores. The strip-by-strip weaving is checked on generated days, and the strips'
   colors on generated cloths, as a terminal with 16 colors shows them. Other styles have only a few
   fixed cases.
-- Which of the other keys makes which move, and passing the keys from the terminal to the game.
+- Which of the other listed keys makes which move, and passing the keys from the terminal to the game.
 - That dismissing a question or the rules leaves the cursor and the strip in hand as they were.
 - How many strips a day weaves and where they fall, the day on which each suitor arrives, which
   feature he chooses, and the game's balance.

@@ -43,7 +43,7 @@ pub fn pace(day: Day) -> Size { 3 + day / 6 }
 
 // A night starts with three relays, an empty basket and nothing to undo. Each suitor who has
 // arrived has memorized one feature.
-spec fn Game.is_at_dusk(self) -> Bool {
+pub spec fn Game.is_at_dusk(self) -> Bool {
   @phase is :night
     and @night.work.is_untouched(@night.evening)
     and @night.work.relays_left == 3

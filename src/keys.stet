@@ -42,6 +42,22 @@ table step(key: Key) -> (Step, Step)? {
   else                 => none
 }
 
+// The keys that the hints, the rules and README.md give for this moment. They're written out
+// afresh, so that a stray key in the code below can't change the claim too.
+spec fn is_listed(app: App, key: Key) -> Bool {
+  if app.is_reading_help or app.mode is :weaving(_) { return key is :char('q') }
+  if key is :char('?') { return true }
+  if app.question is not none { return key is :char('y' | 'n') | :escape }
+  is_for_loom = key is :up | :down | :left | :right | :char('h' | 'j' | 'k' | 'l')
+    or key is :tab | :enter | :backspace | :char(' ' | 'r' | 'u')
+  key is :char('q') or match (app.game.phase, app.mode) {
+    (:night, :holding(_)) => is_for_loom or key is :char('t') | :escape
+    (:night, _) => is_for_loom
+    (:morning, _) => key is :enter | :char(' ')
+    (:over(_), _) => key is :char('n' | 'a')
+  }
+}
+
 pub fn press(edit app: App, key: Key) {
   spec before = old app
   spec has_agreed = before.question == :sleep and not before.is_reading_help and key == :char('y')
@@ -66,6 +82,18 @@ pub fn press(edit app: App, key: Key) {
   claim if is_under_way { app.has_quit == (before.has_quit or has_agreed_to_quit) }
   claim if is_under_way {
     app.game.seed == before.game.seed and app.game.day >= before.game.day
+  }
+
+  // A key that isn't listed only clears the notice, and skips the weaving or closes the rules.
+  claim if not is_listed(before, key) {
+    if before.mode is :weaving(_) {
+      app == App { ..before, notice: "", mode: :playing, game: app.game }
+        and app.game.day == before.game.day
+        and app.game.complainers == before.game.complainers
+        and (app.game.is_at_dusk() or app.game.phase == :over(:finished))
+    } else {
+      app == App { ..before, notice: "", is_reading_help: false }
+    }
   }
 
   // Nothing moves while the question before sleep is open, so it's still true when she answers.

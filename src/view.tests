@@ -370,6 +370,61 @@ test "? shows the rules, and the key that closes them does nothing else" {
   expect help_view.lines().all(line => tui.row_width(line) < screen_size.0)
 }
 
+test "c doesn't lift the strip at the cursor" {
+  before = game_7_after("\t")
+  expect before.contains("At A5") and game_7_after("\tc") == before
+  expect before.contains("10 of 24 strips") and before.contains("Basket  empty")
+}
+
+// Keys that the game never lists, as a terminal sends them.
+fn unlisted_keys() -> List<Text> {
+  var found: List<Text> = ["é", "\x1b[H", "\x1b[F", "\x1b[2~", "\x1b[3~", "\x1b[5~", "\x1b[6~"]
+  found.append(["\x1bOP", "\x1b[24~"])  // F1 and F12
+  for code in u8(33)..127 {
+    if not "hjklrutynaq?".bytes.has(code) { found.push("{Char(code)}") }
+  }
+
+  found
+}
+
+// How to reach each part of game 7, and the keys that are listed elsewhere but not there.
+const stages: List<(Text, Text)> = [
+  ("\t", "tyna\x1b"),                    // at night, on a free strip
+  ("\t \t", "tyna\x1b"),                 // with a move to undo
+  ("\t r", "yna"),                       // with a strip in hand
+  ("\t\r", "hjklrutaq \t\r\x7f"),        // at the question before sleep
+  ("\t rq", "hjklrutaq \t\r\x7f"),       // at the one before quitting
+  ("\t \r", "hjklrutyna\t\x1b\x7f"),     // in the morning
+  (idle_game, "hjklruty \t\r\x1b\x7f"),  // at the ending
+]
+
+fn app_after(typed: Str) -> App {
+  var app = App.new(7)
+  _ = type_keys(edit app, typed)
+  app
+}
+
+test "an unlisted key changes nothing" {
+  (typed, listed_elsewhere) = each(stages)
+  before = app_after(typed)
+  for key in unlisted_keys() + listed_elsewhere.char_list().map(char => "{char}") {
+    var app = copy before
+    _ = type_keys(edit app, key)
+    expect (key, app) == (key, before)
+  }
+}
+
+test "an unlisted key clears a notice, closes the rules and skips the weaving" {
+  (typed, like) = each(("u", ""), ("\t?", "\t"), ("\t \r\r", "\t \r\r\r"))
+  (before, after) = (app_after(typed), app_after(like))
+  expect before != after
+  for key in unlisted_keys() {
+    var app = copy before
+    _ = type_keys(edit app, key)
+    expect (key, app) == (key, after)
+  }
+}
+
 test "the game waits while the terminal is too small, and is centered in a large one" {
   var app = sample(), session = ui.Session.new(each((79, 24), (80, 23)))
   session.send_keys(" ")
