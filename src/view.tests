@@ -425,6 +425,10 @@ test "an unlisted key clears a notice, closes the rules and skips the weaving" {
   }
 }
 
+test "Ctrl-A and Shift-Tab skip the weaving" {
+  expect game_7_after("\t \r\r" + each("\x01", "\x1b[Z")).contains("Night 2")
+}
+
 test "the game waits while the terminal is too small, and is centered in a large one" {
   var app = sample(), session = ui.Session.new(each((79, 24), (80, 23)))
   session.send_keys(" ")
