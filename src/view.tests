@@ -429,6 +429,27 @@ test "Ctrl-A and Shift-Tab skip the weaving" {
   expect game_7_after("\t \r\r" + each("\x01", "\x1b[Z")).contains("Night 2")
 }
 
+fn after_event(typed: Str, take event: tui.Event) -> App {
+  var app = app_after(typed), session = ui.Session.new(screen_size)
+  session.send_event(event)
+  _ = session.render((edit provider) => with ui.View = edit provider { show(edit app) })
+  app
+}
+
+const any_moment: List<Text> = stages.map(stage => stage.0) + ["u", "\t?", "\t \r\r"]
+
+// Ctrl-C, Ctrl-Z and Ctrl-L quit, suspend and redraw, which is the terminal library's job.
+test "a key with any modifier is an unlisted key, unless it's the terminal's own" {
+  (typed, mods) = (each(any_moment), each(tui.Mods.all.filter(mods => mods is not :plain)))
+  (before, after_unlisted) = (app_after(typed), after_event(typed, :key(:char('c'), :plain)))
+  named: List<tui.Key> = [:enter, :tab, :backspace, :escape, :up, :down, :left, :right, :home]
+  for key in named + "hjklrutynaq? cz".char_list().map(char => tui.Key.char(char)) {
+    is_terminals = mods is :ctrl and key is :char('c' | 'z' | 'l')
+    expected = if is_terminals { before } else { after_unlisted }
+    expect (key, after_event(typed, :key(key, mods))) == (key, expected)
+  }
+}
+
 test "the game waits while the terminal is too small, and is centered in a large one" {
   var app = sample(), session = ui.Session.new(each((79, 24), (80, 23)))
   session.send_keys(" ")
