@@ -51,8 +51,9 @@
 - `q` asks first until the game is over. Saying no, or closing the rules, leaves everything as it
   was, even a strip in hand. The weaving ends by itself, and any key skips it. On the last day even
   `q` stops at the ending.
-- A key that the game doesn't list, such as a capital letter, changes nothing beyond clearing a
-  passing notice. It still skips the weaving and closes the rules.
+- A key that the game doesn't list, such as a capital letter, Ctrl-A or Shift-Tab, changes nothing
+  beyond clearing a passing notice. It still skips the weaving and closes the rules. Ctrl-Z only
+  suspends, and Ctrl-L only redraws. Alt and a key arrive as Esc and then that key.
 - The hints at night, in the morning and at the ending include "? help".
 - The panel draws each square of an outline apart from its neighbors, across and down. On the loom,
   a changed square has a `!`.

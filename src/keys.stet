@@ -1,7 +1,7 @@
 // What each key does, and the line of hints that says so.
 must not panic
 
-import extra/tui { Key }
+import extra/tui { Key, Mods }
 import ./app { App, Held, Question, Step }
 import ./game
 
@@ -31,6 +31,14 @@ pub fn hints(app: App) -> List<(Str, Str)> {
     (:playing, :morning) => [("Enter", "weave"), ("q", "quit")]
     (:playing, :over(_)) => [("n", "new game"), ("a", "this game again"), ("q", "quit")]
   }
+}
+
+// The key that `press` is given. Ctrl-C, Ctrl-Z and Ctrl-L are left to the terminal library. Any
+// other key with a modifier is unlisted, so it goes in as F0, which no keyboard has.
+pub table for_game(key: Key, mods: Mods) -> Key? {
+  _                                      | :plain => key
+  :char('c') or :char('z') or :char('l') | :ctrl  => none
+  _                                      | _      => :function(0)
 }
 
 // The rows and columns that a key moves the cursor by.

@@ -22,7 +22,8 @@ pub fn show(edit app: App) {
   ui.with_size((columns, rows) => {
     if columns < screen_size.0 or rows < screen_size.1 { return ask_for_room(columns, rows) }
     ui.intercept_keys(event => {
-      :key(key, :plain) = event else return false
+      :key(pressed, mods) = event else return false
+      key = keys.for_game(pressed, mods) else return false
       keys.press(edit app, key)
       if app.has_quit { ui.quit() }
       true
