@@ -149,13 +149,15 @@ fn line_name(line: features.Line) -> Text {
 }
 
 // A reading is six columns wide. A shape takes a row for each of its own, and the others take one.
+// The mark for a covered square doesn't fill its row, so it stands apart from those above and
+// below.
 fn reading_rows(reading: Reading) -> List<Run> {
   match reading {
     :count(count) => [strong("{count}".pad_end(6))]
     :color(none) => [strong("bare  ")]
     :color(some(dye)) => [Run { text: dye.name.pad_end(6), style: loom_view.ink(dye) }]
     :shape(covered) => covered.chunks(corner_side).map(row => {
-      plain(row.map(is_covered => if is_covered { "██" } else { "· " }).join(""))
+      plain(row.map(is_covered => if is_covered { "■ " } else { "· " }).join(""))
     })
   }
 }

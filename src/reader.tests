@@ -129,9 +129,17 @@ fn Page.entry(self, y: Int) -> Entry {
   }
 }
 
+// Each square is a mark and then a blank.
 fn Page.shape(self, x: Int, top: Int) -> Text {
-  rows = [top, top + 1, top + 2].map(y => @text(y, x, x + 6))
-  rows.join("/").replace("██", "#").replace("·", ".").replace(" ", "")
+  rows = [top, top + 1, top + 2].map(
+    y => [x, x + 2, x + 4]
+      .map(at => {
+        expect @cell(at + 1, y) == ' '
+        "{@cell(at, y)}"
+      })
+      .join("")
+  )
+  rows.join("/").replace("■", "#").replace("·", ".")
 }
 
 // The squares that the panel's words for a feature point to.

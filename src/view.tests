@@ -124,7 +124,17 @@ test "the panel shows what each suitor remembers, and what he would see now" {
 
 test "an outline is drawn as it was and as it is" {
   expect panel(screen_after("\t "))
-    .contains("bottom left outline evening · · · now · · · ✗ will see · · · · · · ████· · · ·")
+    .contains("bottom left outline evening · · · now · · · ✗ will see · · · · · · ■ ■ · · · ·")
+}
+
+test "an outline's covered squares stand apart" {
+  rows = game_7_after("").lines()[9..13].map(line => drop_loom(line.char_list()))
+  expect rows == [
+    "2 Eurymachus top right outline",
+    "  evening · · ·  now · · ·  ✓",
+    "          · · ·      · · ·",
+    "          ■ ■ ■      ■ ■ ■",
+  ]
 }
 
 test "the panel judges a strip in hand before it's laid" {
