@@ -28,8 +28,13 @@ pub fn hints(app: App) -> List<(Str, Str)> {
       ("?", "help"),
       ("q", "quit"),
     ]
-    (:playing, :morning) => [("Enter", "weave"), ("q", "quit")]
-    (:playing, :over(_)) => [("n", "new game"), ("a", "this game again"), ("q", "quit")]
+    (:playing, :morning) => [("Enter", "weave"), ("?", "help"), ("q", "quit")]
+    (:playing, :over(_)) => [
+      ("n", "new game"),
+      ("a", "this game again"),
+      ("?", "help"),
+      ("q", "quit"),
+    ]
   }
 }
 

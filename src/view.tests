@@ -380,6 +380,15 @@ test "? shows the rules, and the key that closes them does nothing else" {
   expect help_view.lines().all(line => tui.row_width(line) < screen_size.0)
 }
 
+test "the hints in the morning and at the ending offer the rules" {
+  (typed, hints) = each(
+    ("\t \r", "Enter weave  ? help  q quit"),
+    (idle_game, "n new game  a this game again  ? help  q quit"),
+  )
+  expect game_7_after(typed).lines()[23].trim() == hints
+  expect game_7_after(typed + "?").contains("You must marry when")
+}
+
 test "c doesn't lift the strip at the cursor" {
   before = game_7_after("\t")
   expect before.contains("At A5") and game_7_after("\tc") == before
