@@ -149,8 +149,7 @@ fn line_name(line: features.Line) -> Text {
 }
 
 // A reading is six columns wide. A shape takes a row for each of its own, and the others take one.
-// The mark for a covered square doesn't fill its row, so it stands apart from those above and
-// below.
+// A covered square's mark doesn't fill its row, so it stands apart from those above and below.
 fn reading_rows(reading: Reading) -> List<Run> {
   match reading {
     :count(count) => [strong("{count}".pad_end(6))]

@@ -129,17 +129,15 @@ fn Page.entry(self, y: Int) -> Entry {
   }
 }
 
-// Each square is a mark and then a blank.
 fn Page.shape(self, x: Int, top: Int) -> Text {
-  rows = [top, top + 1, top + 2].map(
-    y => [x, x + 2, x + 4]
-      .map(at => {
-        expect @cell(at + 1, y) == ' '
-        "{@cell(at, y)}"
-      })
-      .join("")
-  )
+  rows = [top, top + 1, top + 2].map(y => [x, x + 2, x + 4].map(at => @mark(at, y)).join(""))
   rows.join("/").replace("■", "#").replace("·", ".")
+}
+
+// Each square of a shape is a mark and then a blank.
+fn Page.mark(self, x: Int, y: Int) -> Text {
+  expect @cell(x + 1, y) == ' '
+  "{@cell(x, y)}"
 }
 
 // The squares that the panel's words for a feature point to.

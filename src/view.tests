@@ -32,6 +32,17 @@ fn screen_after(typed: Str) -> Text {
   type_keys(edit app, typed)
 }
 
+fn game_7_after(typed: Str) -> Text {
+  var app = App.new(7)
+  type_keys(edit app, typed)
+}
+
+fn state_of_game_7(typed: Str) -> App {
+  var app = App.new(7)
+  _ = type_keys(edit app, typed)
+  app
+}
+
 test "the screen lists the strips under the cursor" {
   expect screen_after("").contains("At D4   blue 4 D3-D6 over red 3 C4-E4")
 }
@@ -148,11 +159,6 @@ test "a night that's slept through brings the morning, and Enter weaves the next
   evening = screen_after("\ry\r ")
   expect evening.contains("Night 2") and evening.contains("6 of 24 strips")
   expect evening.contains("Amphinomus has joined the suitors.")
-}
-
-fn game_7_after(typed: Str) -> Text {
-  var app = App.new(7)
-  type_keys(edit app, typed)
 }
 
 const untouched_question = "You haven't touched the cloth tonight. Sleep anyway?"
@@ -417,15 +423,9 @@ const stages: List<(Text, Text)> = [
   (idle_game, "hjklruty \t\r\x1b\x7f"),  // at the ending
 ]
 
-fn app_after(typed: Str) -> App {
-  var app = App.new(7)
-  _ = type_keys(edit app, typed)
-  app
-}
-
 test "an unlisted key changes nothing" {
   (typed, listed_elsewhere) = each(stages)
-  before = app_after(typed)
+  before = state_of_game_7(typed)
   for key in unlisted_keys() + listed_elsewhere.char_list().map(char => "{char}") {
     var app = copy before
     _ = type_keys(edit app, key)
@@ -435,7 +435,7 @@ test "an unlisted key changes nothing" {
 
 test "an unlisted key clears a notice, closes the rules and skips the weaving" {
   (typed, like) = each(("u", ""), ("\t?", "\t"), ("\t \r\r", "\t \r\r\r"))
-  (before, after) = (app_after(typed), app_after(like))
+  (before, after) = (state_of_game_7(typed), state_of_game_7(like))
   expect before != after
   for key in unlisted_keys() {
     var app = copy before
@@ -449,7 +449,7 @@ test "Ctrl-A and Shift-Tab skip the weaving" {
 }
 
 fn after_event(typed: Str, take event: tui.Event) -> App {
-  var app = app_after(typed), session = ui.Session.new(screen_size)
+  var app = state_of_game_7(typed), session = ui.Session.new(screen_size)
   session.send_event(event)
   _ = session.render((edit provider) => with ui.View = edit provider { show(edit app) })
   app
@@ -460,7 +460,7 @@ const any_moment: List<Text> = stages.map(stage => stage.0) + ["u", "\t?", "\t \
 // Ctrl-C, Ctrl-Z and Ctrl-L quit, suspend and redraw, which is the terminal library's job.
 test "a key with any modifier is an unlisted key, unless it's the terminal's own" {
   (typed, mods) = (each(any_moment), each(tui.Mods.all.filter(mods => mods is not :plain)))
-  (before, after_unlisted) = (app_after(typed), after_event(typed, :key(:char('c'), :plain)))
+  (before, after_unlisted) = (state_of_game_7(typed), after_event(typed, :key(:char('c'), :plain)))
   named: List<tui.Key> = [:enter, :tab, :backspace, :escape, :up, :down, :left, :right, :home]
   for key in named + "hjklrutynaq? cz".char_list().map(char => tui.Key.char(char)) {
     is_terminals = mods is :ctrl and key is :char('c' | 'z' | 'l')
