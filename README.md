@@ -56,8 +56,8 @@ These are proved of the interface's state. They stop short of what's drawn.
 - No key brings a complaint, or ends the last night of a game, except `y` to the question before
   sleep. Nothing in the game changes while that question is open.
 - No key takes you past a night with nothing to undo, except `y` to that question, and one `y` is
-  enough. The weaving's clock never does. Enter sleeps without asking just when there's a move to
-  undo and neither a complaint nor the end would follow.
+  enough. No step of the weaving does either. With no strip in hand, Enter sleeps without asking
+  just when there's a move to undo and neither a complaint nor the end would follow.
 - Until a game is over, no key quits except `y` to the question before quitting, and no key changes
   the game's number or takes it back to an earlier day. Ctrl-C is handled outside this.
 - A key that isn't listed for the moment changes nothing, beyond clearing a notice, skipping the
@@ -74,7 +74,10 @@ These are proved of the interface's state. They stop short of what's drawn.
   warnings and the scores. The strip-by-strip weaving is checked on generated days, and the strips'
   colors on generated cloths, as a terminal with 16 colors shows them. Other styles have only a few
   fixed cases.
-- Which of the other listed keys makes which move, and passing the keys from the terminal to the game.
+- Which of the other listed keys makes which move, and passing keys and the weaving's clock from the
+  terminal to the game. That includes treating a key with a modifier, such as Ctrl-A, as unlisted.
+- That a seed gives the game that it gave in earlier versions, by one recorded game and the simple
+  players' exact scores.
 - That dismissing a question or the rules leaves the cursor and the strip in hand as they were.
 - How many strips a day weaves and where they fall, the day on which each suitor arrives, which
   feature he chooses, and the game's balance.
