@@ -448,8 +448,8 @@ test "Ctrl-A and Shift-Tab skip the weaving" {
   expect game_7_after("\t \r\r" + each("\x01", "\x1b[Z")).contains("Night 2")
 }
 
-fn after_event(typed: Str, take event: tui.Event) -> App {
-  var app = state_of_game_7(typed), session = ui.Session.new(screen_size)
+fn after_event(take app: App, take event: tui.Event) -> App {
+  var session = ui.Session.new(screen_size)
   session.send_event(event)
   _ = session.render((edit provider) => with ui.View = edit provider { show(edit app) })
   app
@@ -460,12 +460,13 @@ const any_moment: List<Text> = stages.map(stage => stage.0) + ["u", "\t?", "\t \
 // Ctrl-C, Ctrl-Z and Ctrl-L quit, suspend and redraw, which is the terminal library's job.
 test "a key with any modifier is an unlisted key, unless it's the terminal's own" {
   (typed, mods) = (each(any_moment), each(tui.Mods.all.filter(mods => mods is not :plain)))
-  (before, after_unlisted) = (state_of_game_7(typed), after_event(typed, :key(:char('c'), :plain)))
+  before = state_of_game_7(typed)
+  after_unlisted = after_event(before, :key(:char('c'), :plain))
   named: List<tui.Key> = [:enter, :tab, :backspace, :escape, :up, :down, :left, :right, :home]
   for key in named + "hjklrutynaq? cz".char_list().map(char => tui.Key.char(char)) {
     is_terminals = mods is :ctrl and key is :char('c' | 'z' | 'l')
     expected = if is_terminals { before } else { after_unlisted }
-    expect (key, after_event(typed, :key(key, mods))) == (key, expected)
+    expect (key, after_event(before, :key(key, mods))) == (key, expected)
   }
 }
 
