@@ -1,9 +1,10 @@
 # Notes
 
 ## Open questions about the spec
-- **Do Backspace, and Space in the morning, count as listed keys?** They do here, so they work as
-  they did: Backspace does what `u` does, and Space weaves as Enter does. README.md lists both, but
-  no screen does. Each could be added to the page of rules, or dropped.
+- **Is a game that ends with a score of 0 a try?** It isn't entered, so here it isn't counted as one,
+  and the tries of all the numbers add up to the count of games.
+- **Does `--no-save` say "A new best!"?** It does here, for a score that beats that sitting's
+  earlier ones, since the ticket doesn't list it among the differences.
 
 ## Rules that must always hold
 1. I can lift a strip if no other lies across it, and never otherwise.
@@ -13,12 +14,17 @@
    relay only a few.
 5. Undo puts back exactly what was there before my last move.
 6. The day only adds strips over the ones that I left.
-7. The game ends when the cloth is done or I'm discovered, and not before. My score is the number
-   of days before that.
+7. The game ends when the cloth is done, I'm discovered or I give up, and not before. My score is
+   the number of days before that.
 8. A key that the game doesn't list never makes a move, answers a question, or starts or quits a
    game.
 9. The same seed and the same moves make the same game, from one version to the next.
 10. I never sleep through a night with no move made, unless I answer `y` to a question.
+11. Stopping never changes a game. Unless it said "Not saved", I come back to the last move that I
+    saw or the one being made, even after a kill. So no complaint can be taken back.
+12. Each game that ends with a score is entered in the book exactly once, wherever the program
+    stops, and my best score never falls.
+13. An unfinished game with a move to undo or a night slept is never replaced unless I answer `y`.
 
 ## Other rules that a player would notice
 - The loom is 8 by 8. A strip is 2 to 5 squares long, in one of four colors.
@@ -48,14 +54,36 @@
   undo. A move that's left to undo counts, even if the cloth looks as it did in the evening. She is
   never asked twice.
 - At any question, only `y` agrees, `n` or Esc declines, and Enter is no answer.
-- `q` asks first until the game is over. Saying no, or closing the rules, leaves everything as it
-  was, even a strip in hand. The weaving ends by itself, and any key skips it. On the last day even
-  `q` stops at the ending.
+- `q` asks first until the game is over: "Quit? Your game is kept.", or with `--no-save`, "Abandon
+  this game and quit?" While the screen says "Not saved", it asks "Quit without saving?", even at
+  the ending.
+- Saying no, or closing the rules or the book, leaves everything as it was, even a strip in hand.
+  The weaving ends by itself, and any key skips it. On the last day even `q` stops at the ending.
+- `g` asks "Give up this game?", at night with no strip in hand or in the morning. That ending says
+  "You gave up.", with the score as it stands. Nobody inspects the cloth, so it shows no suitors.
+- `b` opens the book wherever `?` opens the rules, and any key closes either.
+- The book counts the games that ended with a score above 0, and lists the ten best numbers, each
+  with its best score, how that try ended and all its tries. Equal scores, also within one number,
+  go to the one reached first. An empty book says so.
+- The ending says "Best ever", or with `--no-save`, "Best this sitting". It adds "A new best!" if
+  the score is above 0 and beats every earlier one.
+- A game is kept from the moment that the screen opens. The rules open by themselves only when
+  nothing has been kept yet, and so always with `--no-save`.
+- A start resumes an unfinished game with "Game 7 goes on.", and all of the night's undo. A strip in
+  hand is back in the basket, a question is dropped, and a weaving that was cut short is back at its
+  morning. The cursor isn't kept. If the last game ended, a new one starts.
+- `--seed` with another number asks "Give up game 7 and start game 9?", and declining plays on. A
+  game on night 1 with nothing to undo is replaced without asking.
+- If the folder can't be made or read, what's kept is damaged, or another copy is playing from it,
+  the program exits with status 1 before the screen opens, and leaves what's kept untouched. Its one
+  line names the folder, says why and suggests `--no-save`.
+- After a save fails, every screen says "Not saved" until one works. Each key tries again.
 - A key that the game doesn't list, such as a capital letter, Ctrl-A or Shift-Tab, changes nothing
-  beyond clearing a passing notice. It still skips the weaving and closes the rules. Ctrl-Z only
-  suspends, and Ctrl-L only redraws. Alt and a key arrive as Esc and then that key.
-- The hints at night, in the morning and at the ending include "? help".
+  beyond clearing a passing notice. It still skips the weaving and closes the rules or the book.
+  Ctrl-Z only suspends, and Ctrl-L only redraws. Alt and a key arrive as Esc and then that key.
+- Backspace, and Space in the morning, are listed keys, though no screen shows them.
+- The hints at night, in the morning and at the ending include "? help". The ending's include
+  "b book", and the rules list `g` and `b`.
 - The panel draws each square of an outline apart from its neighbors, across and down. On the loom,
   a changed square has a `!`.
-- The best score lasts until the program ends.
 - In a terminal that's too small, the game ignores keys and waits. Ctrl-C quits at any time.
