@@ -10,7 +10,7 @@ pub data Weaving { strips: List<Strip>, laid: Size } where laid <= strips.size
 
 // What the keys are doing just now.
 pub type Mode = playing | holding(Held) | weaving(Weaving)
-pub type Question = sleep | quit
+pub type Question = sleep | quit | give_up
 
 // How many rows or columns one key moves the cursor by.
 pub type Step = Int where -1 <= it <= 1
@@ -29,6 +29,7 @@ pub data App {
 }
   where mode.suits(game),
     question != :sleep or (mode is :playing and game.phase is :night),
+    question != :give_up or (mode is :playing and game.phase is not :over(_)),
     question is none or mode is not :weaving(_)
 
 // A piece in hand can always be laid, and the weaving that's watched is still to be done.
@@ -161,6 +162,7 @@ pub fn App.agree(edit self, question: Question) {
   match question {
     :sleep => @game.sleep()
     :quit => @has_quit = true
+    :give_up => @game.give_up()
   }
 }
 

@@ -13,7 +13,8 @@ pub const complaints_to_discover = 5
 // The same seed and the same moves make the same game.
 pub type Seed = u32
 pub type Day = Int where 1 <= it <= 126  // No game lasts longer, as Game claims.
-pub type Ending = finished | discovered
+pub type Ending = finished | discovered | gave_up
+pub type Fate = finished | discovered  // The endings that a night's sleep can bring.
 pub type Phase = night | morning | over(Ending)
 
 pub type Game {
@@ -27,8 +28,8 @@ pub type Game {
   // Who made each complaint so far.
   pub readonly complainers: List<Suitor> = [],
 }
-  // The game ends when the cloth is done or the weaver is discovered, and not before. The numbers
-  // are written out, so that a slip in a constant can't change the claim too.
+  // Unless she gives up, the game ends when the cloth is done or the weaver is discovered, and not
+  // before. The numbers are written out, so that a slip in a constant can't change the claim too.
   claim (@phase == :over(:finished)) == (@night.evening.strips.size >= 24)
   claim (@phase == :over(:discovered)) == (@complainers.size >= 5)
 
@@ -92,7 +93,7 @@ pub fn Game.objectors(self) -> List<Suitor> {
 }
 
 // How the game would end tomorrow if the weaver went to sleep now.
-pub fn Game.fate(self) -> Ending? {
+pub fn Game.fate(self) -> Fate? {
   require @phase is :night
 
   if @complainers.size + @objectors().size >= complaints_to_discover { return :discovered }
@@ -169,6 +170,15 @@ pub fn Game.sleep(edit self) {
   @complainers.append(@objectors())
   @day += 1
   @phase = if @complainers.size >= complaints_to_discover { :over(:discovered) } else { :morning }
+}
+
+// Ends the game as it stands. There's no inspection, so the suitors forget what they memorized.
+pub fn Game.give_up(edit self) {
+  require @phase is not :over(_)
+  claim @phase == :over(:gave_up) and @seed == old @seed and @score() == (old self).score()
+  claim @complainers == old @complainers and @night == old @night
+
+  (@phase, @watches) = (:over(:gave_up), [])
 }
 
 // How many strips today will add. The weaving stops when the cloth is done.

@@ -100,7 +100,12 @@ test "each night's forecast comes true" (seed: Seed, nights: List<List<Square>>)
     forecast = game.fate()
     game.sleep()
     if game.phase is :morning { game.weave() }
-    expect game.phase == if forecast is some(ending) { :over(ending) } else { :night }
+    expect game.phase == match forecast {
+      some(:finished) => :over(:finished)
+      some(:discovered) => :over(:discovered)
+      none => :night
+    }
+
     if forecast is not none { break }
     expect Set.of(game.watches.map(watch => watch.suitor)).size == game.watches.size
   }

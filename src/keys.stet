@@ -65,21 +65,30 @@ spec fn is_listed(app: App, key: Key) -> Bool {
     or key is :tab | :enter | :backspace | :char(' ' | 'r' | 'u')
   key is :char('q') or match (app.game.phase, app.mode) {
     (:night, :holding(_)) => is_for_loom or key is :char('t') | :escape
-    (:night, _) => is_for_loom
-    (:morning, _) => key is :enter | :char(' ')
+    (:night, _) => is_for_loom or key is :char('g')
+    (:morning, _) => key is :enter | :char(' ' | 'g')
     (:over(_), _) => key is :char('n' | 'a')
   }
 }
 
 pub fn press(edit app: App, key: Key) {
   spec before = old app
-  spec has_agreed = before.question == :sleep and not before.is_reading_help and key == :char('y')
+  spec says_yes = not before.is_reading_help and key == :char('y')
+  spec has_agreed = before.question == :sleep and says_yes
+  spec has_given_up = before.question == :give_up and says_yes
 
   // No key brings a complaint, or a night that ends the game, without a question first.
   claim if app.game.complainers.size > before.game.complainers.size { has_agreed }
   claim if before.game.phase is :night and app.game.phase is not :night {
-    has_agreed or before.game.fate() is none
+    has_agreed or has_given_up or before.game.fate() is none
   }
+
+  // She gives up just by saying y to that, and it leaves her score as it stands.
+  claim if before.game.phase != :over(:gave_up) {
+    (app.game.phase == :over(:gave_up)) == has_given_up
+  }
+
+  claim if has_given_up { app.game.score() == before.game.score() }
 
   // No night goes by without a move, unless she said y. That includes a night that this very key
   // began, by skipping the weaving.
@@ -90,8 +99,7 @@ pub fn press(edit app: App, key: Key) {
 
   // She can't quit a game, or lose it to a new one, until she has seen its end or said y.
   spec is_under_way = before.game.phase is not :over(_)
-  spec has_agreed_to_quit =
-    before.question == :quit and not before.is_reading_help and key == :char('y')
+  spec has_agreed_to_quit = before.question == :quit and says_yes
   claim if is_under_way { app.has_quit == (before.has_quit or has_agreed_to_quit) }
   claim if is_under_way {
     app.game.seed == before.game.seed and app.game.day >= before.game.day
@@ -162,7 +170,11 @@ pub fn press(edit app: App, key: Key) {
       if app.mode is :holding(held) { return press_while_holding(edit app, key, held) }
       press_at_night(edit app, key)
     }
-    :morning => if key is :enter | :char(' ') { app.start_weaving() }
+    :morning => match key {
+      :enter | :char(' ') => app.start_weaving()
+      :char('g') => app.question = :give_up
+      else => {}
+    }
     :over(_) => match key {
       :char('n') => app.restart(game.random_seed())
       :char('a') => app.restart(app.game.seed)
@@ -191,6 +203,7 @@ fn press_at_night(edit app: App, key: Key) {
     :char('u') | :backspace => app.undo()
     :char('r') => app.pick_from_basket()
     :enter => app.offer_sleep()
+    :char('g') => app.question = :give_up
     else => {}
   }
 }

@@ -21,6 +21,7 @@ const likely_keys: List<Key> = [
 const likely_letters = "      rrrttuyynaq?hjkl"
 
 fn any_key(edit rng: random.Rng) -> Key {
+  if rng.chance(0.01) { return :char('g') }  // Any more often, and few games would get far.
   if rng.chance(0.4) { return likely_keys[rng.below(likely_keys.size)] }
   :char(Char(likely_letters[rng.below(likely_letters.size)]))
 }
@@ -43,6 +44,8 @@ test "whatever is typed, no complaint comes without a question first" (seed: u32
 const interruptions: List<(Key, Key)> = [
   (:char('q'), :char('n')),
   (:char('q'), :escape),
+  (:char('g'), :char('n')),
+  (:char('g'), :escape),
   (:enter, :char('n')),
   (:enter, :escape),
   (:char('?'), :char(' ')),
@@ -91,12 +94,13 @@ test "whatever is typed, the screen tells the truth" (start: Start, seed: Seed) 
   _ = play_watched(start, seed)
 }
 
-test "the onlooker sees every kind of warning, and both endings" {
+test "the onlooker sees every kind of warning, and every ending" {
   var sights = play_watched(:first_night, 1)
   for day in 2..=18 { sights.add_all(play_watched(:later(day, 15), Seed(day))) }
   expect sights.keys().sorted() == [
     "discovered",
     "finished",
+    "gave up",
     "warned of a complaint",
     "warned of an idle night",
     "warned of both",

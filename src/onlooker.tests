@@ -6,7 +6,7 @@ type Stage = night | morning | over
 
 pub type Onlooker {
   day: Int,
-  best: Int = 0,
+  best: Int,
   // What the last page showed, apart from the rules and the day's weaving.
   stage: Stage = :morning,
   evening: List<Spot> = [],
@@ -19,6 +19,7 @@ pub type Onlooker {
   objectors: List<Text> = [],
   has_moved: Bool = false,
   was_asked: Bool = false,
+  was_asked_to_give_up: Bool = false,
   // The kinds of question and ending that she has seen, so a test can tell how far it got.
   pub readonly sights: Set<Text> = Set(),
 }
@@ -58,12 +59,14 @@ fn memorized_on(page: Page) -> List<Text> {
 }
 
 // She starts to watch as this day's night begins, in a game that has had no complaints.
-pub fn Onlooker.new(day: Int) -> Onlooker { Onlooker { day } }
+pub fn Onlooker.new(day: Int) -> Onlooker { Onlooker { day, best: day - 1 } }
 
 pub fn Onlooker.look(edit self, page: Page) {
   title = page.panel_row(0)
   if title.is_empty() { return }  // This is the page of rules.
-  if title.starts_with("Night") {
+  if page.text(20) == "You gave up." {
+    @check_giving_up(page)
+  } else if title.starts_with("Night") {
     if @stage is not :night { @begin_night(page) }
     @check_night(page)
   } else if title.starts_with("Morning") {
@@ -72,6 +75,8 @@ pub fn Onlooker.look(edit self, page: Page) {
   } else {
     @check_day(page)
   }
+
+  @was_asked_to_give_up = page.text(22) == "Give up this game?"
 }
 
 fn Onlooker.left_at_dawn(self) -> Int { @strips else panic("no night has been seen") }
@@ -167,7 +172,7 @@ fn Onlooker.check_morning(edit self, page: Page) {
   expect page.text(20) == "{loss} {news}"
   for place, name in @objectors.first_items(2) {
     row = page.text(21 + place)
-    is_hidden = place == 1 and row == "Abandon this game and quit?"
+    is_hidden = place == 1 and row is "Abandon this game and quit?" | "Give up this game?"
     expect is_hidden or (row.starts_with("{name}: “") and row.ends_with("”"))
   }
 }
@@ -185,6 +190,18 @@ fn Onlooker.check_day(edit self, page: Page) {
   @check_cloth_meter(page, 24, 0, "")
   @check_ending(page, "The cloth is done, and you must marry.")
   @sights.add("finished")
+}
+
+// She was asked first, and the cloth and the complaints are as they stood.
+fn Onlooker.check_giving_up(edit self, page: Page) {
+  expect @was_asked_to_give_up or @stage is :over
+  @check_title(page, "Day")
+  expect page.loom().map(spot => spot.color) == @loom.map(spot => spot.color)
+  expect page.entries().is_empty()
+  @check_cloth_meter(page, @left_at_dawn(), 0, "")
+  @check_suspicion_meter(page, 0)
+  @check_ending(page, "You gave up.")
+  @sights.add("gave up")
 }
 
 fn Onlooker.check_ending(edit self, page: Page, headline: Str) {

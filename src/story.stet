@@ -1,6 +1,6 @@
 // The words under the loom that tell what has happened, and ask before a costly step.
 import ./app { Question }
-import ./game { Ending, Game }
+import ./game { Ending, Fate, Game }
 import ./ink { Line, alarm, calm, faint, plain, strong }
 import ./suitors { Suitor }
 
@@ -42,6 +42,7 @@ pub fn ending(state: Game, how: Ending, best_score: Int) -> List<Line> {
   headline = match how {
     :finished => "The cloth is done, and you must marry."
     :discovered => "Discovered! {names(state.objectors())} complained, and now they all know."
+    :gave_up => "You gave up."
   }
 
   score = state.score().with_noun("day", "days")
@@ -56,12 +57,13 @@ pub fn question(state: Game, asked: Question) -> Text {
 
   match asked {
     :quit => "Abandon this game and quit?"
+    :give_up => "Give up this game?"
     :sleep => warning(state.fate(), state.objectors())
   }
 }
 
 // With the two longest names, the warning of both a complaint and the finish just fills its row.
-fn warning(fate: Ending?, objectors: [Suitor]) -> Text {
+fn warning(fate: Fate?, objectors: [Suitor]) -> Text {
   match fate {
     some(:discovered) => "You will be discovered in the morning. Sleep anyway?"
     some(:finished) if objectors.is_empty() => "The cloth will be finished tomorrow. Sleep anyway?"
@@ -76,7 +78,7 @@ pub fn time_of_day(state: Game) -> Text {
   match state.phase {
     :night => "Night {state.day}"
     :morning | :over(:discovered) => "Morning of day {state.day}"
-    :over(:finished) => "Day {state.day}"
+    :over(:finished | :gave_up) => "Day {state.day}"
   }
 }
 

@@ -294,6 +294,23 @@ test "n starts another game, which q leaves without asking once it's over" {
   expect app.has_quit
 }
 
+test "g asks before it gives up, at night or in the morning, and only y agrees" {
+  (typed, days) = each(("", "0 days"), ("\ry", "1 day"), ("\ry\r \t ", "1 day"))
+  asked = game_7_after(typed + "g")
+  expect asked.lines()[22].trim() == "Give up this game?"
+  expect game_7_after(typed + "g\rg ") == asked
+  expect game_7_after(typed + "g" + each("n", "\x1b")) == game_7_after(typed)
+
+  end = game_7_after(typed + "gy")
+  expect end.contains("You gave up.") and end.contains("You held out for {days}.")
+  expect game_7_after(typed + "gya") == game_7_after("")
+}
+
+test "nobody objects to a night that she gave up on" {
+  end = panel(screen_after(" gy"))
+  expect end.contains("0 of 5") and not end.contains("✗")
+}
+
 test "a move's other keys do just what its first does" {
   (before, first, other) = each(
     (" ", "u", "\x7f"),
@@ -383,6 +400,7 @@ test "? shows the rules, and the key that closes them does nothing else" {
   expect screen_after("?").contains("You must marry")
   expect screen_after("? ") == screen_after("")
   expect screen_after(" r??") == screen_after(" r")
+  expect screen_after("?").contains("g          give up") and help_view.lines().size < screen_size.1
   expect help_view.lines().all(line => tui.row_width(line) < screen_size.0)
 }
 
@@ -406,7 +424,7 @@ fn unlisted_keys() -> List<Text> {
   var found: List<Text> = ["é", "\x1b[H", "\x1b[F", "\x1b[2~", "\x1b[3~", "\x1b[5~", "\x1b[6~"]
   found.append(["\x1bOP", "\x1b[24~"])  // F1 and F12
   for code in u8(33)..127 {
-    if not "hjklrutynaq?".bytes.has(code) { found.push("{Char(code)}") }
+    if not "hjklrutynaq?g".bytes.has(code) { found.push("{Char(code)}") }
   }
 
   found
@@ -414,13 +432,14 @@ fn unlisted_keys() -> List<Text> {
 
 // How to reach each part of game 7, and the keys that are listed elsewhere but not there.
 const stages: List<(Text, Text)> = [
-  ("\t", "tyna\x1b"),                    // at night, on a free strip
-  ("\t \t", "tyna\x1b"),                 // with a move to undo
-  ("\t r", "yna"),                       // with a strip in hand
-  ("\t\r", "hjklrutaq \t\r\x7f"),        // at the question before sleep
-  ("\t rq", "hjklrutaq \t\r\x7f"),       // at the one before quitting
-  ("\t \r", "hjklrutyna\t\x1b\x7f"),     // in the morning
-  (idle_game, "hjklruty \t\r\x1b\x7f"),  // at the ending
+  ("\t", "tyna\x1b"),                     // at night, on a free strip
+  ("\t \t", "tyna\x1b"),                  // with a move to undo
+  ("\t r", "ynag"),                       // with a strip in hand
+  ("\t\r", "hjklrutaqg \t\r\x7f"),        // at the question before sleep
+  ("\t rq", "hjklrutaqg \t\r\x7f"),       // at the one before quitting
+  ("\t g", "hjklrutaqg \t\r\x7f"),        // at the one before giving up
+  ("\t \r", "hjklrutyna\t\x1b\x7f"),      // in the morning
+  (idle_game, "hjklrutyg \t\r\x1b\x7f"),  // at the ending
 ]
 
 test "an unlisted key changes nothing" {
@@ -463,7 +482,7 @@ test "a key with any modifier is an unlisted key, unless it's the terminal's own
   before = state_of_game_7(typed)
   after_unlisted = after_event(before, :key(:char('c'), :plain))
   named: List<tui.Key> = [:enter, :tab, :backspace, :escape, :up, :down, :left, :right, :home]
-  for key in named + "hjklrutynaq? cz".char_list().map(char => tui.Key.char(char)) {
+  for key in named + "hjklrutynaq?g cz".char_list().map(char => tui.Key.char(char)) {
     is_terminals = mods is :ctrl and key is :char('c' | 'z' | 'l')
     expected = if is_terminals { before } else { after_unlisted }
     expect (key, after_event(before, :key(key, mods))) == (key, expected)
