@@ -1,4 +1,5 @@
 // The state of the interface, and what the player can do to it.
+import ./book { Book }
 import ./cloth { Cloth, Direction, Square, Strip, side }
 import ./game { Game, Seed }
 
@@ -24,7 +25,8 @@ pub data App {
   cursor: Square = Square { row: 3, column: 3 },
   // Why the last key did nothing.
   notice: Text = "",
-  earlier_best: Int = 0,
+  // The games before this one. A game goes in only as it's replaced, so it can't go in twice.
+  earlier: Book = Book {},
   has_quit: Bool = false,
 }
   where mode.suits(game),
@@ -166,14 +168,31 @@ pub fn App.agree(edit self, question: Question) {
   }
 }
 
-// The best score since the program started, counting this game.
-pub fn App.best_score(self) -> Int { max(@earlier_best, @game.score()) }
+// The book as she sees it, which has this game too once it has ended.
+pub fn App.book(self) -> Book {
+  claim result.entries == @earlier.entries + book.entries_for(@game)
+
+  var all = copy @earlier
+  all.enter(@game)
+  all
+}
+
+// The best score, counting this game.
+pub fn App.best_score(self) -> Int { max(@earlier.best_score(), @game.score()) }
+
+pub fn App.is_new_best(self) -> Bool {
+  claim result
+    == (@game.score() > 0 and every entry in @earlier.entries { entry.score < @game.score() })
+
+  @game.score() > @earlier.best_score()
+}
 
 pub fn App.restart(edit self, seed: Seed) {
-  claim @earlier_best == max(old @earlier_best, (old @game).score())
+  require @game.phase is :over(_)
+  claim @earlier.best_score() == max((old @earlier).best_score(), (old @game).score())
   claim @game.seed == seed and @game.score() == 0
 
-  self = App { game: Game.new(seed), earlier_best: @best_score() }
+  self = App { game: Game.new(seed), earlier: @book() }
 }
 
 // The weaving is settled by the seed, so a copy of the game says what there is to watch.

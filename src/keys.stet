@@ -3,6 +3,7 @@ must not panic
 
 import extra/tui { Key, Mods }
 import ./app { App, Held, Question, Step }
+import ./book
 import ./game
 
 // Keys, each with what it does.
@@ -148,6 +149,10 @@ pub fn press(edit app: App, key: Key) {
 
   // The best score is never lost, even to a new game, and only this game's score can raise it.
   claim app.best_score() == max(before.best_score(), app.game.score())
+
+  // The book gains an entry just when a game ends with a score, and otherwise stays as it is.
+  claim app.book().entries
+    == before.book().entries + if is_under_way { book.entries_for(app.game) } else { [] }
 
   app.notice.clear()
   if app.mode is :weaving(_) {

@@ -6,7 +6,8 @@ type Stage = night | morning | over
 
 pub type Onlooker {
   day: Int,
-  best: Int,
+  // The best score of the games before this one.
+  earlier_best: Int = 0,
   // What the last page showed, apart from the rules and the day's weaving.
   stage: Stage = :morning,
   evening: List<Spot> = [],
@@ -59,7 +60,7 @@ fn memorized_on(page: Page) -> List<Text> {
 }
 
 // She starts to watch as this day's night begins, in a game that has had no complaints.
-pub fn Onlooker.new(day: Int) -> Onlooker { Onlooker { day, best: day - 1 } }
+pub fn Onlooker.new(day: Int) -> Onlooker { Onlooker { day } }
 
 pub fn Onlooker.look(edit self, page: Page) {
   title = page.panel_row(0)
@@ -86,6 +87,7 @@ fn Onlooker.due_today(self) -> Int { min(pace_on(@day), 24 - @left_at_dawn()) }
 
 fn Onlooker.begin_night(edit self, page: Page) {
   if @stage is :over {
+    @earlier_best = max(@earlier_best, @day - 1)
     (@day, @complainers) = (1, [])
     expect strips_on(page) == 10
   } else if @strips is some(left) {
@@ -139,7 +141,6 @@ fn Onlooker.warning(self) -> (Text, Text)? {
 fn Onlooker.begin_morning(edit self) {
   expect @was_asked == (@warning() is not none)
   @complainers.extend(@objectors)
-  @best = max(@best, @day)
   @day += 1
   @stage = :morning
 }
@@ -207,7 +208,8 @@ fn Onlooker.check_giving_up(edit self, page: Page) {
 fn Onlooker.check_ending(edit self, page: Page, headline: Str) {
   expect page.text(20) == headline
   days = if @day == 2 { "1 day" } else { "{@day - 1} days" }
-  expect page.text(21) == "You held out for {days}. Best this sitting: {@best}"
+  best = if @day - 1 > @earlier_best { "{@day - 1} A new best!" } else { "{@earlier_best}" }
+  expect page.text(21) == "You held out for {days}. Best this sitting: {best}"
   @stage = :over
 }
 

@@ -1,5 +1,5 @@
 // The words under the loom that tell what has happened, and ask before a costly step.
-import ./app { Question }
+import ./app { App, Question }
 import ./game { Ending, Fate, Game }
 import ./ink { Line, alarm, calm, faint, plain, strong }
 import ./suitors { Suitor }
@@ -38,18 +38,20 @@ pub fn morning(state: Game) -> List<Line> {
     + objectors.first_items(2).map(quote)
 }
 
-pub fn ending(state: Game, how: Ending, best_score: Int) -> List<Line> {
+pub fn ending(app: App, how: Ending) -> List<Line> {
   headline = match how {
     :finished => "The cloth is done, and you must marry."
-    :discovered => "Discovered! {names(state.objectors())} complained, and now they all know."
+    :discovered => "Discovered! {names(app.game.objectors())} complained, and now they all know."
     :gave_up => "You gave up."
   }
 
-  score = state.score().with_noun("day", "days")
-  [
-    [alarm(headline)],
-    [strong("You held out for {score}."), faint("  Best this sitting: {best_score}")],
+  score = app.game.score().with_noun("day", "days")
+  var scores: Line = [
+    strong("You held out for {score}."),
+    faint("  Best this sitting: {app.best_score()}"),
   ]
+  if app.is_new_best() { scores.push(calm("  A new best!")) }
+  [[alarm(headline)], scores]
 }
 
 pub fn question(state: Game, asked: Question) -> Text {

@@ -120,7 +120,7 @@ fn footer(app: App, shown: Cloth) -> List<Line> {
   match app.game.phase {
     :night => [pile_line(shown, app.cursor), basket_line(app), [plain(story.arrivals(app.game))]]
     :morning => story.morning(app.game)
-    :over(how) => story.ending(app.game, how, app.best_score())
+    :over(how) => story.ending(app, how)
   }
 }
 

@@ -1,6 +1,7 @@
 // A Session runs the view with no terminal.
 import random
 import extra/tui
+import ./book { Book, Entry }
 import ./features { Corner, Feature }
 import ./game { Kept, LaterDay, Seed, Tolerated, joined_on, staged }
 import ./hues { hue }
@@ -259,6 +260,10 @@ test "an untouched night that would finish the cloth asks only about that" {
   expect type_keys(edit app, "\r ").contains("You held out for 5 days.")
 }
 
+fn book_of(seed: Seed, score: Int) -> Book {
+  Book { entries: [Entry { seed, score, how: :finished }] }
+}
+
 test "completion ends the game, which can be played again" {
   var app = App.new(7)
   expect type_keys(edit app, to_last_idle_night + "\r".repeat(20))
@@ -266,7 +271,7 @@ test "completion ends the game, which can be played again" {
   end = type_keys(edit app, "y\r ")
   expect end.contains("The cloth is done") and end.contains("You held out for 5 days.")
   _ = type_keys(edit app, "a")
-  expect app == App { ..App.new(7), earlier_best: 5 }
+  expect app == App { ..App.new(7), earlier: book_of(7, 5) }
 }
 
 test "the last morning forecasts just the strips that will finish the cloth" {
@@ -279,17 +284,32 @@ test "the last morning forecasts just the strips that will finish the cloth" {
 const idle_game = to_last_idle_night + "\ry\r "
 
 test "the best score outlasts shorter games" {
-  var app = App { ..App.new(7), earlier_best: 9 }
+  var app = App { ..App.new(7), earlier: book_of(1, 9) }
   for again in ["a", "n", "a"] {
     expect type_keys(edit app, idle_game).contains("You held out for 5 days.  Best this sitting: 9")
     expect type_keys(edit app, again).contains("Night 1")
   }
 }
 
+test "a new best has to be above 0, and to beat every earlier score" {
+  var app = App.new(7)
+  for (typed, scores) in [
+    ("gy", "0 days.  Best this sitting: 0"),
+    ("a\rygy", "1 day.  Best this sitting: 1  A new best!"),
+    ("a" + idle_game, "5 days.  Best this sitting: 5  A new best!"),
+    ("a" + idle_game, "5 days.  Best this sitting: 5"),
+  ] {
+    expect type_keys(edit app, typed).lines()[21].trim() == "You held out for {scores}"
+  }
+
+  expect app.book().entries.map(entry => entry.score) == [1, 5, 5]
+}
+
 test "n starts another game, which q leaves without asking once it's over" {
   var app = App.new(4_000_000)
   _ = type_keys(edit app, idle_game + "n")
-  expect app == App { ..App.new(app.game.seed), earlier_best: 5 } and app.game.seed != 4_000_000
+  expect app == App { ..App.new(app.game.seed), earlier: book_of(4_000_000, 5) }
+    and app.game.seed != 4_000_000
   _ = type_keys(edit app, idle_game + "q")
   expect app.has_quit
 }
