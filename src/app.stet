@@ -11,6 +11,7 @@ pub data Weaving { strips: List<Strip>, laid: Size } where laid <= strips.size
 
 // What the keys are doing just now.
 pub type Mode = playing | holding(Held) | weaving(Weaving)
+pub type Overlay = rules | book
 pub type Question = sleep | quit | give_up
 
 // How many rows or columns one key moves the cursor by.
@@ -19,9 +20,9 @@ pub type Step = Int where -1 <= it <= 1
 pub data App {
   game: Game,
   mode: Mode = :playing,
-  // A question or the rules lie over the mode, which goes on as it was once they're dismissed.
+  // These two lie over the mode, which goes on as it was once they're dismissed.
   question: Question? = none,
-  is_reading_help: Bool = false,
+  overlay: Overlay? = none,
   cursor: Square = Square { row: 3, column: 3 },
   // Why the last key did nothing.
   notice: Text = "",

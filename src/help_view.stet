@@ -34,7 +34,7 @@ pub fn lines() -> List<Line> {
     keys("Space", "lift or lay") + keys("r", "take a strip to relay"),
     keys("u", "undo") + keys("t", "turn it"),
     keys("Enter", "go to sleep") + keys("Esc", "put it back"),
-    keys("g", "give up"),
+    keys("g", "give up") + keys("b", "the book of scores"),
     keys("?", "these rules") + keys("q", "quit"),
     [],
     [faint("Doing nothing lasts 5 days, careful lifting about 14, and cunning 20 or more.")],

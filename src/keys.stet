@@ -2,13 +2,13 @@
 must not panic
 
 import extra/tui { Key, Mods }
-import ./app { App, Held, Question, Step }
+import ./app { App, Held, Overlay, Question, Step }
 import ./book
 import ./game
 
 // Keys, each with what it does.
 pub fn hints(app: App) -> List<(Str, Str)> {
-  if app.is_reading_help { return [("Any key", "play")] }
+  if app.overlay is not none { return [("Any key", "play")] }
   if app.question is not none { return [("y", "yes"), ("n", "no")] }
   match (app.mode, app.game.phase) {
     (:weaving(_), _) => [("Any key", "skip")]
@@ -33,6 +33,7 @@ pub fn hints(app: App) -> List<(Str, Str)> {
     (:playing, :over(_)) => [
       ("n", "new game"),
       ("a", "this game again"),
+      ("b", "book"),
       ("?", "help"),
       ("q", "quit"),
     ]
@@ -56,11 +57,17 @@ table step(key: Key) -> (Step, Step)? {
   else                 => none
 }
 
+table opens(key: Key) -> Overlay? {
+  :char('?') => :rules
+  :char('b') => :book
+  else       => none
+}
+
 // The keys that the hints, the rules and README.md give for this moment. They're written out
 // afresh, so that a stray key in the code below can't change the claim too.
 spec fn is_listed(app: App, key: Key) -> Bool {
-  if app.is_reading_help or app.mode is :weaving(_) { return key is :char('q') }
-  if key is :char('?') { return true }
+  if app.overlay is not none or app.mode is :weaving(_) { return key is :char('q') }
+  if key is :char('?' | 'b') { return true }
   if app.question is not none { return key is :char('y' | 'n') | :escape }
   is_for_loom = key is :up | :down | :left | :right | :char('h' | 'j' | 'k' | 'l')
     or key is :tab | :enter | :backspace | :char(' ' | 'r' | 'u')
@@ -74,7 +81,7 @@ spec fn is_listed(app: App, key: Key) -> Bool {
 
 pub fn press(edit app: App, key: Key) {
   spec before = old app
-  spec says_yes = not before.is_reading_help and key == :char('y')
+  spec says_yes = before.overlay is none and key == :char('y')
   spec has_agreed = before.question == :sleep and says_yes
   spec has_given_up = before.question == :give_up and says_yes
 
@@ -106,7 +113,7 @@ pub fn press(edit app: App, key: Key) {
     app.game.seed == before.game.seed and app.game.day >= before.game.day
   }
 
-  // A key that isn't listed only clears the notice, and skips the weaving or closes the rules.
+  // A key that isn't listed only clears the notice, and skips the weaving or closes a page.
   claim if not is_listed(before, key) {
     if before.mode is :weaving(_) {
       app == App { ..before, notice: "", mode: :playing, game: app.game }
@@ -114,7 +121,7 @@ pub fn press(edit app: App, key: Key) {
         and app.game.complainers == before.game.complainers
         and (app.game.is_at_dusk() or app.game.phase == :over(:finished))
     } else {
-      app == App { ..before, notice: "", is_reading_help: false }
+      app == App { ..before, notice: "", overlay: none }
     }
   }
 
@@ -123,8 +130,7 @@ pub fn press(edit app: App, key: Key) {
 
   // A game that ignored her would meet those, so Space does lift, and y does sleep.
   spec work = before.game.night.work
-  spec is_playing =
-    before.mode is :playing and before.question is none and not before.is_reading_help
+  spec is_playing = before.mode is :playing and before.question is none and before.overlay is none
   claim if is_playing and before.game.phase is :night and key == :char(' ') {
     work.can_lift(before.cursor) == app.game.night.work.follows_lift(work, before.cursor)
   }
@@ -142,7 +148,7 @@ pub fn press(edit app: App, key: Key) {
 
   // Space and Enter lay a strip in hand just where it was shown.
   spec is_holding =
-    before.mode is :holding(_) and before.question is none and not before.is_reading_help
+    before.mode is :holding(_) and before.question is none and before.overlay is none
   claim if is_holding and key is :char(' ') | :enter {
     app.game.night.work.cloth == before.shown_cloth()
   }
@@ -162,10 +168,13 @@ pub fn press(edit app: App, key: Key) {
     if key != :char('q') or app.game.phase is :over(_) { return }
   }
 
-  if app.is_reading_help or key == :char('?') {
-    app.is_reading_help = not app.is_reading_help
+  if app.overlay is not none {
+    app.overlay = none
     if key != :char('q') { return }
   }
+
+  app.overlay = opens(key)
+  if app.overlay is not none { return }
 
   if app.question is some(question) { return answer(edit app, key, question) }
   if key == :char('q') { return app.offer_quit() }

@@ -18,7 +18,7 @@ const likely_keys: List<Key> = [
   :right,
 ]
 
-const likely_letters = "      rrrttuyynaq?hjkl"
+const likely_letters = "      rrrttuyynaq?bhjkl"
 
 fn any_key(edit rng: random.Rng) -> Key {
   if rng.chance(0.01) { return :char('g') }  // Any more often, and few games would get far.
@@ -40,7 +40,7 @@ test "whatever is typed, no complaint comes without a question first" (seed: u32
   }
 }
 
-// What opens a question or the rules, and a key that dismisses it.
+// What opens a question, the rules or the book, and a key that dismisses it.
 const interruptions: List<(Key, Key)> = [
   (:char('q'), :char('n')),
   (:char('q'), :escape),
@@ -49,11 +49,12 @@ const interruptions: List<(Key, Key)> = [
   (:enter, :char('n')),
   (:enter, :escape),
   (:char('?'), :char(' ')),
+  (:char('b'), :char(' ')),
 ]
 
-fn is_interrupted(app: App) -> Bool { app.is_reading_help or app.question is not none }
+fn is_interrupted(app: App) -> Bool { app.overlay is not none or app.question is not none }
 
-test "dismissing a question or the rules leaves everything as it was" (seed: Seed) {
+test "dismissing a question, the rules or the book leaves everything as it was" (seed: Seed) {
   var app = App.new(seed), rng = random.new(seed)
   for _ in 0..200 {
     press(edit app, any_key(edit rng))
@@ -96,7 +97,11 @@ test "whatever is typed, the screen tells the truth" (start: Start, seed: Seed) 
 
 test "the onlooker sees every kind of warning, and every ending" {
   var sights = play_watched(:first_night, 1)
-  for day in 2..=18 { sights.add_all(play_watched(:later(day, 15), Seed(day))) }
+  for day in 2..=18 {
+    sights.add_all(play_watched(:later(day, 15), Seed(day)))
+    sights.add_all(play_watched(:later(day, 8), Seed(100 + day)))
+  }
+
   expect sights.keys().sorted() == [
     "discovered",
     "finished",

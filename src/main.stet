@@ -39,7 +39,7 @@ fn run_on_screen(edit app: App) -> ui.Ending {
 fn main() -> u8 {
   options = cli.read<Options>("unpicked") catch e { return cli.report(e) }
   var app = App.new(options.seed else game.random_seed())
-  app.is_reading_help = true
+  app.overlay = :rules
   ending = run_on_screen(edit app) catch e {
     return io.report(1, "unpicked: can't use the terminal: {e}")
   }

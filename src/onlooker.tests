@@ -8,7 +8,7 @@ pub type Onlooker {
   day: Int,
   // The best score of the games before this one.
   earlier_best: Int = 0,
-  // What the last page showed, apart from the rules and the day's weaving.
+  // What the last page showed, apart from the rules, the book and the day's weaving.
   stage: Stage = :morning,
   evening: List<Spot> = [],
   strips_at_dusk: Int = 0,
@@ -64,7 +64,7 @@ pub fn Onlooker.new(day: Int) -> Onlooker { Onlooker { day } }
 
 pub fn Onlooker.look(edit self, page: Page) {
   title = page.panel_row(0)
-  if title.is_empty() { return }  // This is the page of rules.
+  if title.is_empty() { return }  // This is the rules or the book.
   if page.text(20) == "You gave up." {
     @check_giving_up(page)
   } else if title.starts_with("Night") {

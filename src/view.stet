@@ -2,6 +2,7 @@
 import extra/term_ui as ui
 import extra/tui { Frame, Run, Style }
 import ./app { App, Weaving }
+import ./book_view
 import ./cloth { Cloth, Piece, Square }
 import ./game { Game }
 import ./hall_view
@@ -48,8 +49,13 @@ fn ask_for_room(columns: Size, rows: Size) {
 
 fn screen(app: App) -> Frame {
   var frame = Frame.new(screen_size)
-  if app.is_reading_help {
-    for row, line in help_view.lines() { frame.put_row(1, row, line) }
+  if app.overlay is some(overlay) {
+    lines = match overlay {
+      :rules => help_view.lines()
+      :book => book_view.lines(app.book())
+    }
+
+    for row, line in lines { frame.put_row(1, row, line) }
   } else if app.mode is :weaving(weaving) {
     draw_day(edit frame, app, weaving)
   } else {

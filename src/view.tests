@@ -420,14 +420,15 @@ test "? shows the rules, and the key that closes them does nothing else" {
   expect screen_after("?").contains("You must marry")
   expect screen_after("? ") == screen_after("")
   expect screen_after(" r??") == screen_after(" r")
-  expect screen_after("?").contains("g          give up") and help_view.lines().size < screen_size.1
+  expect screen_after("?").contains("g          give up        b          the book of scores")
+  expect help_view.lines().size < screen_size.1
   expect help_view.lines().all(line => tui.row_width(line) < screen_size.0)
 }
 
 test "the hints in the morning and at the ending offer the rules" {
   (typed, hints) = each(
     ("\t \r", "Enter weave  ? help  q quit"),
-    (idle_game, "n new game  a this game again  ? help  q quit"),
+    (idle_game, "n new game  a this game again  b book  ? help  q quit"),
   )
   expect game_7_after(typed).lines()[23].trim() == hints
   expect game_7_after(typed + "?").contains("You must marry when")
@@ -444,7 +445,7 @@ fn unlisted_keys() -> List<Text> {
   var found: List<Text> = ["é", "\x1b[H", "\x1b[F", "\x1b[2~", "\x1b[3~", "\x1b[5~", "\x1b[6~"]
   found.append(["\x1bOP", "\x1b[24~"])  // F1 and F12
   for code in u8(33)..127 {
-    if not "hjklrutynaq?g".bytes.has(code) { found.push("{Char(code)}") }
+    if not "hjklrutynaq?gb".bytes.has(code) { found.push("{Char(code)}") }
   }
 
   found
@@ -472,8 +473,8 @@ test "an unlisted key changes nothing" {
   }
 }
 
-test "an unlisted key clears a notice, closes the rules and skips the weaving" {
-  (typed, like) = each(("u", ""), ("\t?", "\t"), ("\t \r\r", "\t \r\r\r"))
+test "an unlisted key clears a notice, closes the rules or the book, and skips the weaving" {
+  (typed, like) = each(("u", ""), ("\t?", "\t"), ("\tb", "\t"), ("\t \r\r", "\t \r\r\r"))
   (before, after) = (state_of_game_7(typed), state_of_game_7(like))
   expect before != after
   for key in unlisted_keys() {
@@ -494,7 +495,51 @@ fn after_event(take app: App, take event: tui.Event) -> App {
   app
 }
 
-const any_moment: List<Text> = stages.map(stage => stage.0) + ["u", "\t?", "\t \r\r"]
+const any_moment: List<Text> = stages.map(stage => stage.0) + ["u", "\t?", "\tb", "\t \r\r"]
+
+test "b opens the book wherever ? opens the rules, and it closes as they do" {
+  typed = each(any_moment)
+  (rules, scores) = (state_of_game_7(typed + "?"), state_of_game_7(typed + "b"))
+  expect scores == App { ..rules, overlay: if rules.overlay is none { none } else { :book } }
+  if scores.overlay is none { return }
+  for key in [" ", "?", "b", "q", "y", "g", "\r", "\x1b"] {
+    var after_rules = copy rules, after_book = copy scores
+    expect type_keys(edit after_book, key) == type_keys(edit after_rules, key)
+  }
+}
+
+// The rows of the book that aren't blank, with each run of blanks made into one space.
+pub fn book_rows(screen: Str) -> List<Text> {
+  page = Page.new(screen)
+  expect page.text(0) == "The book of scores"
+  List.filled_by(22, row => page.text(row + 1)).filter(row => not row.is_empty())
+}
+
+test "the book is empty until a game has ended with a score" {
+  expect game_7_after(each("", "\ry", "gy") + "b").contains("The book is empty.")
+  expect book_rows(game_7_after("\rygyb")) == ["1 game entered", "game 7 1 day gave up 1 try"]
+}
+
+test "the book counts every game, and lists the best ten numbers" {
+  var app = App { ..App.new(7), earlier: book_of(9, 5) }
+  for seed in Seed(11)..=20 {
+    app.earlier.entries.push(Entry { seed, score: 2, how: :gave_up })
+  }
+
+  app.earlier.entries.append(List.filled(100, Entry {
+    seed: 4294967295,
+    score: 125,
+    how: :discovered,
+  }))
+
+  rows = book_rows(type_keys(edit app, "b"))
+  expect rows.size == 11 and rows[10] == "game 18 2 days gave up 1 try"
+  expect rows[..3] == [
+    "111 games entered",
+    "game 4294967295 125 days discovered 100 tries",
+    "game 9 5 days married 1 try",
+  ]
+}
 
 // Ctrl-C, Ctrl-Z and Ctrl-L quit, suspend and redraw, which is the terminal library's job.
 test "a key with any modifier is an unlisted key, unless it's the terminal's own" {
@@ -502,7 +547,7 @@ test "a key with any modifier is an unlisted key, unless it's the terminal's own
   before = state_of_game_7(typed)
   after_unlisted = after_event(before, :key(:char('c'), :plain))
   named: List<tui.Key> = [:enter, :tab, :backspace, :escape, :up, :down, :left, :right, :home]
-  for key in named + "hjklrutynaq?g cz".char_list().map(char => tui.Key.char(char)) {
+  for key in named + "hjklrutynaq?gb cz".char_list().map(char => tui.Key.char(char)) {
     is_terminals = mods is :ctrl and key is :char('c' | 'z' | 'l')
     expected = if is_terminals { before } else { after_unlisted }
     expect (key, after_event(before, :key(key, mods))) == (key, expected)
@@ -583,7 +628,7 @@ test "the fullest panel fits on the screen" {
 // it is the cloth that it should show.
 pub fn read_screen(app: App) -> Page {
   page = Page.new(screen(app).text())
-  if app.is_reading_help { return page }
+  if app.overlay is not none { return page }
   woven = app.shown_cloth()
   loom = page.loom()
   expect loom.size == 64

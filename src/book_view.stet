@@ -1,0 +1,30 @@
+// The page of best scores.
+import ./book { Book, Standing }
+import ./game { Ending }
+import ./ink { Line, faint, plain, strong }
+
+pub fn lines(scores: Book) -> List<Line> {
+  var page: List<Line> = [[strong("The book of scores")], []]
+  if scores.entries.is_empty() {
+    return page + [[plain("The book is empty. Every game that ends with a score is entered.")]]
+  }
+
+  page.extend([[plain("{scores.entries.size.with_noun("game", "games")} entered")], []])
+  page + scores.standings().map(standing_line)
+}
+
+table outcome(how: Ending) -> Str {
+  :finished   => "married"
+  :discovered => "discovered"
+  :gave_up    => "gave up"
+}
+
+fn standing_line(standing: Standing) -> Line {
+  best = standing.best
+  [
+    plain("game {best.seed}".pad_end(18)),
+    strong(best.score.with_noun("day", "days").pad_end(11)),
+    plain(outcome(best.how).pad_end(13)),
+    faint(standing.tries.with_noun("try", "tries")),
+  ]
+}
