@@ -1,4 +1,5 @@
 // The cloth: colored strips on a square loom, each lying over the older ones that it crosses.
+import bytes { Bytes }
 
 // The loom has this many rows, and as many columns.
 pub const side = 8
@@ -21,6 +22,8 @@ pub data Strip { piece: Piece, start: Square, direction: Direction }
 
 // The strips are in the order that they were laid, so the last is on top.
 pub type Cloth { pub readonly strips: List<Strip> = [] }
+
+pub Cloth is Bytes
 
 // Places a piece with its first end at `start`, or as near as the loom's edge allows.
 pub fn Piece.placed(self, start: Square, direction: Direction) -> Strip {

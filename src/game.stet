@@ -1,4 +1,5 @@
 // A whole game: each day's weaving, the night's work and the morning's inspection, until it ends.
+import bytes { Bytes }
 import random
 import ./cloth { Cloth, Direction, Square }
 import ./features { Complaint }
@@ -38,6 +39,8 @@ pub type Game {
 
   // Nobody watches two features, so nobody can complain twice of one night.
   claim every suitor: Suitor { @watches.count(watch => watch.suitor == suitor) <= 1 }
+
+pub Game is Bytes
 
 // How many strips are woven on a day after the first. The pace keeps rising, so every game ends.
 pub fn pace(day: Day) -> Size { 3 + day / 6 }

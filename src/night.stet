@@ -1,5 +1,6 @@
 // One night's work: lifting strips into a basket, relaying a few, and taking moves back.
-import ./cloth { Cloth, Direction, Piece, Square }
+import bytes { Bytes }
+import ./cloth { Cloth, Direction, Dye, Piece, Square }
 
 pub const relays_per_night = 3
 
@@ -24,20 +25,29 @@ pub type Night {
 }
   // No strip appears, vanishes or changes in the night.
   claim accounts_for(@work, @evening)
+  // allow(slow-guard): a saved night has at most 24 strips, and fewer than 30 moves.
   claim every earlier in @past { accounts_for(earlier, @evening) }
 
   // Each strip that lies where it didn't in the evening has cost a relay.
+  // allow(slow-guard): a saved night has at most 24 strips.
   claim has_paid_for_relays(@work, @evening)
+  // allow(slow-guard): as above.
   claim every earlier in @past { has_paid_for_relays(earlier, @evening) }
 
   // Undo reaches back to the evening, and no further.
   claim (@past.first() else @work).is_untouched(@evening)
 
-// Whether the loom and the basket together hold just the evening's pieces.
+pub Night is Bytes
+
+// Whether the loom and the basket together hold just the evening's pieces. It lists the colors and
+// the lengths, so that it can be run on a saved night.
 spec fn accounts_for(work: Work, evening: Cloth) -> Bool {
-  work.cloth.strips.size + work.basket.size == evening.strips.size and every piece: Piece {
-    count_on(work.cloth, piece) + work.basket.count(each => each == piece)
-      == count_on(evening, piece)
+  work.cloth.strips.size + work.basket.size == evening.strips.size and every dye in Dye.all {
+    every length in cloth.shortest_strip..=cloth.longest_strip {
+      piece = Piece { dye, length }
+      count_on(work.cloth, piece) + work.basket.count(each => each == piece)
+        == count_on(evening, piece)
+    }
   }
 }
 
