@@ -2,6 +2,7 @@
 import ./book { Book }
 import ./cloth { Cloth, Direction, Square, Strip, side }
 import ./game { Game, Seed }
+import ./progress { Progress }
 
 // A piece that's being tried out on the loom. It stays in the basket, at `slot`, until it's laid.
 pub data Held { slot: Size, direction: Direction }
@@ -12,7 +13,7 @@ pub data Weaving { strips: List<Strip>, laid: Size } where laid <= strips.size
 // What the keys are doing just now.
 pub type Mode = playing | holding(Held) | weaving(Weaving)
 pub type Overlay = rules | book
-pub type Question = sleep | quit | give_up
+pub type Question = sleep | quit | give_up | replace(Seed)  // with the game of this number
 
 // How many rows or columns one key moves the cursor by.
 pub type Step = Int where -1 <= it <= 1
@@ -32,7 +33,8 @@ pub data App {
 }
   where mode.suits(game),
     question != :sleep or (mode is :playing and game.phase is :night),
-    question != :give_up or (mode is :playing and game.phase is not :over(_)),
+    question is not some(:give_up | :replace(_))
+      or (mode is :playing and game.phase is not :over(_)),
     question is none or mode is not :weaving(_)
 
 // A piece in hand can always be laid, and the weaving that's watched is still to be done.
@@ -47,6 +49,45 @@ fn Mode.suits(self, state: Game) -> Bool {
 }
 
 pub fn App.new(seed: Seed) -> App { App { game: Game.new(seed) } }
+
+// All that outlasts a sitting. A piece in hand is still in the game's basket, and a weaving that's
+// being watched is still at its morning.
+pub fn App.progress(self) -> Progress { Progress { game: @game, earlier: @earlier } }
+
+// Starts a sitting from what was kept. `wanted` is the game's number, if she asked for one.
+pub fn App.resume(kept: Progress, wanted: Seed?) -> App {
+  spec has_ended = kept.game.phase is :over(_)
+  spec wants_another = wanted is not none and wanted != kept.game.seed
+  spec has_played = kept.game.score() > 0 or kept.game.night.past.size > 0
+
+  // A start never loses a game that she has played in, or one that she didn't ask to leave.
+  claim if has_ended or (wants_another and not has_played) {
+    result.game.is_at_dusk()
+      and result.game.score() == 0
+      and (wanted is none or wanted == result.game.seed)
+      and result.question is none
+  } else {
+    result.game == kept.game
+      and result.question
+        == if wants_another { wanted.map(seed => Question.replace(seed)) } else { none }
+  }
+
+  // It leaves the book as she last saw it.
+  claim result.book().entries == kept.earlier.entries + book.entries_for(kept.game, kept.game.phase)
+  claim result.best_score() == max(kept.earlier.best_score(), kept.game.score())
+
+  var app = App { game: kept.game, earlier: kept.earlier }
+  if app.game.phase is :over(_) {
+    app.restart(wanted else game.random_seed())
+  } else if wanted is some(seed) and seed != app.game.seed {
+    is_unplayed = app.game.day == 1 and app.game.night.past.is_empty()
+    if is_unplayed { app.give_up_for(seed) } else { app.question = :replace(seed) }
+  } else {
+    app.notice = "Game {app.game.seed} goes on."
+  }
+
+  app
+}
 
 // Whether it's night, with no piece in hand and no question open.
 pub fn App.is_free_to_move(self) -> Bool {
@@ -166,12 +207,20 @@ pub fn App.agree(edit self, question: Question) {
     :sleep => @game.sleep()
     :quit => @has_quit = true
     :give_up => @game.give_up()
+    :replace(seed) => @give_up_for(seed)
   }
+}
+
+fn App.give_up_for(edit self, seed: Seed) {
+  require @game.phase is not :over(_) and @mode is :playing and @question is none
+
+  @game.give_up()
+  @restart(seed)
 }
 
 // The book as she sees it, which has this game too once it has ended.
 pub fn App.book(self) -> Book {
-  claim result.entries == @earlier.entries + book.entries_for(@game)
+  claim result.entries == @earlier.entries + book.entries_for(@game, @game.phase)
 
   var all = copy @earlier
   all.enter(@game)

@@ -1,5 +1,5 @@
 // The book of scores: every game that has ended with one.
-import ./game { Ending, Game, Seed }
+import ./game { Ending, Game, Phase, Seed }
 
 pub const places = 10
 
@@ -11,14 +11,14 @@ pub data Book { entries: List<Entry> = [] }
 // A game number's best try, and how many it has had.
 pub data Standing { best: Entry, tries: Int }
 
-// What the book should hold of this game: one entry if it has ended with a score, or else none.
-pub spec fn entries_for(state: Game) -> [Entry] {
-  :over(how) = state.phase else return []
+// What the book should hold of a game in this phase: one entry if it's over with a score, or none.
+pub spec fn entries_for(state: Game, phase: Phase) -> [Entry] {
+  :over(how) = phase else return []
   if state.day > 1 { [Entry { seed: state.seed, score: state.day - 1, how }] } else { [] }
 }
 
 pub fn Book.enter(edit self, state: Game) {
-  claim @entries == old @entries + entries_for(state)
+  claim @entries == old @entries + entries_for(state, state.phase)
 
   if state.phase is :over(how) and state.score() > 0 {
     @entries.push(Entry { seed: state.seed, score: state.score(), how })

@@ -84,6 +84,7 @@ pub fn press(edit app: App, key: Key) {
   spec says_yes = before.overlay is none and key == :char('y')
   spec has_agreed = before.question == :sleep and says_yes
   spec has_given_up = before.question == :give_up and says_yes
+  spec has_replaced = before.question is some(:replace(_)) and says_yes
 
   // No key brings a complaint, or a night that ends the game, without a question first.
   claim if app.game.complainers.size > before.game.complainers.size { has_agreed }
@@ -109,8 +110,12 @@ pub fn press(edit app: App, key: Key) {
   spec is_under_way = before.game.phase is not :over(_)
   spec has_agreed_to_quit = before.question == :quit and says_yes
   claim if is_under_way { app.has_quit == (before.has_quit or has_agreed_to_quit) }
-  claim if is_under_way {
+  claim if is_under_way and not has_replaced {
     app.game.seed == before.game.seed and app.game.day >= before.game.day
+  }
+
+  claim if has_replaced {
+    before.question == :replace(app.game.seed) and app.game.is_at_dusk() and app.game.score() == 0
   }
 
   // A key that isn't listed only clears the notice, and skips the weaving or closes a page.
@@ -158,7 +163,14 @@ pub fn press(edit app: App, key: Key) {
 
   // The book gains an entry just when a game ends with a score, and otherwise stays as it is.
   claim app.book().entries
-    == before.book().entries + if is_under_way { book.entries_for(app.game) } else { [] }
+    == before.book().entries
+      + if has_replaced {
+        book.entries_for(before.game, :over(:gave_up))
+      } else if is_under_way {
+        book.entries_for(app.game, app.game.phase)
+      } else {
+        []
+      }
 
   app.notice.clear()
   if app.mode is :weaving(_) {

@@ -60,6 +60,7 @@ pub fn question(state: Game, asked: Question) -> Text {
   match asked {
     :quit => "Abandon this game and quit?"
     :give_up => "Give up this game?"
+    :replace(seed) => "Give up game {state.seed} and start game {seed}?"
     :sleep => warning(state.fate(), state.objectors())
   }
 }

@@ -22,7 +22,7 @@ fn sample(complaints: Tolerated = 0) -> App {
 }
 
 // Types the keys, and returns the text on the screen.
-fn type_keys(edit app: App, typed: Str) -> Text {
+pub fn type_keys(edit app: App, typed: Str) -> Text {
   var session = ui.Session.new(screen_size)
   session.send_keys(typed, uses_alt: false)
   session.render((edit provider) => with ui.View = edit provider { show(edit app) }).text()
@@ -38,7 +38,7 @@ fn game_7_after(typed: Str) -> Text {
   type_keys(edit app, typed)
 }
 
-fn state_of_game_7(typed: Str) -> App {
+pub fn state_of_game_7(typed: Str) -> App {
   var app = App.new(7)
   _ = type_keys(edit app, typed)
   app
@@ -281,7 +281,7 @@ test "the last morning forecasts just the strips that will finish the cloth" {
 }
 
 // Sleeps through a whole game, which lasts five days.
-const idle_game = to_last_idle_night + "\ry\r "
+pub const idle_game = to_last_idle_night + "\ry\r "
 
 test "the best score outlasts shorter games" {
   var app = App { ..App.new(7), earlier: book_of(1, 9) }
