@@ -15,6 +15,9 @@ pub type Mode = playing | holding(Held) | weaving(Weaving)
 pub type Overlay = rules | book
 pub type Question = sleep | quit | give_up | replace(Seed)  // with the game of this number
 
+// Whether the game is kept between sittings, and if so, whether the latest save worked.
+pub type Keeping = off | working | failing
+
 // How many rows or columns one key moves the cursor by.
 pub type Step = Int where -1 <= it <= 1
 
@@ -29,6 +32,7 @@ pub data App {
   notice: Text = "",
   // The games before this one. A game goes in only as it's replaced, so it can't go in twice.
   earlier: Book = Book {},
+  keeping: Keeping = :off,
   has_quit: Bool = false,
 }
   where mode.suits(game),
@@ -76,7 +80,7 @@ pub fn App.resume(kept: Progress, wanted: Seed?) -> App {
   claim result.book().entries == kept.earlier.entries + book.entries_for(kept.game, kept.game.phase)
   claim result.best_score() == max(kept.earlier.best_score(), kept.game.score())
 
-  var app = App { game: kept.game, earlier: kept.earlier }
+  var app = App { game: kept.game, earlier: kept.earlier, keeping: :working }
   if app.game.phase is :over(_) {
     app.restart(wanted else game.random_seed())
   } else if wanted is some(seed) and seed != app.game.seed {
@@ -196,7 +200,8 @@ pub fn App.offer_sleep(edit self) {
 pub fn App.offer_quit(edit self) {
   require @mode is not :weaving(_)
 
-  if @game.phase is :over(_) { @has_quit = true } else { @question = :quit }
+  is_done = @game.phase is :over(_) and @keeping is not :failing
+  if is_done { @has_quit = true } else { @question = :quit }
 }
 
 pub fn App.agree(edit self, question: Question) {
@@ -242,7 +247,7 @@ pub fn App.restart(edit self, seed: Seed) {
   claim @earlier.best_score() == max((old @earlier).best_score(), (old @game).score())
   claim @game.seed == seed and @game.score() == 0
 
-  self = App { game: Game.new(seed), earlier: @book() }
+  self = App { game: Game.new(seed), earlier: @book(), keeping: @keeping }
 }
 
 // The weaving is settled by the seed, so a copy of the game says what there is to watch.

@@ -8,7 +8,8 @@ fn resumed(typed: Str, wanted: Seed? = none) -> App {
 test "an unfinished game goes on, unless another number is asked for" {
   typed = each("", "\t r ", "\ry", "\ry\r \t ")
   var app = resumed(typed, each(none, some(Seed(7))))
-  expect app == App { game: state_of_game_7(typed).game, notice: "Game 7 goes on." }
+  expect app
+    == App { game: state_of_game_7(typed).game, notice: "Game 7 goes on.", keeping: :working }
   expect type_keys(edit app, "").lines()[22].trim() == "Game 7 goes on."
 }
 
@@ -22,12 +23,12 @@ test "a game that has ended gives way to a new one, and is in the book once" {
   wanted = each(none, some(Seed(7)), some(Seed(9)))
   app = resumed(idle_game, wanted)
   earlier = Book { entries: [Entry { seed: 7, score: 5, how: :finished }] }
-  expect app == App { ..App.new(wanted else app.game.seed), earlier }
+  expect app == App { ..App.new(wanted else app.game.seed), earlier, keeping: :working }
   expect App.resume(app.progress(), none).book() == earlier
 }
 
 test "another number replaces a game on night 1 with nothing to undo, unasked" {
-  expect resumed(each("", "\t u"), 9) == App.new(9)
+  expect resumed(each("", "\t u"), 9) == App { ..App.new(9), keeping: :working }
 }
 
 test "another number asks first after a move or a night, and only y agrees" {
@@ -39,9 +40,9 @@ test "another number asks first after a move or a night, and only y agrees" {
 
   var declined = copy app
   _ = type_keys(edit declined, each("n", "\x1b"))
-  expect declined == App { game: state_of_game_7(typed).game }
+  expect declined == App { game: state_of_game_7(typed).game, keeping: :working }
 
   _ = type_keys(edit app, "y")
   entries: List<Entry> = if score > 0 { [Entry { seed: 7, score, how: :gave_up }] } else { [] }
-  expect app == App { ..App.new(9), earlier: Book { entries } }
+  expect app == App { ..App.new(9), earlier: Book { entries }, keeping: :working }
 }

@@ -106,10 +106,15 @@ pub fn press(edit app: App, key: Key) {
     app.game.day == before.game.day + 1 and (has_moved or has_agreed)
   }
 
-  // She can't quit a game, or lose it to a new one, until she has seen its end or said y.
+  // She can't quit a game, or lose it to a new one, until she has seen its end or said y. Nor can
+  // she quit unasked while it isn't saved, and no key hides that.
   spec is_under_way = before.game.phase is not :over(_)
   spec has_agreed_to_quit = before.question == :quit and says_yes
-  claim if is_under_way { app.has_quit == (before.has_quit or has_agreed_to_quit) }
+  claim app.keeping == before.keeping
+  claim if is_under_way or before.keeping is :failing {
+    app.has_quit == (before.has_quit or has_agreed_to_quit)
+  }
+
   claim if is_under_way and not has_replaced {
     app.game.seed == before.game.seed and app.game.day >= before.game.day
   }

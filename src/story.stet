@@ -1,5 +1,5 @@
 // The words under the loom that tell what has happened, and ask before a costly step.
-import ./app { App, Question }
+import ./app { App, Keeping, Question }
 import ./game { Ending, Fate, Game }
 import ./ink { Line, alarm, calm, faint, plain, strong }
 import ./suitors { Suitor }
@@ -46,22 +46,29 @@ pub fn ending(app: App, how: Ending) -> List<Line> {
   }
 
   score = app.game.score().with_noun("day", "days")
+  span = if app.keeping is :off { "this sitting" } else { "ever" }
   var scores: Line = [
     strong("You held out for {score}."),
-    faint("  Best this sitting: {app.best_score()}"),
+    faint("  Best {span}: {app.best_score()}"),
   ]
   if app.is_new_best() { scores.push(calm("  A new best!")) }
   [[alarm(headline)], scores]
 }
 
-pub fn question(state: Game, asked: Question) -> Text {
-  require asked is not :sleep or state.phase is :night
+table quit_question(keeping: Keeping) -> Str {
+  :off     => "Abandon this game and quit?"
+  :working => "Quit? Your game is kept."
+  :failing => "Quit without saving?"
+}
+
+pub fn question(app: App, asked: Question) -> Text {
+  require app.question == asked
 
   match asked {
-    :quit => "Abandon this game and quit?"
+    :quit => quit_question(app.keeping)
     :give_up => "Give up this game?"
-    :replace(seed) => "Give up game {state.seed} and start game {seed}?"
-    :sleep => warning(state.fate(), state.objectors())
+    :replace(seed) => "Give up game {app.game.seed} and start game {seed}?"
+    :sleep => warning(app.game.fate(), app.game.objectors())
   }
 }
 

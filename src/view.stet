@@ -15,6 +15,7 @@ import ./story
 const screen_size = (80, 24)
 const time_per_strip = 300ms
 const panel_column = 39
+const not_saved_column = 71
 const pile_in_sight = 3
 const pieces_in_sight = 5
 
@@ -62,6 +63,7 @@ fn screen(app: App) -> Frame {
     draw_game(edit frame, app)
   }
 
+  if app.keeping is :failing { frame.put_row(not_saved_column, 0, [alarm("Not saved")]) }
   frame.put_row(1, 23, hint_line(app))
   frame
 }
@@ -132,7 +134,7 @@ fn footer(app: App, shown: Cloth) -> List<Line> {
 
 // A question or a refusal, which takes the place of the footer's last row.
 fn message(app: App) -> Run? {
-  if app.question is some(question) { return alarm(story.question(app.game, question)) }
+  if app.question is some(question) { return alarm(story.question(app, question)) }
   if app.notice.is_empty() { none } else { alarm(app.notice) }
 }
 

@@ -1,6 +1,7 @@
 // A Session runs the view with no terminal.
 import random
 import extra/tui
+import ./app { Keeping }
 import ./book { Book, Entry }
 import ./features { Corner, Feature }
 import ./game { Kept, LaterDay, Seed, Tolerated, joined_on, staged }
@@ -351,6 +352,31 @@ test "q asks before it abandons a game" {
   expect type_keys(edit app, "n") == screen_after("")
   _ = type_keys(edit app, "qy")
   expect app.has_quit
+}
+
+test "the question before quitting and the best score say whether the game is kept" {
+  (keeping, question, best) = each(
+    (Keeping.off, "Abandon this game and quit?", "Best this sitting: 5"),
+    (Keeping.working, "Quit? Your game is kept.", "Best ever: 5"),
+    (Keeping.failing, "Quit without saving?", "Best ever: 5"),
+  )
+  var app = App { ..App.new(7), keeping }
+  expect type_keys(edit app, "gyaq").lines()[22].trim() == question
+  expect type_keys(edit app, "n" + idle_game).contains("5 days.  {best}  A new best!")
+
+  // At the ending, there's something to lose only if it isn't saved.
+  expect type_keys(edit app, "q").contains(question) == (keeping is :failing)
+  expect app.has_quit == (keeping is not :failing)
+  _ = type_keys(edit app, "y")
+  expect app.has_quit
+}
+
+test "every screen says so while the game isn't saved, and loses nothing by it" {
+  working = App { ..state_of_game_7(each(any_moment)), keeping: :working, question: none }
+  (with_warning, without) =
+    (screen(App { ..working, keeping: :failing }).text(), screen(working).text())
+  expect with_warning.lines()[0] == without.lines()[0].pad_end(71) + "Not saved"
+  expect with_warning.lines()[1..] == without.lines()[1..] and not without.contains("Not saved")
 }
 
 test "q during the last day's weaving shows the ending, and doesn't quit unasked" {
