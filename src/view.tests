@@ -22,11 +22,15 @@ fn sample(complaints: Tolerated = 0) -> App {
   App { game: staged(strips, watches, complaints) }
 }
 
+fn render(edit session: ui.Session, edit app: App) -> Frame {
+  session.render((edit provider) => with ui.View = edit provider { show(edit app) })
+}
+
 // Types the keys, and returns the text on the screen.
 pub fn type_keys(edit app: App, typed: Str) -> Text {
   var session = ui.Session.new(screen_size)
   session.send_keys(typed, uses_alt: false)
-  session.render((edit provider) => with ui.View = edit provider { show(edit app) }).text()
+  render(edit session, edit app).text()
 }
 
 fn screen_after(typed: Str) -> Text {
@@ -189,7 +193,7 @@ test "an Enter that comes too late to skip the weaving doesn't sleep through the
   var app = App.new(7), session = ui.Session.new(screen_size)
   session.send_keys("\ry\r")
   for _ in 0..13 {
-    _ = session.render((edit provider) => with ui.View = edit provider { show(edit app) })
+    _ = render(edit session, edit app)
     session.advance(100ms)
   }
 
@@ -517,7 +521,7 @@ test "Ctrl-A and Shift-Tab skip the weaving" {
 fn after_event(take app: App, take event: tui.Event) -> App {
   var session = ui.Session.new(screen_size)
   session.send_event(event)
-  _ = session.render((edit provider) => with ui.View = edit provider { show(edit app) })
+  _ = render(edit session, edit app)
   app
 }
 
@@ -583,11 +587,11 @@ test "a key with any modifier is an unlisted key, unless it's the terminal's own
 test "the game waits while the terminal is too small, and is centered in a large one" {
   var app = sample(), session = ui.Session.new(each((79, 24), (80, 23)))
   session.send_keys(" ")
-  small = session.render((edit provider) => with ui.View = edit provider { show(edit app) })
+  small = render(edit session, edit app)
   expect small.text().contains("needs a terminal of 80 by 24") and app == sample()
 
   session.resize((100, 30))
-  large = session.render((edit provider) => with ui.View = edit provider { show(edit app) })
+  large = render(edit session, edit app)
   expect large.text().lines()[3].starts_with("{" ".repeat(11)}Unpicked")
 }
 
@@ -595,12 +599,12 @@ test "the day's strips appear one by one, and end as they do when skipped" {
   var app = sample(), session = ui.Session.new(screen_size)
   session.send_keys("\ry\r")
   for strips in 3..=6 {
-    frame = session.render((edit provider) => with ui.View = edit provider { show(edit app) })
+    frame = render(edit session, edit app)
     expect frame.text().contains("Day 2") and frame.text().contains(" {strips} of 24 strips")
     session.advance(time_per_strip)
   }
 
-  frame = session.render((edit provider) => with ui.View = edit provider { show(edit app) })
+  frame = render(edit session, edit app)
   expect frame.text() == screen_after("\ry\r ")
 }
 
@@ -617,7 +621,7 @@ test "any day is shown strip by strip, and may be skipped at any strip" (
 
   session.send_keys("\r")
   for laid in app.game.night.work.cloth.strips.size..=strips.size {
-    _ = session.render((edit provider) => with ui.View = edit provider { show(edit app) })
+    _ = render(edit session, edit app)
     expect app.shown_cloth().strips == strips[..laid]
     due = if laid < strips.size { ", +{strips.size - laid} today" } else { "" }
     expect read_screen(app).panel_row(3) == "{laid} of 24 strips{due}"
@@ -628,7 +632,7 @@ test "any day is shown strip by strip, and may be skipped at any strip" (
     session.advance(time_per_strip)
   }
 
-  _ = session.render((edit provider) => with ui.View = edit provider { show(edit app) })
+  _ = render(edit session, edit app)
   expect app == evening
 }
 
