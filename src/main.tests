@@ -1,9 +1,14 @@
 // These tests run the real main on a fake terminal. Time is simulated, so waiting takes no time.
 import sockets { FakeSignals }
-import system { FakeEnv, FakeLog, FakeStdin, FakeStdout }
+import system { FakeDisk, FakeEnv, FakeLog, FakeStdin, FakeStdout }
 import unix { FakeTerminal }
 
-with Env = FakeEnv.new(),
+fn env(arguments: [Text]) -> FakeEnv {
+  FakeEnv { arguments, vars: Map.of_pairs([("HOME", "/home/penelope")]) }
+}
+
+with Env = env([]),
+  Fs, Disk, FileInfo, FileControl = FakeDisk.new(),
   Log = FakeLog.new(),
   Signals = FakeSignals.new(),
   Stdin = FakeStdin { input: [], stays_open: true },
@@ -18,7 +23,7 @@ test "q quits, and the terminal is put back" {
   expect Stdout.out.contains("Unpicked by Night")
 }
 
-test "--seed chooses the game" with Env = FakeEnv { arguments: ["--seed", "4294967295"] } {
+test "--seed chooses the game" with Env = env(["--seed", "4294967295"]) {
   run_as_written()
   Stdin.after(1s, " ")
   Stdin.after(2s, "qy")

@@ -19,20 +19,24 @@ const not_saved_column = 71
 const pile_in_sight = 3
 const pieces_in_sight = 5
 
-// This runs again after every key or timer, so change the state only inside a handler.
-pub fn show(edit app: App) {
+// This runs again after every key or timer, so change the state only inside a handler. Each
+// handler calls `keep` before anything is drawn, so that she never sees a move that a kill would
+// undo.
+pub fn show(edit app: App, keep: fn(edit App)) {
   ui.with_size((columns, rows) => {
     if columns < screen_size.0 or rows < screen_size.1 { return ask_for_room(columns, rows) }
     ui.intercept_keys(event => {
       :key(pressed, mods) = event else return false
       key = keys.for_game(pressed, mods) else return false
       keys.press(edit app, key)
+      keep(edit app)
       if app.has_quit { ui.quit() }
       true
     })
 
     if app.mode is :weaving(weaving) and ui.every("shuttle", time_per_strip) {
       app.show_next_strip(weaving)
+      keep(edit app)
     }
 
     (left, top) = ((columns - screen_size.0) / 2, (rows - screen_size.1) / 2)

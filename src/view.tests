@@ -23,7 +23,9 @@ fn sample(complaints: Tolerated = 0) -> App {
 }
 
 fn render(edit session: ui.Session, edit app: App) -> Frame {
-  session.render((edit provider) => with ui.View = edit provider { show(edit app) })
+  session.render((edit provider) => with ui.View = edit provider {
+    show(edit app, (edit _) => {})
+  })
 }
 
 // Types the keys, and returns the text on the screen.

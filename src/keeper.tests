@@ -1,0 +1,205 @@
+// These tests run the real main, time after time, on one simulated machine.
+import extra/tui
+import server/scenarios {
+  CommandResult, HostProcess, becomes_true, main_host, read_file_bytes, run_command, set_disk_fault,
+  wait, write_file,
+}
+import ./main
+import ./reader { Page }
+import ./view { book_rows, idle_game }
+
+const home: List<Str> = ["HOME=/home/penelope"]
+const folder = "/home/penelope/.local/share/unpicked"
+const file = "{folder}/progress"
+
+fn screen(run: HostProcess) -> Text {
+  var pane = tui.Pane.new(80, 24, 0)
+  _ = pane.push(run.terminal_output().bytes)
+  pane.frame(0).text()
+}
+
+// Types the keys, and returns the screen once the program has dealt with them.
+fn press(run: HostProcess, typed: Str) -> Text {
+  run.type_text(typed)
+  wait(250ms)  // A simulated save takes about 10 ms, and a whole game may be typed at once.
+  screen(run)
+}
+
+fn launch(arguments: Str) -> HostProcess {
+  run = scenarios.start_command(arguments, has_terminal: true)
+  wait(100ms)
+  run
+}
+
+// Starts with nothing kept, and closes the rules.
+fn first_launch(arguments: Str = "--seed 7") -> HostProcess {
+  run = launch(arguments)
+  expect screen(run).contains("You must marry when")
+  expect press(run, " ").contains("Night 1")
+  run
+}
+
+fn quit(run: HostProcess, typed: Str = "qy") {
+  run.type_text(typed)
+  expect run.wait_for_exit(1s) == 0
+}
+
+fn kill(run: HostProcess) {
+  run.signal(:kill)
+  expect run.wait_for_exit(1s) is not none
+}
+
+// The phrases that aren't on the screen, where a run of blanks counts as one space.
+fn missing(shown: Str, phrases: [Str]) -> List<Str> {
+  text = shown.words().list().join(" ")
+  phrases.filter(phrase => not text.contains(phrase))
+}
+
+fn refusal(reason: Str) -> CommandResult {
+  CommandResult {
+    exit_code: 1,
+    stderr: "unpicked: can't keep your game in {folder}: {reason}. Use --no-save to play without saving.\n",
+  }
+}
+
+test "a game goes on after a quit, with all of the night's undo" with scenarios {
+  scenarios.run(main.main, autostart: false, settings: home, () => {
+    first = first_launch()
+    expect press(first, "\t r q").contains("Quit? Your game is kept.")
+    quit(first, "y")
+
+    run = launch("")
+    expect missing(screen(run), [
+      "Night 1",
+      "Game 7 goes on.",
+      "10 of 24",
+      "Relays left 2 Basket empty",
+    ]) == []
+    expect missing(press(run, "u"), [" 9 of 24", "Relays left 3 Basket yellow 4"]) == []
+    expect press(run, "u").contains("10 of 24")
+    expect press(run, "\r").contains("You haven't touched the cloth tonight. Sleep anyway?")
+  })
+}
+
+test "a kill doesn't take back a complaint" with scenarios {
+  scenarios.run(main.main, autostart: false, settings: home, () => {
+    first = first_launch()
+    expect press(first, "lll \ry").contains("Morning of day 2")
+    kill(first)
+
+    run = launch("--seed 7")
+    expect missing(screen(run), [
+      "Morning of day 2 Score 1",
+      " 9 of 24",
+      "2 of 5",
+      "Antinous red in row 4",
+      "evening 1 morning 0",
+    ]) == []
+    expect press(run, "u") == press(run, "x") and screen(run).contains(" 9 of 24")
+    _ = press(run, "\r")
+    wait(2s)
+    kill(run)
+
+    // The weaving ended by itself, and that was kept too.
+    expect missing(screen(launch("")), ["Night 2", "12 of 24", "2 of 5"]) == []
+  })
+}
+
+test "a strip in hand at Ctrl-C is back in the basket" with scenarios {
+  scenarios.run(main.main, autostart: false, settings: home, () => {
+    first = first_launch()
+    expect press(first, "\t r").contains("[yellow 4]")
+    first.type_text("\x03")
+    expect first.wait_for_exit(1s) == 130
+    expect missing(screen(launch("")), [" 9 of 24", "Relays left 3 Basket yellow 4", "Space lift"])
+      == []
+  })
+}
+
+test "the book and the best score outlast a sitting" with scenarios {
+  scenarios.run(main.main, autostart: false, settings: home, () => {
+    first = first_launch("--seed 9")
+    expect press(first, idle_game).contains("5 days.  Best ever: 5  A new best!")
+    quit(first, "q")
+
+    second = launch("--seed 7")
+    expect Page.new(press(second, idle_game)).text(21) == "You held out for 5 days. Best ever: 5"
+    expect missing(press(second, "a\rygy"), ["You gave up. You held out for 1 day. Best ever: 5"])
+      == []
+    rows: List<Text> = [
+      "3 games entered",
+      "game 9 5 days married 1 try",
+      "game 7 5 days married 2 tries",
+    ]
+    expect book_rows(press(second, "b")) == rows
+    quit(second, "q")
+
+    third = launch("")
+    expect screen(third).contains("Night 1") and not screen(third).contains("goes on")
+    expect book_rows(press(third, "b")) == rows
+  })
+}
+
+test "another number replaces a game that she has played in only after y" with scenarios {
+  scenarios.run(main.main, autostart: false, settings: home, () => {
+    quit(first_launch(), "\ry\r qy")
+    declined = launch("--seed 9")
+    expect press(declined, "\r").contains("Give up game 7 and start game 9?")
+    expect missing(press(declined, "n"), ["game 7 Night 2", "13 of 24"]) == []
+    quit(declined)
+
+    agreed = launch("--seed 9")
+    rows: List<Text> = ["1 game entered", "game 7 1 day gave up 1 try"]
+    expect missing(press(agreed, "y"), ["game 9 Night 1"]) == []
+    expect book_rows(press(agreed, "b")) == rows
+    quit(agreed)
+
+    unasked = launch("--seed 7")
+    expect missing(screen(unasked), ["game 7 Night 1", "Space lift"]) == []
+    expect book_rows(press(unasked, "b")) == rows
+  })
+}
+
+test "damage stops a start, and neither that nor --no-save touches the file" with scenarios {
+  scenarios.run(main.main, autostart: false, settings: home, () => {
+    quit(first_launch(), "\t qy")
+    whole = read_file_bytes(file) else panic("nothing was kept")
+    cut = whole[..each(whole.size / 2, 0)]
+    write_file(file, cut)
+    expect run_command("") == refusal("what's kept is damaged")
+
+    unsaved = first_launch("--no-save --seed 7")
+    expect missing(screen(unsaved), ["10 of 24", "Basket empty"]) == []
+    expect press(unsaved, "\t q").contains("Abandon this game and quit?")
+    quit(unsaved, "y")
+    expect main_host().edit_disk((edit disk) => disk.files.values()) == [cut]
+  })
+}
+
+test "a second copy is refused until the first has gone" with scenarios {
+  scenarios.run(main.main, autostart: false, settings: home, () => {
+    first = first_launch()
+    expect run_command("--seed 9") == refusal("another copy is playing from it")
+    quit(first_launch("--no-save"))
+    expect press(first, "\t ").contains(" 9 of 24")
+    kill(first)
+    expect missing(screen(launch("")), ["Game 7 goes on.", " 9 of 24"]) == []
+  })
+}
+
+test "the game goes on while the disk is full, and is saved once there's room" with scenarios {
+  scenarios.run(main.main, autostart: false, settings: home, () => {
+    first = first_launch()
+    set_disk_fault(:full)
+    expect missing(press(first, "\t "), ["Basket yellow 4", "Not saved"]) == []
+    expect press(first, "q").contains("Quit without saving?")
+    expect press(first, "n").contains("Not saved")
+    set_disk_fault(:ok)
+    expect press(first, "\t").contains("red 5 B6-F6")
+    expect not press(first, " ").contains("Not saved")
+    quit(first)
+
+    run = launch("")
+    expect screen(run).contains(" 8 of 24") and press(run, "uu").contains("10 of 24")
+  })
+}
