@@ -1,4 +1,5 @@
 // These tests run the real main, time after time, on one simulated machine.
+import sim
 import extra/tui
 import server/scenarios {
   CommandResult, HostProcess, becomes_true, main_host, read_file_bytes, run_command, set_disk_fault,
@@ -6,7 +7,7 @@ import server/scenarios {
 }
 import ./main
 import ./reader { Page }
-import ./view { book_rows, idle_game }
+import ./view { book_rows, idle_game, state_of_game_7 }
 
 const home: List<Str> = ["HOME=/home/penelope"]
 const folder = "/home/penelope/.local/share/unpicked"
@@ -201,5 +202,99 @@ test "the game goes on while the disk is full, and is saved once there's room" w
 
     run = launch("")
     expect screen(run).contains(" 8 of 24") and press(run, "uu").contains("10 of 24")
+  })
+}
+
+test "a folder that can't be made or read stops a start" with scenarios {
+  (blocker, reason) =
+    each((folder, "it isn't a folder"), ("{file}/x", "what's kept can't be read (it's a folder)"))
+  scenarios.run(main.main, autostart: false, settings: home, files: [(blocker, "x")], () => {
+    expect run_command("") == refusal(reason)
+  })
+}
+
+test "XDG_DATA_HOME comes before HOME, unless it's empty" with scenarios {
+  (setting, place) =
+    each(("XDG_DATA_HOME=/data", "/data/unpicked/progress"), ("XDG_DATA_HOME=", file))
+  scenarios.run(main.main, autostart: false, settings: home + [setting], () => {
+    quit(first_launch())
+    expect read_file_bytes(place) is not none
+  })
+}
+
+test "of several copies that start together, just one plays" with scenarios {
+  scenarios.run(main.main, autostart: false, settings: home, () => {
+    runs = simulate(only: [], () => {
+      started =
+        ["7", "8", "9"].map(seed => scenarios.start_command("--seed {seed}", has_terminal: true))
+      wait(10s)
+      started
+    })
+
+    expect runs.count(run => run.exit_code() is none) == 1
+    expect runs.count(run => run.exit_code() == 1 and run.stderr().contains("another copy")) == 2
+  })
+}
+
+test "an ending that isn't saved asks before quitting, and any key tries again" with scenarios {
+  scenarios.run(main.main, autostart: false, settings: home, () => {
+    first = first_launch()
+    set_disk_fault(:full)
+    expect missing(press(first, "\rygyq"), ["You gave up.", "Not saved", "Quit without saving?"])
+      == []
+    set_disk_fault(:ok)
+    expect not press(first, "n").contains("Not saved")
+    quit(first, "q")
+    expect book_rows(press(launch(""), "b")) == ["1 game entered", "game 7 1 day gave up 1 try"]
+  })
+}
+
+test "an undo is saved after a save that failed once it had replaced the file" with scenarios {
+  scenarios.run(main.main, autostart: false, settings: home, () => {
+    run = first_launch()
+    set_disk_fault(:error_after(1))
+    expect press(run, "\t ").contains("Not saved") and kept() == state_of_game_7("\t ").progress()
+    set_disk_fault(:ok)
+    expect not press(run, "u").contains("Not saved") and kept() == App.new(7).progress()
+  })
+}
+
+fn kept() -> Progress? { progress.decode(try read_file_bytes(file)) }
+
+// Each step changes the game, and ends with its words on the screen. The first draws a complaint.
+const steps: List<(Text, Text)> = [
+  ("lll \ry", "Morning of day 2"),
+  ("gy", "You gave up."),
+  ("a", "Night 1"),
+]
+
+test "whatever stops it, she comes back to what she saw or was typing, entered once"
+    with scenarios {
+  scenarios.run(main.main, autostart: false, settings: home, () => {
+    run = first_launch()
+    var typed = "", seen = 0
+    simulate(() => {
+      for (keys, words) in steps {
+        run.type_text(keys)
+        typed.add(keys)
+        if not becomes_true(2s, () => screen(run).contains(words)) { break }
+        if not screen(run).contains("Not saved") { seen = typed.size }
+      }
+    })
+
+    scenarios.power_loss()
+    found = kept() else panic("what was kept is gone or damaged")
+    moments = List.filled_by(typed.size - seen + 1, more => state_of_game_7(typed[..seen + more]))
+    moment = moments.first_where(app => app.progress() == found) else panic("it's another game")
+
+    // Two more starts neither lose the game that she gave up nor enter it again.
+    for _ in 0..2 {
+      later = launch("")
+      heading = book_rows(press(later, "b"))[0]
+      expect heading.starts_with(
+        if moment.book().entries.is_empty() { "The book is empty" } else { "1 game entered" }
+      )
+      kill(later)
+    }
   })
 }
