@@ -247,7 +247,7 @@ pub fn App.restart(edit self, seed: Seed) {
   claim @earlier.best_score() == max((old @earlier).best_score(), (old @game).score())
   claim @game.seed == seed and @game.score() == 0
 
-  self = App { game: Game.new(seed), earlier: @book(), keeping: @keeping }
+  self = App { game: Game.new(seed), earlier: @book(), keeping: @keeping, has_quit: @has_quit }
 }
 
 // The weaving is settled by the seed, so a copy of the game says what there is to watch.

@@ -40,6 +40,9 @@ pub type Game {
   // Nobody watches two features, so nobody can complain twice of one night.
   claim every suitor: Suitor { @watches.count(watch => watch.suitor == suitor) <= 1 }
 
+  // This says the same in a form that can be run on a saved game.
+  claim every suitor in Suitor.all { @watches.count(watch => watch.suitor == suitor) <= 1 }
+
 pub Game is Bytes
 
 // How many strips are woven on a day after the first. The pace keeps rising, so every game ends.

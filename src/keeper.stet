@@ -54,6 +54,15 @@ pub fn open() -> (Keeper, io.Lock) fails Unusable {
 
 // Saves the game and the book unless the folder has them already, and notes whether that worked.
 pub fn Keeper.keep(edit self, edit app: App) {
+  claim app == App { ..old app, keeping: app.keeping }
+
+  // The screen says "Not saved" unless the folder had this already, or it has just been written.
+  claim if @saved is none { app.keeping is :failing } else { @saved == app.progress() }
+  claim if @saved is not none and @saved != old @saved {
+    app.keeping is :working
+      and any io.save(_, contents, _) returned _ { progress.decode(contents) == app.progress() }
+  }
+
   current = app.progress()
   if @saved == current { return }
 
