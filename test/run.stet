@@ -1,6 +1,7 @@
 // Types into the built program, PROGRAM, on a terminal of its own, and checks what it draws.
 //
 // It plays a whole game in which the weaver only sleeps, which lasts five days whatever the seed.
+// Halfway through, it kills the program and starts it again.
 import exec
 import net
 import settings
@@ -15,11 +16,12 @@ fn wait_for(terminal: net.Conn, edit screen: tui.Pane, text: Str) {
   }
 }
 
-fn main() {
+fn start() -> exec.Child {
   program = settings.program("PROGRAM") else panic("PROGRAM isn't set")
   options = exec.Start {
     input: :terminal,
     output: :terminal,
+    error: :terminal,
     rows: 24,
     columns: 80,
     settings: [exec.EnvVar { name: "XDG_DATA_HOME", value: "data" }],
@@ -27,18 +29,45 @@ fn main() {
   }
 
   :started(child) = exec.start(program, options) else panic("it didn't start")
+  child
+}
+
+// Plays until the morning after the second night, and then kills the program.
+fn first_sitting() {
+  child = start()
   terminal = Exec.stream(child, :input) else panic("it has no terminal")
   var screen = tui.Pane.new(80, 24, 0)
   wait_for(terminal, edit screen, "You must marry")
   terminal.add(" ".bytes)
   wait_for(terminal, edit screen, "Night 1")
-  for night in 1..=4 {
+  terminal.add("\ry\r \ry".bytes)
+  wait_for(terminal, edit screen, "Morning of day 3")
+
+  second = start()
+  its_terminal = Exec.stream(second, :input) else panic("it has no terminal")
+  var its_screen = tui.Pane.new(300, 24, 0)
+  wait_for(its_terminal, edit its_screen, "another copy is playing from it")
+  if not exec.wait_for_end(second) is :exited(1) { panic("a second copy didn't exit with 1") }
+
+  _ = Exec.signal(child, :kill, group: false)
+  _ = exec.wait_for_end(child)
+}
+
+fn main() {
+  first_sitting()
+  child = start()
+  terminal = Exec.stream(child, :input) else panic("it has no terminal")
+  var screen = tui.Pane.new(80, 24, 0)
+  wait_for(terminal, edit screen, "Morning of day 3")
+  terminal.add("\r".bytes)
+  wait_for(terminal, edit screen, "Night 3")
+  for night in 3..=4 {
     terminal.add("\ry\r".bytes)
     wait_for(terminal, edit screen, "Night {night + 1}")
   }
 
   terminal.add("\ry\r".bytes)
-  wait_for(terminal, edit screen, "You held out for 5 days.")
+  wait_for(terminal, edit screen, "You held out for 5 days.  Best ever: 5")
   terminal.add("q".bytes)
 
   // Read to the end, since it can't end while the terminal's buffer is full.
