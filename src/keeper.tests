@@ -141,6 +141,16 @@ test "the book and the best score outlast a sitting" with scenarios {
   })
 }
 
+test "a game that the weaving ends by itself is entered, even after a kill" with scenarios {
+  scenarios.run(main.main, autostart: false, settings: home, () => {
+    first = first_launch()
+    expect press(first, idle_game.trim_suffix(" ")).contains("You weave")
+    expect becomes_true(2s, () => screen(first).contains("The cloth is done"))
+    kill(first)
+    expect book_rows(press(launch(""), "b")) == ["1 game entered", "game 7 5 days married 1 try"]
+  })
+}
+
 test "another number replaces a game that she has played in only after y" with scenarios {
   scenarios.run(main.main, autostart: false, settings: home, () => {
     quit(first_launch(), "\ry\r qy")
