@@ -5,10 +5,15 @@ what you can. But each evening every suitor memorizes one feature of the cloth, 
 in the morning.
 
     stet build
-    tmp/main             # a random game
+    tmp/main             # your unfinished game, or else a random one
     tmp/main --seed 7    # game number 7
+    tmp/main --no-save   # a sitting that reads and writes nothing
 
-It needs a UTF-8 terminal of at least 80 by 24, and looks best in 256 colors. It saves nothing.
+It needs a UTF-8 terminal of at least 80 by 24, and looks best in 256 colors.
+
+Your game and a book of your scores are saved after every change, in the file `unpicked/progress`
+under `$XDG_DATA_HOME`, or else under `~/.local/share`. One copy can play from there at a time. If
+that file is damaged, the game won't start without `--no-save` until you restore or remove it.
 
 ## Playing
 - Each day weaves new strips over the old ones, at a pace that slowly rises. At 24 strips, the cloth
@@ -21,6 +26,8 @@ It needs a UTF-8 terminal of at least 80 by 24, and looks best in 256 colors. It
 - Sleeping asks first if it would bring a complaint or the end, or if you have made no move.
 - Your score is the number of days before either end. Doing nothing lasts 5, careful lifting about
   14, and cunning 20 or more.
+- You can give up, and keep the score as it stands. Every game that ends with a score above 0 is
+  entered in the book, which lists your ten best game numbers.
 
 | Key | At night | With a strip in hand |
 |-|-|-|
@@ -31,9 +38,11 @@ It needs a UTF-8 terminal of at least 80 by 24, and looks best in 256 colors. It
 | t | | turn it |
 | u, or Backspace | undo | put it back, as Esc does |
 | Enter | sleep | lay it |
+| g | give up | |
 
-In the morning, Enter or Space weaves. At the ending, `n` starts a new game and `a` the same one
-again. A question takes `y` for yes, and `n` or Esc for no. `?` shows the rules, and `q` quits.
+In the morning, Enter or Space weaves, and `g` gives up. At the ending, `n` starts a new game and
+`a` the same one again. A question takes `y` for yes, and `n` or Esc for no. `?` shows the rules,
+`b` shows the book, and `q` quits.
 
 ## What's proved
 These are proved of the game's rules, for every cloth and every move.
@@ -49,25 +58,47 @@ These are proved of the game's rules, for every cloth and every move.
 - A suitor's suspicion grows, by one, just when that value has changed, and his complaint holds the
   evening and morning values. A cloth that's left as it was draws no complaint.
 - The day only adds strips over those that were left.
-- The game is over just when an evening's cloth has 24 strips or there have been five complaints,
-  and no game goes past day 126. The score starts at 0, and rises by one for each night slept.
+- Unless you give up, the game is over just when an evening's cloth has 24 strips or there have been
+  five complaints, and no game goes past day 126. The score starts at 0, and rises by one for each
+  night slept.
 
 These are proved of the interface's state. They stop short of what's drawn.
 - No key brings a complaint, or ends the last night of a game, except `y` to the question before
-  sleep. Nothing in the game changes while that question is open.
+  sleep, or to one about giving up. Nothing in the game changes while the question before sleep is
+  open.
+- "You gave up." comes only from `y` to "Give up this game?", and leaves the score as it stood.
 - No key takes you past a night with nothing to undo, except `y` to that question, and one `y` is
   enough. No step of the weaving does either. With no strip in hand, Enter sleeps without asking
   just when there's a move to undo and neither a complaint nor the end would follow.
-- Until a game is over, no key quits except `y` to the question before quitting, and no key changes
-  the game's number or takes it back to an earlier day. Ctrl-C is handled outside this.
+- Until a game is over, and while it isn't saved, no key quits except `y` to the question before
+  quitting. Ctrl-C is handled outside this.
+- No key changes an unfinished game's number or takes it back to an earlier day, except `y` to "Give
+  up game 7 and start game 9?"
 - A key that isn't listed for the moment changes nothing, beyond clearing a notice, skipping the
-  weaving or closing the rules. The listed keys are those under "Playing".
+  weaving or closing the rules or the book. The listed keys are those under "Playing".
 - At night, Space lifts the strip at the cursor just when it's free. Space or Enter lays a strip in
   hand where it was being tried.
-- No key lowers the best score, even by starting a new game.
+- No key lowers the best score, even by starting a new game. A score counts as a new best just when
+  it's above 0 and beats every earlier entry.
+- A key adds one entry to the book when it ends a game with a score above 0, with that game's
+  number, score and ending. No key changes the book in any other way.
 - No key can make the rules or the interface's state panic.
 
+These are proved of what's kept. They stop short of the disk.
+- The bytes of a game and its book read back as just that game and that book.
+- A start from an unfinished game goes on with just that game, unless `--seed` gives another number.
+  Then it asks, unless the game is on night 1 with nothing to undo. No start from what was kept
+  changes the book or the best score.
+- A change counts as saved only once a write of those bytes has succeeded, and otherwise as failed.
+
 ## What's only tested
+- **That stopping never changes a game, and never loses or repeats an entry in the book.** That
+  rests on saving before each screen is drawn, on the file being replaced whole, and on the lock.
+  The real `main` is run on a simulated machine with kills, power cuts, failing disks and copies
+  that race, and a script kills the built program. Finding the folder, noticing damage and the
+  messages have fixed cases.
+- The book's ten best, their order and their tries, against a table that's kept by hand, and the
+  entry for a game whose last weaving ends with no key pressed.
 - **All that's drawn,** including the values in a complaint and the words of each warning. Every
   feature's name, badge and values are checked against the loom as it's drawn. In random games, a
   plain model of the rules reads the screen after each key, and checks the panel, the forecasts, the
@@ -78,7 +109,7 @@ These are proved of the interface's state. They stop short of what's drawn.
   terminal to the game. That includes treating a key with a modifier, such as Ctrl-A, as unlisted.
 - That a seed gives the game that it gave in earlier versions, by one recorded game and the simple
   players' exact scores.
-- That dismissing a question or the rules leaves the cursor and the strip in hand as they were.
+- That dismissing a question, the rules or the book leaves the cursor and the strip in hand as they were.
 - How many strips a day weaves and where they fall, the day on which each suitor arrives, which
   feature he chooses, and the game's balance.
 
@@ -88,9 +119,12 @@ panic if they didn't. The rest of the drawing code is proved to keep its indexes
 but that proof doesn't cover the terminal library that it calls.
 
 ## The code
-- The rules are in src/: `cloth`, `weaving`, `night`, `features`, `suitors` and `game`.
+- The rules are in src/: `cloth`, `weaving`, `night`, `features`, `suitors`, `game` and `book`.
 - `app` is the interface's state, and `keys` changes it.
-- `view` lays out the screen from `loom_view`, `hall_view`, `help_view`, `story` and `ink`.
+- `progress` is what's kept and its bytes, and `keeper` is the folder. saved/ records the types in
+  that file, so run `stet accept` after you change one.
+- `view` lays out the screen from `loom_view`, `hall_view`, `help_view`, `book_view`, `story` and
+  `ink`.
 - src/balance.tests has three simple players, and test/run.stet plays the built program.
 - src/reader.tests reads a screen's text, and src/onlooker.tests is the model that judges it. Keep
   both apart from the game's code, so that one slip can't change the game and its check.
