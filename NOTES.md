@@ -1,8 +1,8 @@
 # Notes
 
 ## Open questions about the spec
-- **Is a game that ends with a score of 0 a try?** It isn't entered, so here it isn't counted as one,
-  and the tries of all the numbers add up to the count of games.
+- **Is a game that ends with a score of 0 a try?** It isn't entered, so here it isn't counted as
+  one, and the tries of all the numbers add up to the count of games.
 - **Does `--no-save` say "A new best!"?** It does here, for a score that beats that sitting's
   earlier ones, since the ticket doesn't list it among the differences.
 

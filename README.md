@@ -109,7 +109,8 @@ These are proved of what's kept. They stop short of the disk.
   terminal to the game. That includes treating a key with a modifier, such as Ctrl-A, as unlisted.
 - That a seed gives the game that it gave in earlier versions, by one recorded game and the simple
   players' exact scores.
-- That dismissing a question, the rules or the book leaves the cursor and the strip in hand as they were.
+- That dismissing a question, the rules or the book leaves the cursor and the strip in hand as they
+  were.
 - How many strips a day weaves and where they fall, the day on which each suitor arrives, which
   feature he chooses, and the game's balance.
 
