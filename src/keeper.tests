@@ -271,9 +271,11 @@ test "an undo is saved after a save that failed once it had replaced the file" w
 
 fn kept() -> Progress? { progress.decode(try read_file_bytes(file)) }
 
-// Each step changes the game, and ends with its words on the screen. The first draws a complaint.
+// Each step makes one change to the game, and ends with its words on the screen. The lift draws two
+// complaints.
 const steps: List<(Text, Text)> = [
-  ("lll \ry", "Morning of day 2"),
+  ("lll ", "Basket  red 4"),
+  ("\ry", "Morning of day 2"),
   ("gy", "You gave up."),
   ("a", "Night 1"),
 ]
