@@ -1,10 +1,9 @@
 # Notes
 
 ## Open questions about the spec
-- **Is a game that ends with a score of 0 a try?** It isn't entered, so here it isn't counted as
-  one, and the tries of all the numbers add up to the count of games.
-- **Does `--no-save` say "A new best!"?** It does here, for a score that beats that sitting's
-  earlier ones, since the ticket doesn't list it among the differences.
+- **Should a digit in the book replace a game that I've played in, without asking?** The ticket says
+  "at once", but rule 13 forbids that, and the ticket doesn't name it. So there, and only there, it
+  asks "Give up game 7 and start game 9?" first.
 
 ## Rules that must always hold
 1. I can lift a strip if no other lies across it, and never otherwise.
@@ -25,6 +24,9 @@
 12. Each game that ends with a score is entered in the book exactly once, wherever the program
     stops, and my best score never falls.
 13. An unfinished game with a move to undo or a night slept is never replaced unless I answer `y`.
+14. A digit never starts any game but the one whose number I saw on its line of the book.
+15. A game started from the book is the very game that its number always gives, and is kept and
+    entered like any other.
 
 ## Other rules that a player would notice
 - The loom is 8 by 8. A strip is 2 to 5 squares long, in one of four colors.
@@ -64,9 +66,16 @@
 - `b` opens the book wherever `?` opens the rules, and any key closes either.
 - The book counts the games that ended with a score above 0, and lists the ten best numbers, each
   with its best score, how that try ended and all its tries. Equal scores, also within one number,
-  go to the one reached first. An empty book says so.
-- The ending says "Best ever", or with `--no-save`, "Best this sitting". It adds "A new best!" if
-  the score is above 0 and beats every earlier one.
+  go to the one reached first. An empty book says so. A game that ends with 0 isn't a try.
+- Each line of the book begins with its key, `1` to `9` and then `0`, which closes the book and
+  starts that game afresh. A digit with no line is an unlisted key, as is any digit outside the
+  book. The hints are "Digit play that game" and "Any other key close", but an empty book and the
+  rules have "Any key play". `q` closes either page, and then does what it does outside.
+- Over an unfinished game with a move to undo or a night slept, a line's digit asks "Give up game 7
+  and start game 9?", even if the numbers are the same. `y` enters the old game as given up, if it
+  has a score. A line's digit drops any question that was open under the book, unanswered.
+- The ending says "Best ever", or with `--no-save`, "Best this sitting". Either way, it adds "A new
+  best!" if the score is above 0 and beats every earlier one.
 - A game is kept from the moment that the screen opens. The rules open by themselves only when
   nothing has been kept yet, and so always with `--no-save`.
 - A start resumes an unfinished game with "Game 7 goes on.", and all of the night's undo. A strip in
