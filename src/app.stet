@@ -37,8 +37,8 @@ pub data App {
 }
   where mode.suits(game),
     question != :sleep or (mode is :playing and game.phase is :night),
-    question is not some(:give_up | :replace(_))
-      or (mode is :playing and game.phase is not :over(_)),
+    question != :give_up or mode is :playing,
+    question is not some(:give_up | :replace(_)) or game.phase is not :over(_),
     question is none or mode is not :weaving(_)
 
 // A piece in hand can always be laid, and the weaving that's watched is still to be done.
@@ -84,8 +84,7 @@ pub fn App.resume(kept: Progress, wanted: Seed?) -> App {
   if app.game.phase is :over(_) {
     app.restart(wanted else game.random_seed())
   } else if wanted is some(seed) and seed != app.game.seed {
-    is_unplayed = app.game.day == 1 and app.game.night.past.is_empty()
-    if is_unplayed { app.give_up_for(seed) } else { app.question = :replace(seed) }
+    app.offer_game(seed)
   } else {
     app.notice = "Game {app.game.seed} goes on."
   }
@@ -204,6 +203,17 @@ pub fn App.offer_quit(edit self) {
   if is_done { @has_quit = true } else { @question = :quit }
 }
 
+// Starts the game of this number, but asks first if that would lose one that she has played in.
+// Any question that was open is dropped.
+pub fn App.offer_game(edit self, seed: Seed) {
+  require @mode is not :weaving(_)
+
+  @question = none
+  if @game.phase is :over(_) { return @restart(seed) }
+  is_unplayed = @game.day == 1 and @game.night.past.is_empty()
+  if is_unplayed { @give_up_for(seed) } else { @question = :replace(seed) }
+}
+
 pub fn App.agree(edit self, question: Question) {
   require @question == question
 
@@ -217,8 +227,9 @@ pub fn App.agree(edit self, question: Question) {
 }
 
 fn App.give_up_for(edit self, seed: Seed) {
-  require @game.phase is not :over(_) and @mode is :playing and @question is none
+  require @game.phase is not :over(_) and @question is none
 
+  @mode = :playing
   @game.give_up()
   @restart(seed)
 }

@@ -46,3 +46,14 @@ test "another number asks first after a move or a night, and only y agrees" {
   entries: List<Entry> = if score > 0 { [Entry { seed: 7, score, how: :gave_up }] } else { [] }
   expect app == App { ..App.new(9), earlier: Book { entries }, keeping: :working }
 }
+
+test "another game can be offered with a strip in hand, which stays there if she declines" {
+  holding = state_of_game_7("\t rtl")
+  var app = copy holding
+  app.offer_game(9)
+  expect type_keys(edit app, "").lines()[22].trim() == "Give up game 7 and start game 9?"
+
+  (answer, expected) = each(("n", holding), ("\x1b", holding), ("y", App.new(9)))
+  _ = type_keys(edit app, answer)
+  expect app == expected
+}
