@@ -2,6 +2,7 @@
 import ./book { Book, Standing }
 import ./game { Ending }
 import ./ink { Line, faint, plain, strong }
+import ./keys { line_keys }
 
 pub fn lines(scores: Book) -> List<Line> {
   var page: List<Line> = [[strong("The book of scores")], []]
@@ -10,7 +11,8 @@ pub fn lines(scores: Book) -> List<Line> {
   }
 
   page.extend([[plain("{scores.entries.size.with_noun("game", "games")} entered")], []])
-  page + scores.standings().map(standing_line)
+  for place, standing in scores.standings() { page.push(standing_line(line_keys[place], standing)) }
+  page
 }
 
 table outcome(how: Ending) -> Str {
@@ -19,9 +21,10 @@ table outcome(how: Ending) -> Str {
   :gave_up    => "gave up"
 }
 
-fn standing_line(standing: Standing) -> Line {
+fn standing_line(key: Char, standing: Standing) -> Line {
   best = standing.best
   [
+    strong("{key}  "),
     plain("game {best.seed}".pad_end(18)),
     strong(best.score.with_noun("day", "days").pad_end(11)),
     plain(outcome(best.how).pad_end(13)),

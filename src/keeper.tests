@@ -129,8 +129,8 @@ test "the book and the best score outlast a sitting" with scenarios {
       == []
     rows: List<Text> = [
       "3 games entered",
-      "game 9 5 days married 1 try",
-      "game 7 5 days married 2 tries",
+      "1 game 9 5 days married 1 try",
+      "2 game 7 5 days married 2 tries",
     ]
     expect book_rows(press(second, "b")) == rows
     quit(second, "q")
@@ -147,7 +147,7 @@ test "a game that the weaving ends by itself is entered, even after a kill" with
     expect press(first, idle_game.trim_suffix(" ")).contains("You weave")
     expect becomes_true(2s, () => screen(first).contains("The cloth is done"))
     kill(first)
-    expect book_rows(press(launch(""), "b")) == ["1 game entered", "game 7 5 days married 1 try"]
+    expect book_rows(press(launch(""), "b")) == ["1 game entered", "1 game 7 5 days married 1 try"]
   })
 }
 
@@ -160,7 +160,7 @@ test "another number replaces a game that she has played in only after y" with s
     quit(declined)
 
     agreed = launch("--seed 9")
-    rows: List<Text> = ["1 game entered", "game 7 1 day gave up 1 try"]
+    rows: List<Text> = ["1 game entered", "1 game 7 1 day gave up 1 try"]
     expect missing(press(agreed, "y"), ["game 9 Night 1"]) == []
     expect book_rows(press(agreed, "b")) == rows
     quit(agreed)
@@ -255,7 +255,7 @@ test "an ending that isn't saved asks before quitting, and any key tries again" 
     set_disk_fault(:ok)
     expect not press(first, "n").contains("Not saved")
     quit(first, "q")
-    expect book_rows(press(launch(""), "b")) == ["1 game entered", "game 7 1 day gave up 1 try"]
+    expect book_rows(press(launch(""), "b")) == ["1 game entered", "1 game 7 1 day gave up 1 try"]
   })
 }
 

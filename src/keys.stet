@@ -4,10 +4,17 @@ must not panic
 import extra/tui { Key, Mods }
 import ./app { App, Held, Overlay, Question, Step }
 import ./book
-import ./game
+import ./game { Seed }
+
+// The key for each line of the book, from the top down.
+pub const line_keys: [Char; 10] = ['1', '2', '3', '4', '5', '6', '7', '8', '9', '0']
 
 // Keys, each with what it does.
 pub fn hints(app: App) -> List<(Str, Str)> {
+  if app.overlay == :book and not app.book().entries.is_empty() {
+    return [("Digit", "play that game"), ("Any other key", "close")]
+  }
+
   if app.overlay is not none { return [("Any key", "play")] }
   if app.question is not none { return [("y", "yes"), ("n", "no")] }
   match (app.mode, app.game.phase) {
@@ -61,6 +68,14 @@ table opens(key: Key) -> Overlay? {
   :char('?') => :rules
   :char('b') => :book
   else       => none
+}
+
+// The number on this key's line, if the book is open and has such a line.
+fn picked_game(app: App, key: Key) -> Seed? {
+  if app.overlay != :book { return none }
+  :char(typed) = key else return none
+  place = try line_keys.find(typed)
+  app.book().standings().get(place).map(standing => standing.best.seed)
 }
 
 // The keys that the hints, the rules and README.md give for this moment. They're written out
@@ -186,7 +201,9 @@ pub fn press(edit app: App, key: Key) {
   }
 
   if app.overlay is not none {
+    picked = picked_game(app, key)
     app.overlay = none
+    if picked is some(seed) { return app.offer_game(seed) }
     if key != :char('q') { return }
   }
 
