@@ -20,7 +20,14 @@ const likely_keys: List<Key> = [
 
 const likely_letters = "      rrrttuyynaq?bhjkl"
 
-fn any_key(edit rng: random.Rng) -> Key {
+// A run's book seldom has more than two lines.
+const likely_digits = "11120"
+
+fn any_key(app: App, edit rng: random.Rng) -> Key {
+  if rng.chance(if app.overlay is none { 0.02 } else { 0.5 }) {
+    return :char(Char(likely_digits[rng.below(likely_digits.size)]))
+  }
+
   if rng.chance(0.01) { return :char('g') }  // Any more often, and few games would get far.
   if rng.chance(0.4) { return likely_keys[rng.below(likely_keys.size)] }
   :char(Char(likely_letters[rng.below(likely_letters.size)]))
@@ -31,7 +38,7 @@ test "whatever is typed, no complaint comes without a question first" (seed: u32
   var app = App.new(seed), rng = random.new(seed)
   for _ in 0..300 {
     before = app
-    key = any_key(edit rng)
+    key = any_key(app, edit rng)
     press(edit app, key)
     _ = app.shown_cloth()
     if app.game.complainers.size > before.game.complainers.size {
@@ -57,7 +64,7 @@ fn is_interrupted(app: App) -> Bool { app.overlay is not none or app.question is
 test "dismissing a question, the rules or the book leaves everything as it was" (seed: Seed) {
   var app = App.new(seed), rng = random.new(seed)
   for _ in 0..200 {
-    press(edit app, any_key(edit rng))
+    press(edit app, any_key(app, edit rng))
 
     // Any key skips the weaving, so there's no going back to that.
     if is_interrupted(app) or app.mode is :weaving(_) { continue }
@@ -85,7 +92,9 @@ fn play_watched(start: Start, seed: Seed) -> Set<Text> {
   var onlooker = Onlooker.new(app.game.day), rng = random.new(seed)
   for _ in 0..200 {
     onlooker.look(read_screen(app))
-    press(edit app, any_key(edit rng))
+    key = any_key(app, edit rng)
+    onlooker.hear(key)
+    press(edit app, key)
   }
 
   onlooker.sights
@@ -106,6 +115,8 @@ test "the onlooker sees every kind of warning, and every ending" {
     "discovered",
     "finished",
     "gave up",
+    "gave up for a picked game",
+    "picked a game",
     "warned of a complaint",
     "warned of an idle night",
     "warned of both",

@@ -1,5 +1,6 @@
 // Someone who knows the rules in NOTES.md, and looks at the screen after every key. She keeps her
 // own count of the days and the complaints, and expects all that the screen says to agree with it.
+import extra/tui { Key }
 import ./reader { Entry, Page, Spot }
 
 type Stage = night | morning | over
@@ -21,6 +22,11 @@ pub type Onlooker {
   has_moved: Bool = false,
   was_asked: Bool = false,
   was_asked_to_give_up: Bool = false,
+  // The rows of the rules or the book, while one is open.
+  overlay: List<Text>? = none,
+  // A number that was picked in the book, while it's being asked about, and once it's due to start.
+  offered: Text? = none,
+  starting: Text? = none,
   // The kinds of question and ending that she has seen, so a test can tell how far it got.
   pub readonly sights: Set<Text> = Set(),
 }
@@ -55,6 +61,11 @@ fn strips_on(page: Page) -> Int {
   page.panel_row(3).cut(' ').0.to_int() else panic("the strips aren't counted")
 }
 
+fn game_number(row: Str) -> Text {
+  (_, some(rest)) = row.cut_text("game ") else panic("no game is named")
+  rest.cut(' ').0
+}
+
 fn memorized_on(page: Page) -> List<Text> {
   page.entries().map(entry => "{entry.suitor}: {entry.feature}")
 }
@@ -62,9 +73,30 @@ fn memorized_on(page: Page) -> List<Text> {
 // She starts to watch as this day's night begins, in a game that has had no complaints.
 pub fn Onlooker.new(day: Int) -> Onlooker { Onlooker { day } }
 
+// She follows only the keys that pick a game in the book, or answer the question about it.
+pub fn Onlooker.hear(edit self, key: Key) {
+  if @overlay is some(rows) {
+    :char(typed) = key else return
+    line = rows.first_where(row => row.starts_with("{typed} game ") and row != "1 game entered")
+      else return
+    @offered = game_number(line)
+    if @stage is :over or (@day == 1 and not @has_moved) {
+      @starting = @offered.take()
+      @sights.add("picked a game")
+    }
+  } else if @offered is not none and key == :char('y') {
+    @starting = @offered.take()
+    @sights.add("gave up for a picked game")
+  } else if key is :char('n') | :escape {
+    @offered = none
+  }
+}
+
 pub fn Onlooker.look(edit self, page: Page) {
   title = page.panel_row(0)
-  if title.is_empty() { return }  // This is the rules or the book.
+  @overlay = if title.is_empty() { List.filled_by(23, row => page.text(row)) } else { none }
+  if @overlay is not none { return }
+  @check_picked_game(page)
   if page.text(20) == "You gave up." {
     @check_giving_up(page)
   } else if title.starts_with("Night") {
@@ -78,6 +110,20 @@ pub fn Onlooker.look(edit self, page: Page) {
   }
 
   @was_asked_to_give_up = page.text(22) == "Give up this game?"
+}
+
+fn Onlooker.check_picked_game(edit self, page: Page) {
+  playing = game_number(page.text(0))
+  if @offered is some(number) {
+    expect page.text(22) == "Give up game {playing} and start game {number}?"
+  } else {
+    expect not page.text(22).contains("start game")
+  }
+
+  if @starting.take() is some(number) {
+    expect playing == number and page.panel_row(0) == "Night 1 Score 0"
+    @stage = :over
+  }
 }
 
 fn Onlooker.left_at_dawn(self) -> Int { @strips else panic("no night has been seen") }
@@ -173,7 +219,8 @@ fn Onlooker.check_morning(edit self, page: Page) {
   expect page.text(20) == "{loss} {news}"
   for place, name in @objectors.first_items(2) {
     row = page.text(21 + place)
-    is_hidden = place == 1 and row is "Abandon this game and quit?" | "Give up this game?"
+    is_asking = @offered is not none or row is "Abandon this game and quit?" | "Give up this game?"
+    is_hidden = place == 1 and is_asking
     expect is_hidden or (row.starts_with("{name}: “") and row.ends_with("”"))
   }
 }
