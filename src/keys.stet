@@ -4,7 +4,7 @@ must not panic
 import extra/tui { Key, Mods }
 import ./app { App, Held, Overlay, Question, Step }
 import ./book
-import ./game { Seed }
+import ./game { Game, Seed }
 
 // The key for each line of the book, from the top down.
 pub const line_keys: [Char; 10] = ['1', '2', '3', '4', '5', '6', '7', '8', '9', '0']
@@ -72,15 +72,28 @@ table opens(key: Key) -> Overlay? {
 
 // The number on this key's line, if the book is open and has such a line.
 fn picked_game(app: App, key: Key) -> Seed? {
+  require app.mode is not :weaving(_)
+  claim result == number_beside(app, key)
+
   if app.overlay != :book { return none }
   :char(typed) = key else return none
   place = try line_keys.find(typed)
   app.book().standings().get(place).map(standing => standing.best.seed)
 }
 
+// The number that README.md says a key picks: 1 is the open book's first line, and 0 its tenth.
+spec fn number_beside(app: App, key: Key) -> Seed? {
+  :char(typed) = key else return none
+  if app.overlay != :book or app.mode is :weaving(_) or typed is not '0'..='9' { return none }
+  line = if typed == '0' { 10 } else { Int(typed) - Int('0') }
+  lines = app.book().standings()
+  if line <= lines.size { lines[line - 1].best.seed } else { none }
+}
+
 // The keys that the hints, the rules and README.md give for this moment. They're written out
 // afresh, so that a stray key in the code below can't change the claim too.
 spec fn is_listed(app: App, key: Key) -> Bool {
+  if number_beside(app, key) is not none { return true }
   if app.overlay is not none or app.mode is :weaving(_) { return key is :char('q') }
   if key is :char('?' | 'b') { return true }
   if app.question is not none { return key is :char('y' | 'n') | :escape }
@@ -100,6 +113,7 @@ pub fn press(edit app: App, key: Key) {
   spec has_agreed = before.question == :sleep and says_yes
   spec has_given_up = before.question == :give_up and says_yes
   spec has_replaced = before.question is some(:replace(_)) and says_yes
+  spec chosen = number_beside(before, key)
 
   // No key brings a complaint, or a night that ends the game, without a question first.
   claim if app.game.complainers.size > before.game.complainers.size { has_agreed }
@@ -121,8 +135,8 @@ pub fn press(edit app: App, key: Key) {
     app.game.day == before.game.day + 1 and (has_moved or has_agreed)
   }
 
-  // She can't quit a game, or lose it to a new one, until she has seen its end or said y. Nor can
-  // she quit unasked while it isn't saved, and no key hides that.
+  // She can't quit a game until she has seen its end or said y. Nor can she quit unasked while it
+  // isn't saved, and no key hides that.
   spec is_under_way = before.game.phase is not :over(_)
   spec has_agreed_to_quit = before.question == :quit and says_yes
   claim app.keeping == before.keeping
@@ -130,13 +144,31 @@ pub fn press(edit app: App, key: Key) {
     app.has_quit == (before.has_quit or has_agreed_to_quit)
   }
 
-  claim if is_under_way and not has_replaced {
+  // Nor can she lose it to a new one without y, unless she picks that before she has played at all.
+  spec is_at_stake = is_under_way and (before.game.score() > 0 or before.game.night.past.size > 0)
+  claim if is_under_way and not has_replaced and (is_at_stake or chosen is none) {
     app.game.seed == before.game.seed and app.game.day >= before.game.day
   }
 
   claim if has_replaced {
     before.question == :replace(app.game.seed) and app.game.is_at_dusk() and app.game.score() == 0
   }
+
+  // A line's digit starts the very game that its number gives, or only asks about that number.
+  claim if chosen is some(seed) {
+    if is_at_stake {
+      app == App { ..before, notice: "", overlay: none, question: :replace(seed) }
+    } else {
+      app.game == Game.new(seed)
+        and app.mode is :playing
+        and app.question is none
+        and app.overlay is none
+    }
+  }
+
+  // No other key asks that or changes the number in it, and y starts that very game.
+  claim if chosen is none and app.question is some(:replace(_)) { app.question == before.question }
+  claim if has_replaced { app.game == Game.new(app.game.seed) }
 
   // A key that isn't listed only clears the notice, and skips the weaving or closes a page.
   claim if not is_listed(before, key) {
@@ -151,7 +183,10 @@ pub fn press(edit app: App, key: Key) {
   }
 
   // Nothing moves while the question before sleep is open, so it's still true when she answers.
-  claim if before.question == :sleep and not has_agreed { app.game == before.game }
+  // A game that she picks before she has played takes the question away with the old one.
+  claim if before.question == :sleep and not has_agreed {
+    if is_at_stake or chosen is none { app.game == before.game } else { app.question is none }
+  }
 
   // A game that ignored her would meet those, so Space does lift, and y does sleep.
   spec work = before.game.night.work
