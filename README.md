@@ -44,6 +44,10 @@ In the morning, Enter or Space weaves, and `g` gives up. At the ending, `n` star
 `a` the same one again. A question takes `y` for yes, and `n` or Esc for no. `?` shows the rules,
 `b` shows the book, and `q` quits.
 
+Each line of the book begins with its key: `1` to `9`, and `0` for the tenth. That key starts the
+line's game afresh, and any other closes the book. If your unfinished game has a move to undo or a
+night slept, it asks before giving that up.
+
 ## What's proved
 These are proved of the game's rules, for every cloth and every move.
 - The strip that shows at a square can be lifted just when no later strip shares a square with it.
@@ -64,8 +68,8 @@ These are proved of the game's rules, for every cloth and every move.
 
 These are proved of the interface's state. They stop short of what's drawn.
 - No key brings a complaint, or ends the last night of a game, except `y` to the question before
-  sleep, or to one about giving up. Nothing in the game changes while the question before sleep is
-  open.
+  sleep, or to one about giving up. Nothing in the game changes while the question before sleep
+  stays open.
 - "You gave up." comes only from `y` to "Give up this game?", and leaves the score as it stood.
 - No key takes you past a night with nothing to undo, except `y` to that question, and one `y` is
   enough. No step of the weaving does either. With no strip in hand, Enter sleeps without asking
@@ -73,7 +77,11 @@ These are proved of the interface's state. They stop short of what's drawn.
 - Until a game is over, and while it isn't saved, no key quits except `y` to the question before
   quitting. Ctrl-C is handled outside this.
 - No key changes an unfinished game's number or takes it back to an earlier day, except `y` to "Give
-  up game 7 and start game 9?"
+  up game 7 and start game 9?", or a line's digit in the book on night 1 with nothing to undo.
+- A line's digit in the book starts the very game that the line's number always gives. Over an
+  unfinished game with a move to undo or a night slept, it only asks about that number. No key but a
+  line's digit changes the number that's asked about, and `y` starts that very game. That each digit
+  is drawn beside its number is only tested.
 - A key that isn't listed for the moment changes nothing, beyond clearing a notice, skipping the
   weaving or closing the rules or the book. The listed keys are those under "Playing".
 - At night, Space lifts the strip at the cursor just when it's free. Space or Enter lays a strip in
@@ -102,9 +110,9 @@ These are proved of what's kept. They stop short of the disk.
 - **All that's drawn,** including the values in a complaint and the words of each warning. Every
   feature's name, badge and values are checked against the loom as it's drawn. In random games, a
   plain model of the rules reads the screen after each key, and checks the panel, the forecasts, the
-  warnings and the scores. The strip-by-strip weaving is checked on generated days, and the strips'
-  colors on generated cloths, as a terminal with 16 colors shows them. Other styles have only a few
-  fixed cases.
+  warnings, the scores and the game that a digit starts. The strip-by-strip weaving is checked on
+  generated days, and the strips' colors on generated cloths, as a terminal with 16 colors shows
+  them. Other styles have only a few fixed cases.
 - Which of the other listed keys makes which move, and passing keys and the weaving's clock from the
   terminal to the game. That includes treating a key with a modifier, such as Ctrl-A, as unlisted.
 - That a seed gives the game that it gave in earlier versions, by one recorded game and the simple
