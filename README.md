@@ -66,22 +66,23 @@ These are proved of the game's rules, for every cloth and every move.
   five complaints, and no game goes past day 126. The score starts at 0, and rises by one for each
   night slept.
 
-These are proved of the interface's state. They stop short of what's drawn.
-- No key brings a complaint, or ends the last night of a game, except `y` to the question before
-  sleep, or to one about giving up. Nothing in the game changes while the question before sleep
-  stays open.
+These are proved of what the keys do, but not of what's drawn. They leave out Ctrl-C, which always
+quits. Alt and a key count as Esc and then that key, so Alt-Enter can sleep.
+- No key brings a complaint, except `y` to the question before sleep. A game's last night ends only
+  by that `y`, or by giving up. Nothing in the game changes while that question stays open.
 - "You gave up." comes only from `y` to "Give up this game?", and leaves the score as it stood.
-- No key takes you past a night with nothing to undo, except `y` to that question, and one `y` is
-  enough. No step of the weaving does either. With no strip in hand, Enter sleeps without asking
-  just when there's a move to undo and neither a complaint nor the end would follow.
-- Until a game is over, and while it isn't saved, no key quits except `y` to the question before
-  quitting. Ctrl-C is handled outside this.
+- A night with nothing to undo passes only if you answer `y` to the question before sleep, and one
+  `y` is enough. The weaving never takes a night from you.
+- With no strip in hand, Enter sleeps without asking just when there's a move to undo and neither a
+  complaint nor the end would follow.
+- If the game is unfinished, or the last save failed, no key quits except `y` to the question before
+  quitting.
 - No key changes an unfinished game's number or takes it back to an earlier day, except `y` to "Give
   up game 7 and start game 9?", or a line's digit in the book on night 1 with nothing to undo.
-- A line's digit in the book starts the very game that the line's number always gives. Over an
-  unfinished game with a move to undo or a night slept, it only asks about that number. No key but a
-  line's digit changes the number that's asked about, and `y` starts that very game. That each digit
-  is drawn beside its number is only tested.
+- A line's digit in the book starts that number's game afresh. If your unfinished game has a move to
+  undo or a night slept, it asks first, and `y` starts the game that it asked about. Only a line's
+  digit can change that number. Which numbers the book lists, and that each is drawn beside its
+  digit, is only tested.
 - A key that isn't listed for the moment changes nothing, beyond clearing a notice, skipping the
   weaving or closing the rules or the book. The listed keys are those under "Playing".
 - At night, Space lifts the strip at the cursor just when it's free. Space or Enter lays a strip in
@@ -90,14 +91,16 @@ These are proved of the interface's state. They stop short of what's drawn.
   it's above 0 and beats every earlier entry.
 - A key adds one entry to the book when it ends a game with a score above 0, with that game's
   number, score and ending. No key changes the book in any other way.
-- No key can make the rules or the interface's state panic.
+- No key can crash the code for the rules or the keys.
 
-These are proved of what's kept. They stop short of the disk.
+These are proved of saving and resuming, but not of the file on the disk. The game doesn't notice if
+that file or its folder is replaced while it's open, and then scores can be lost (see REVIEWS.md).
 - The bytes of a game and its book read back as just that game and that book.
-- A start from an unfinished game goes on with just that game, unless `--seed` gives another number.
-  Then it asks, unless the game is on night 1 with nothing to undo. No start from what was kept
-  changes the book or the best score.
-- A change counts as saved only once a write of those bytes has succeeded, and otherwise as failed.
+- Starting the program resumes your unfinished game as it was kept. If `--seed` gives another
+  number, it asks before replacing that game, unless it's on night 1 with nothing to undo. No start
+  changes the book or the best score that was read.
+- A save counts as done only once the game and the book have been written, and otherwise as failed.
+  That they go to the right file, after every change, is only tested.
 
 ## What's only tested
 - **That stopping never changes a game, and never loses or repeats an entry in the book.** That
