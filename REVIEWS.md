@@ -50,3 +50,30 @@ Below, "sleep through" means Enter, `y`, Enter and any key, five times. The fold
   but there's no older copy to go back to.
 - **A relative `XDG_DATA_HOME`, such as `rel` or an unexpanded `~/x`, is used as it stands,** so
   each working folder has a book of its own. The XDG standard says to ignore such a value.
+
+## 2027-01-07, at b855138
+I looked where the review above didn't, and found no new bug. The code hasn't changed since, so its
+three bugs and its questions are still open.
+- Long and extreme games: a script played 150 in the built program, of up to 30 days, with a bare
+  loom, 22 strips in the basket and all six suitors complaining at once. It checked about 27,000
+  screens against a model of its own: the loom, the badges, the values, the pile and the basket. It
+  also resumed 161 nights of 12 to 22 moves, and undid each back to its evening.
+- README.md's scores hold. Careful lifting averaged 13.6 days in 60 games, and cunning 22.5 in 30.
+- Earlier versions: 14 seeds open with the same cloths and suitors as at 00a0d30 and a935b02, for up
+  to four nights, and the games that a935b02 kept are resumed.
+- A book of 200,000 games lists the right ten, and a key still takes under 30 ms.
+- Starting: 25 command lines, 16 settings such as `NO_COLOR`, `TERM=linux` and no `HOME`, pipes in
+  and out, and links that lead nowhere. A `progress` that links to a missing file in another folder
+  gives the message of bug 3 above.
+- Playing: 36 sequences, such as rxvt's keys, the keypad's and a terminal's replies; Ctrl-Z during
+  the weaving, with `bg` and `fg`; and a save that outgrows a limit on file size, and then an undo.
+
+### For the owner to decide
+- **A first start in a terminal that's too small uses up the opening rules.** With nothing kept,
+  start at 79 by 24, press Ctrl-C as it suggests, and start again at 80 by 24. The new player sees
+  "Game 225336 goes on.", or some such number, and never saw the rules. NOTES.md allows this.
+- **A late key to skip the last weaving can dismiss the ending.** The hint says "Any key skip", but
+  once the weaving has ended by itself, `n` starts a new game and `q` quits. The score is entered.
+- **Suspicion can read "6 of 5",** when the last morning brings more complaints than were needed.
+- **With its input redirected, as by `echo y | tmp/main`, the refusal doesn't say what's wrong:**
+  "can't use the terminal: the path or the operation is invalid". What's kept is untouched.
