@@ -2,8 +2,8 @@
 import sim
 import extra/tui
 import server/scenarios {
-  CommandResult, HostProcess, becomes_true, main_host, read_file_bytes, run_command, set_disk_fault,
-  wait, write_file,
+  CommandResult, HostProcess, becomes_true, main_host, read_file_bytes, remove_file, run_command,
+  set_disk_fault, wait, write_file,
 }
 import ./main
 import ./reader { Page }
@@ -422,5 +422,124 @@ test "whatever stops it, she comes back to what she saw or was typing, entered o
       )
       kill(later)
     }
+  })
+}
+
+// Sleeps through a game in a sitting of its own.
+fn sleep_through(seed: Int) {
+  run = launch("--seed {seed}")
+  if screen(run).contains("You must marry when") { _ = press(run, " ") }
+  expect press(run, idle_game).contains("You held out for 5 days.")
+  quit(run, "q")
+}
+
+fn delete_folder() { main_host().run_function(() => io.remove_tree(folder)) }
+
+// Puts a copy of the folder in its place, which no open game has locked.
+fn replace_folder() {
+  contents = read_file_bytes(file)
+  delete_folder()
+  main_host().run_function(() => io.make_folders(folder))
+  if contents is some(copied) { write_file(file, copied) }
+}
+
+const book_of_9: List<Text> = ["1 game entered", "1 game 9 5 days married 1 try"]
+
+const book_of_9_and_12: List<Text> = [
+  "2 games entered",
+  "1 game 9 5 days married 1 try",
+  "2 game 12 5 days married 1 try",
+]
+
+test "an open game leaves another copy's scores in a folder that was replaced" with scenarios {
+  scenarios.run(main.main, autostart: false, settings: home, () => {
+    sleep_through(9)
+    first = launch("--seed 7")
+    replace_folder()
+    sleep_through(12)
+    theirs = read_file_bytes(file)
+
+    expect press(first, "\t").contains("Not saved")
+    expect missing(press(first, " "), ["Not saved", "Basket yellow 4"]) == []
+    expect press(first, "q").contains("Quit without saving?")
+    quit(first, "y")
+    expect read_file_bytes(file) == theirs
+    expect book_rows(press(launch(""), "b")) == book_of_9_and_12
+  })
+}
+
+test "an open game leaves another copy's scores in a folder that was deleted" with scenarios {
+  scenarios.run(main.main, autostart: false, settings: home, () => {
+    first = first_launch()
+    delete_folder()
+    sleep_through(9)
+    for key in ["\t", " "] { expect press(first, key).contains("Not saved") }
+    quit(first)
+    expect book_rows(press(launch(""), "b")) == book_of_9
+  })
+}
+
+test "an open game leaves a restored book for the next start" with scenarios {
+  scenarios.run(main.main, autostart: false, settings: home, () => {
+    sleep_through(9)
+    sleep_through(12)
+    backup = read_file_bytes(file) else panic("nothing was kept")
+    remove_file(file)
+
+    run = first_launch()
+    write_file(file, backup)
+    for key in ["\t", " "] { expect press(run, key).contains("Not saved") }
+    quit(run)
+    expect book_rows(press(launch(""), "b")) == book_of_9_and_12
+  })
+}
+
+test "junk in the file stays, and the game is saved once that's removed" with scenarios {
+  scenarios.run(main.main, autostart: false, settings: home, () => {
+    run = first_launch()
+    write_file(file, "junk")
+    for key in ["\t", " "] { expect press(run, key).contains("Not saved") }
+    expect read_file_bytes(file) == "junk".bytes
+
+    remove_file(file)
+    expect not press(run, "x").contains("Not saved")
+    quit(run)
+    expect missing(screen(launch("")), ["Game 7 goes on.", " 9 of 24"]) == []
+  })
+}
+
+test "a file that was removed is written again, with the whole book" with scenarios {
+  scenarios.run(main.main, autostart: false, settings: home, () => {
+    sleep_through(9)
+    first = launch("--seed 7")
+    expect press(first, "\ry\r ").contains("Night 2")
+    remove_file(file)
+    expect press(first, "q").contains("Quit? Your game is kept.")
+    quit(first, "y")
+
+    run = launch("")
+    expect missing(screen(run), ["Game 7 goes on.", "Night 2", "13 of 24"]) == []
+    expect book_rows(press(run, "b")) == book_of_9
+  })
+}
+
+test "q at an ending asks first if it's the key that finds the file changed" with scenarios {
+  scenarios.run(main.main, autostart: false, settings: home, () => {
+    run = first_launch()
+    expect press(run, idle_game).contains("The cloth is done")
+    write_file(file, "junk")
+    expect missing(press(run, "q"), ["Not saved", "Quit without saving?"]) == []
+    quit(run, "y")
+    expect read_file_bytes(file) == "junk".bytes
+  })
+}
+
+test "a key in a terminal that's too small finds the file changed, and says so" with scenarios {
+  scenarios.run(main.main, autostart: false, settings: home, () => {
+    run = first_launch()
+    run.resize(columns: 79, rows: 24)
+    expect not press(run, " ").contains("Not saved")
+    write_file(file, "junk")
+    expect missing(press(run, " "), ["Enlarge it", "Not saved"]) == []
   })
 }
