@@ -5,9 +5,10 @@ import server/scenarios {
   CommandResult, HostProcess, becomes_true, main_host, read_file_bytes, remove_file, run_command,
   set_disk_fault, wait, write_file,
 }
+import ./game { Seed }
 import ./main
 import ./reader { Page }
-import ./view { book_rows, idle_game, state_of_game_7 }
+import ./view { book_rows, idle_game, state_of_game_7, type_keys }
 
 const home: List<Str> = ["HOME=/home/penelope"]
 const folder = "/home/penelope/.local/share/unpicked"
@@ -541,5 +542,106 @@ test "a key in a terminal that's too small finds the file changed, and says so" 
     expect not press(run, " ").contains("Not saved")
     write_file(file, "junk")
     expect missing(press(run, " "), ["Enlarge it", "Not saved"]) == []
+  })
+}
+
+// An open copy, with the state that its keys should have led to, and the files that it read at its
+// start or wrote.
+type Player { run: HostProcess, app: App, own: List<List<u8>> }
+
+fn has_folder() -> Bool { main_host().edit_disk((edit disk) => disk.is_folder(folder)) }
+
+fn Player.start(seed: Seed) -> Player {
+  found = read_file_bytes(file)
+  app = match kept() {
+    some(progress) => App.resume(progress, seed)
+    none => App { ..App.new(seed), overlay: :rules }
+  }
+
+  run = launch("--seed {seed}")
+  expect kept() == app.progress()
+  Player { run, app, own: [found, read_file_bytes(file)].filter_map(contents => contents) }
+}
+
+// After any key, either the file has this copy's game and book, or it wasn't this copy's to write.
+fn Player.press_key(edit self, key: Str) {
+  before = read_file_bytes(file)
+  had_folder = has_folder()
+  is_foreign = before is some(contents) and not @own.has(contents)
+  _ = type_keys(edit @app, key)
+  is_saved = not press(@run, key).contains("Not saved")
+
+  expect is_saved == (had_folder and not is_foreign)
+  if is_saved {
+    expect kept() == @app.progress()
+    @own.push(read_file_bytes(file) else panic("nothing was kept"))
+  } else {
+    expect read_file_bytes(file) == before and has_folder() == had_folder
+  }
+}
+
+table Typing | keys: Str {
+  look       | "\t"
+  lift       | "\t "
+  undo       | "u"
+  redraw     | "\x0c"
+  unlisted   | "\x01"
+  open_book  | "bx"
+  score      | "\rygya"
+}
+
+// What can happen while a game is open. A number picks one of the copies, or of the earlier files.
+type Event =
+  | keys(player: u8, Typing)
+  | file_removed
+  | file_restored(u8)
+  | file_cut_short
+  | folder_deleted
+  | folder_replaced
+  | another_copy(seed: u8)
+
+test "whatever becomes of the folder, a copy keeps its game or says not, and wipes no other" (
+  events: [Event; 10],
+) with scenarios {
+  scenarios.run(main.main, autostart: false, settings: home, () => {
+    var players: List<Player> = [Player.start(7)]
+    var backups: List<List<u8>> = [state_of_game_7(idle_game).progress().encode()]
+    for event in events {
+      if read_file_bytes(file) is some(contents) { backups.push_unique(contents) }
+      match event {
+        :keys(player, typing) => for key in typing.keys.chars {
+          players[Int(player) % players.size].press_key("{key}")
+        }
+        :file_removed => remove_file(file)
+        :file_restored(which) => write_file(file, backups[Int(which) % backups.size])
+        :file_cut_short => write_file(file, (read_file_bytes(file) else []).first_items(20))
+        :folder_deleted => delete_folder()
+        :folder_replaced => replace_folder()
+        :another_copy(seed) => {
+          replace_folder()
+          if kept() is none { remove_file(file) }  // Damage would stop it from starting.
+          players.push(Player.start(seed))
+        }
+      }
+    }
+
+    for edit player in players { player.press_key("\t") }
+  })
+}
+
+test "of two open copies that move together, one is kept and the other says not" with scenarios {
+  scenarios.run(main.main, autostart: false, settings: home, () => {
+    first = first_launch()
+    replace_folder()
+    second = launch("")
+    simulate(only: [], () => {
+      first.type_text("\t ")
+      second.type_text("lll ")
+      wait(1m)
+    })
+
+    is_first_kept = not screen(first).contains("Not saved")
+    expect screen(second).contains("Not saved") == is_first_kept
+    expect kept() == state_of_game_7(if is_first_kept { "\t " } else { "lll " }).progress()
   })
 }
