@@ -27,6 +27,9 @@
 14. A digit never starts any game but the one whose number I saw on its line of the book.
 15. A game started from the book is the very game that its number always gives, and is kept and
     entered like any other.
+16. A copy never overwrites a kept game or book that it neither read at its start nor wrote.
+17. When the screen after a key doesn't say "Not saved", that game and that book are kept, unless I
+    used `--no-save`.
 
 ## Other rules that a player would notice
 - The loom is 8 by 8. A strip is 2 to 5 squares long, in one of four colors.
@@ -87,6 +90,10 @@
   the program exits with status 1 before the screen opens, and leaves what's kept untouched. Its one
   line names the folder, says why and suggests `--no-save`.
 - After a save fails, every screen says "Not saved" until one works. Each key tries again.
+- Every key but Ctrl-C checks the file, even Ctrl-L or a key in a terminal that's too small. If `q`
+  at an ending is the key that finds the game isn't kept, it asks "Quit without saving?"
+- A file is this copy's own if it has just the bytes that it read at its start, or that any of its
+  saves tried to write. So a backup from this same sitting is overwritten by the next key.
 - A key that the game doesn't list, such as a capital letter, Ctrl-A or Shift-Tab, changes nothing
   beyond clearing a passing notice. It still skips the weaving and closes the rules or the book.
   Ctrl-Z only suspends, and Ctrl-L only redraws. Alt and a key arrive as Esc and then that key.
@@ -95,4 +102,5 @@
   "b book", and the rules list `g` and `b`.
 - The panel draws each square of an outline apart from its neighbors, across and down. On the loom,
   a changed square has a `!`.
-- In a terminal that's too small, the game ignores keys and waits. Ctrl-C quits at any time.
+- In a terminal that's too small, no key plays, and the game waits. Ctrl-C quits at any time, at
+  once, even under "Not saved".

@@ -12,8 +12,21 @@ in the morning.
 It needs a UTF-8 terminal of at least 80 by 24, and looks best in 256 colors.
 
 Your game and a book of your scores are saved after every change, in the file `unpicked/progress`
-under `$XDG_DATA_HOME`, or else under `~/.local/share`. One copy can play from there at a time. If
-that file is damaged, the game won't start without `--no-save` until you restore or remove it.
+under `$XDG_DATA_HOME`, or else under `~/.local/share`. A second copy won't start from a folder that
+one has open. If that file is damaged, the game won't start without `--no-save` until you restore or
+remove it. No backup is kept.
+
+An open game checks the file at every key:
+- If it holds anything that this copy neither read at its start nor wrote, such as a restored book
+  or another copy's scores, it's left untouched. The screen says "Not saved", and you can play on.
+  Books are never merged.
+- If it's missing, your game and your whole book are written again.
+- If the folder is missing, the screen says "Not saved" until there is one.
+
+A change in the very instant of a save, or after the last screen, may go unnoticed. **To take up a
+restored file,** quit, answering `y` to "Quit without saving?", and start again. To keep the open
+game and its book instead, move the file away and press a key. It's safest to quit before you
+restore, since a file that the open copy did read or write is overwritten by its next key.
 
 ## Playing
 - Each day weaves new strips over the old ones, at a pace that slowly rises. At 24 strips, the cloth
@@ -93,14 +106,16 @@ quits. Alt and a key count as Esc and then that key, so Alt-Enter can sleep.
   number, score and ending. No key changes the book in any other way.
 - No key can crash the code for the rules or the keys.
 
-These are proved of saving and resuming, but not of the file on the disk. The game doesn't notice if
-that file or its folder is replaced while it's open, and then scores can be lost (see REVIEWS.md).
+These are proved of saving and resuming, but not of the file on the disk.
 - The bytes of a game and its book read back as just that game and that book.
 - Starting the program resumes your unfinished game as it was kept. If `--seed` gives another
   number, it asks before replacing that game, unless it's on night 1 with nothing to undo. No start
   changes the book or the best score that was read.
-- A save counts as done only once the game and the book have been written, and otherwise as failed.
-  That they go to the right file, after every change, is only tested.
+- A save counts as done only if the game and the book have just been written, or just been read back
+  from the file, and otherwise as failed. That one is tried at every key, on the right file, is only
+  tested.
+- The only write is a save that asks the library to replace the file if it's still missing, or still
+  has bytes that this copy read at its start or tried to save. Those are known by their SHA-256.
 
 ## What's only tested
 - **That stopping never changes a game, and never loses or repeats an entry in the book.** That
@@ -108,6 +123,9 @@ that file or its folder is replaced while it's open, and then scores can be lost
   The real `main` is run on a simulated machine with kills, power cuts, failing disks and copies
   that race, and a script kills the built program. Finding the folder, noticing damage and the
   messages have fixed cases.
+- **That an open game wipes no other's scores, and says "Not saved" just when it should.** In random
+  runs, several copies play while the file and the folder are removed, replaced and restored, and
+  the file is checked after every key.
 - The book's ten best, their order and their tries, against a table that's kept by hand, and the
   entry for a game whose last weaving ends with no key pressed.
 - **All that's drawn,** including the values in a complaint and the words of each warning. Every

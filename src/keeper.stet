@@ -1,11 +1,17 @@
 // The folder in which the game and the book are kept.
+import file_changes { Snapshot }
 import io
 import settings
+import sha256 { sha256 }
 import ./app { App }
 import ./progress { Progress }
 
-// `saved` is what the folder holds, if that's known.
-pub type Keeper { folder: Path, pub readonly saved: Progress? }
+pub type Keeper {
+  folder: Path,
+  pub readonly at_start: Progress?,
+  // A digest of each file that this copy read at its start or has saved. It may replace no other.
+  own: Set<[u8; 32]>,
+}
 
 // Why the game can't be kept.
 pub data Unusable { folder: Text, reason: LogLine }
@@ -25,9 +31,19 @@ fn find_folder() -> Path fails Unusable {
 
 fn file_in(folder: Path) -> Path { "{folder}/progress" }
 
-// Reads what's kept. No other copy can play from the folder until the lock is dropped.
+// It's none if there's no file.
+fn read_file(folder: Path) -> List<u8>? fails io.Error {
+  io.read(file_in(folder)) catch io.Error { reason: :missing, .. } { none }
+}
+
+// Reads what's kept. No other copy can start from the folder until the lock is dropped.
 pub fn open() -> (Keeper, io.Lock) fails Unusable {
   claim never uses files except [files.read, io.make_folders, io.lock]
+  claim if succeeds {
+    every digest in result.0.own {
+      any read_file(_) returned some(held) { digest == sha256(held) }
+    }
+  }
 
   folder = find_folder()
   name = folder.display()
@@ -42,32 +58,54 @@ pub fn open() -> (Keeper, io.Lock) fails Unusable {
     fail Unusable { folder: name, reason }
   }
 
-  contents = io.read(file_in(folder)) catch e {
-    if e.reason is :missing { return (Keeper { folder, saved: none }, lock) }
+  held = read_file(folder) catch e {
     fail Unusable { folder: name, reason: "what's kept can't be read ({e.reason})" }
   }
 
-  saved = progress.decode(contents)
+  contents = held else return (Keeper { folder, at_start: none, own: Set() }, lock)
+  at_start = progress.decode(contents)
     else fail Unusable { folder: name, reason: "what's kept is damaged" }
-  (Keeper { folder, saved }, lock)
+  (Keeper { folder, at_start, own: Set.of([sha256(contents)]) }, lock)
 }
 
-// Saves the game and the book unless the folder has them already, and notes whether that worked.
+// Saves the game and the book unless the file has them already, and notes whether they're kept.
+// It looks every time, since the lock doesn't stop anyone from replacing the file or the folder.
 pub fn Keeper.keep(edit self, edit app: App) {
   claim app == App { ..old app, keeping: app.keeping }
 
-  // The screen says "Not saved" unless the folder had this already, or it has just been written.
-  claim if @saved is none { app.keeping is :failing } else { @saved == app.progress() }
-  claim if @saved is not none and @saved != old @saved {
-    app.keeping is :working
-      and any io.save(_, contents, _) returned _ { progress.decode(contents) == app.progress() }
+  // The screen says "Not saved" unless the file had this just now, or it has just been written.
+  claim app.keeping is :failing
+    or (any read_file(_) returned some(held) { progress.decode(held) == app.progress() })
+    or (any Snapshot.replace_if_unchanged(_, _, contents, _) returned _ {
+      progress.decode(contents) == app.progress()
+    })
+
+  claim if Snapshot.replace_if_unchanged returned _ { app.keeping is :working }
+
+  // It writes only over this copy's own file, and a file becomes its own only by being saved.
+  claim never uses files except [files.read, Snapshot.replace_if_unchanged]
+  claim before Snapshot.replace_if_unchanged(seen, _, _, _) {
+    if seen.bytes is some(held) { (old @own).has(sha256(held)) }
   }
 
-  current = app.progress()
-  if @saved == current { return }
+  claim every digest in @own {
+    (old @own).has(digest)
+      or (digest == sha256(app.progress().encode()) and Snapshot.replace_if_unchanged called)
+  }
 
-  // A save that fails may still have replaced the file, so even an undo has to be saved after it.
-  (@saved, app.keeping) = (none, :failing)
-  io.save(file_in(@folder), current.encode()) catch _ { return }
-  (@saved, app.keeping) = (current, :working)
+  app.keeping = if @save(app.progress(), app.keeping is :failing) { :working } else { :failing }
+}
+
+// Returns whether the file now has `current`.
+fn Keeper.save(edit self, current: Progress, is_retry: Bool) -> Bool {
+  held = read_file(@folder) catch _ { return false }
+  if held is some(found) and not @own.has(sha256(found)) { return false }
+
+  // A save that fails may still have replaced the file, though not so as to outlast a power cut.
+  // So its bytes are this copy's own either way, and a retry writes them even if they're there.
+  contents = current.encode()
+  if held == contents and not is_retry { return true }
+  @own.add(sha256(contents))
+  Snapshot { bytes: held }.replace_if_unchanged(file_in(@folder), contents) catch _ { return false }
+  true
 }

@@ -13,6 +13,9 @@ import ./game
 import ./keeper { Keeper }
 import ./view
 
+// The keeper's claims say what may be overwritten, and nothing goes round it.
+claim never uses files except [keeper.open, Keeper.keep]
+
 // Unpicked by Night, a patience game of undoing a cloth without being noticed.
 data Options is cli.Cli {
   seed: game.Seed?,  // play the game with this number, and not a random one
@@ -51,7 +54,7 @@ fn keep(edit store: Keeper?, edit app: App) {
 }
 
 fn play(take store: Keeper?, seed: game.Seed?) -> u8 {
-  app = match store?.saved {
+  app = match store?.at_start {
     some(kept) => App.resume(kept, seed)
     none => App { ..App.new(seed else game.random_seed()), overlay: :rules }
   }

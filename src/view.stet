@@ -24,16 +24,21 @@ const pieces_in_sight = 5
 // undo.
 pub fn show(edit app: App, keep: fn(edit App)) {
   ui.with_size((columns, rows) => {
-    if columns < screen_size.0 or rows < screen_size.1 { return ask_for_room(columns, rows) }
+    has_room = columns >= screen_size.0 and rows >= screen_size.1
     ui.intercept_keys(event => {
       :key(pressed, mods) = event else return false
-      key = keys.for_game(pressed, mods) else return false
-      keys.press(edit app, key)
+      if (pressed, mods) == (:char('c'), :ctrl) { return false }  // It quits at once.
+      key = if has_room { keys.for_game(pressed, mods) } else { none }
+
+      // At an ending, q quits unasked if the game is kept, so find out first whether it still is.
+      if app.game.phase is :over(_) and app.keeping is :working { keep(edit app) }
+      if key is some(played) { keys.press(edit app, played) }
       keep(edit app)
       if app.has_quit { ui.quit() }
-      true
+      key is not none
     })
 
+    if not has_room { return ask_for_room(app, columns, rows) }
     if app.mode is :weaving(weaving) and ui.every("shuttle", time_per_strip) {
       app.show_next_strip(weaving)
       keep(edit app)
@@ -45,7 +50,8 @@ pub fn show(edit app: App, keep: fn(edit App)) {
 }
 
 // The game waits, so that no move is made unseen.
-fn ask_for_room(columns: Size, rows: Size) {
+fn ask_for_room(app: App, columns: Size, rows: Size) {
+  if app.keeping is :failing { ui.text("Not saved") }
   ui.text(
     "The game needs a terminal of {screen_size.0} by {screen_size.1}, and this one is {columns} by {rows}."
   )
