@@ -347,6 +347,29 @@ test "XDG_DATA_HOME comes before HOME, unless it's empty" with scenarios {
   })
 }
 
+test "an XDG_DATA_HOME that doesn't begin with / is ignored" with scenarios {
+  setting = each("XDG_DATA_HOME=rel", "XDG_DATA_HOME=~/x")
+  scenarios.run(main.main, autostart: false, settings: home + [setting], () => {
+    quit(first_launch(), "\t qy")
+    expect main_host().edit_disk((edit disk) => disk.files.keys()) == [file]
+    expect missing(screen(launch("")), ["Game 7 goes on.", " 9 of 24"]) == []
+  })
+}
+
+test "with no HOME, a start is refused unless XDG_DATA_HOME begins with /" with scenarios {
+  scenarios.run(
+    main.main,
+    autostart: false,
+    settings: [each("LANG=C", "XDG_DATA_HOME=rel")],
+    () => {
+      expect run_command("") == CommandResult {
+        exit_code: 1,
+        stderr: "unpicked: can't keep your game in \"~/.local/share/unpicked\": HOME isn't set. Use --no-save to play without saving.\n",
+      }
+    },
+  )
+}
+
 test "of several copies that start together, just one plays" with scenarios {
   scenarios.run(main.main, autostart: false, settings: home, () => {
     runs = simulate(only: [], () => {
