@@ -21,6 +21,13 @@ Unusable is Shown {
 }
 
 fn find_folder() -> Path fails Unusable {
+  // Unless it's the one under HOME, it's the same folder wherever she starts from.
+  claim if succeeds {
+    result.display().starts_with("/") or any settings.path(name) returned some(found) {
+      name == "HOME/.local/share/unpicked" and found == result
+    }
+  }
+
   found = (settings.path("XDG_DATA_HOME/unpicked")
       else settings.path("HOME/.local/share/unpicked")) catch e {
     fail Unusable { folder: "unpicked", reason: "{e}" }
