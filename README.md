@@ -12,9 +12,9 @@ in the morning.
 It needs a UTF-8 terminal of at least 80 by 24, and looks best in 256 colors.
 
 Your game and a book of your scores are saved after every change, in the file `unpicked/progress`
-under `$XDG_DATA_HOME`, or else under `~/.local/share`. A second copy won't start from a folder that
-one has open. If that file is damaged, the game won't start without `--no-save` until you restore or
-remove it. No backup is kept.
+under `$XDG_DATA_HOME` if that begins with `/`, or else under `~/.local/share`. A second copy won't
+start from a folder that one has open. If the file is damaged, the game won't start without
+`--no-save` until you restore or remove it. No backup is kept.
 
 An open game checks the file at every key:
 - If it holds anything that this copy neither read at its start nor wrote, such as a restored book
@@ -116,6 +116,7 @@ These are proved of saving and resuming, but not of the file on the disk.
   tested.
 - The only write is a save that asks the library to replace the file if it's still missing, or still
   has bytes that this copy read at its start or tried to save. Those are known by their SHA-256.
+- The folder that's chosen is an absolute path, or else the one under `HOME`.
 
 ## What's only tested
 - **That stopping never changes a game, and never loses or repeats an entry in the book.** That

@@ -20,6 +20,12 @@ Unusable is Shown {
   fn text(self) -> LogLine { "can't keep your game in {@folder}: {@reason}" }
 }
 
+// The XDG standard says to ignore a relative value.
+fn data_home_folder() -> Path? {
+  folder = try settings.path("XDG_DATA_HOME/unpicked")
+  if folder.display().starts_with("/") { folder } else { none }
+}
+
 fn find_folder() -> Path fails Unusable {
   // Unless it's the one under HOME, it's the same folder wherever she starts from.
   claim if succeeds {
@@ -28,8 +34,7 @@ fn find_folder() -> Path fails Unusable {
     }
   }
 
-  found = (settings.path("XDG_DATA_HOME/unpicked")
-      else settings.path("HOME/.local/share/unpicked")) catch e {
+  found = (data_home_folder() else settings.path("HOME/.local/share/unpicked")) catch e {
     fail Unusable { folder: "unpicked", reason: "{e}" }
   }
 

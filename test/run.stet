@@ -3,6 +3,7 @@
 // It plays a whole game in which the weaver only sleeps, which lasts five days whatever the seed.
 // Halfway through, it kills the program and starts it again.
 import exec
+import io
 import net
 import settings
 import tasks
@@ -24,7 +25,7 @@ fn start() -> exec.Child {
     error: :terminal,
     rows: 24,
     columns: 80,
-    settings: [exec.EnvVar { name: "XDG_DATA_HOME", value: "data" }],
+    settings: [exec.any_env("XDG_DATA_HOME", io.real_path("."))],
     input_permit: exec.any_input(),
   }
 
