@@ -286,6 +286,31 @@ test "--no-save plays from the sitting's book, and writes nothing" with scenario
   })
 }
 
+test "q in the book or the rules gives the ending again, and loses no book" with scenarios {
+  scenarios.run(main.main, autostart: false, settings: home, () => {
+    run = first_launch("--no-save --seed 7")
+    ending = press(run, idle_game)
+    for typed in ["bq", "?q"] {
+      expect press(run, typed) == ending and run.exit_code() is none
+    }
+
+    expect book_rows(press(run, "b")) == ["1 game entered", "1 game 7 5 days married 1 try"]
+    expect press(run, "q") == ending
+    quit(run, "q")
+  })
+}
+
+test "q in the book or the rules asks nothing, and leaves a strip or a question" with scenarios {
+  scenarios.run(main.main, autostart: false, settings: home, () => {
+    run = launch("--seed 7")
+    expect screen(run).contains("You must marry when")
+    expect missing(press(run, "q"), ["Night 1", "Space lift"]) == []
+    expect missing(press(run, "\t rbq"), ["[yellow 4]", "Space lay"]) == []
+    expect not press(run, "\x1b").contains("[yellow 4]")
+    expect press(run, "g?q").contains("Give up this game?")
+  })
+}
+
 test "damage stops a start, and neither that nor --no-save touches the file" with scenarios {
   scenarios.run(main.main, autostart: false, settings: home, () => {
     quit(first_launch(), "\t qy")
