@@ -39,7 +39,7 @@ pub data App {
     question != :sleep or (mode is :playing and game.phase is :night),
     question != :give_up or mode is :playing,
     question is not some(:give_up | :replace(_)) or game.phase is not :over(_),
-    question is none or mode is not :weaving(_)
+    (question is none and overlay is none) or mode is not :weaving(_)
 
 // A piece in hand can always be laid, and the weaving that's watched is still to be done.
 fn Mode.suits(self, state: Game) -> Bool {
@@ -263,7 +263,7 @@ pub fn App.restart(edit self, seed: Seed) {
 
 // The weaving is settled by the seed, so a copy of the game says what there is to watch.
 pub fn App.start_weaving(edit self) {
-  require @game.phase is :morning and @question is none
+  require @game.phase is :morning and @question is none and @overlay is none
 
   var evening = copy @game
   evening.weave()

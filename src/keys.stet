@@ -182,6 +182,11 @@ pub fn press(edit app: App, key: Key) {
     }
   }
 
+  // A key that closes the book or the rules does nothing else, unless it's a line's digit.
+  claim if before.overlay is not none and chosen is none {
+    app == App { ..before, notice: "", overlay: none }
+  }
+
   // Nothing moves while the question before sleep is open, so it's still true when she answers.
   // A game that she picks before she has played takes the question away with the old one.
   claim if before.question == :sleep and not has_agreed {
