@@ -16,7 +16,7 @@
 7. The game ends when the cloth is done, I'm discovered or I give up, and not before. My score is
    the number of days before that.
 8. A key that the game doesn't list never makes a move, answers a question, or starts or quits a
-   game.
+   game. Alt and a key count as Esc and then that key.
 9. The same seed and the same moves make the same game, from one version to the next.
 10. I never sleep through a night with no move made, unless I answer `y` to a question.
 11. Stopping never changes a game. Unless it said "Not saved", I come back to the last move that I
@@ -30,6 +30,7 @@
 16. A copy never overwrites a kept game or book that it neither read at its start nor wrote.
 17. When the screen after a key doesn't say "Not saved", that game and that book are kept, unless I
     used `--no-save`.
+18. A key that closes the book or the rules, other than a line's digit or Ctrl-C, does nothing else.
 
 ## Other rules that a player would notice
 - The loom is 8 by 8. A strip is 2 to 5 squares long, in one of four colors.
@@ -73,7 +74,7 @@
 - Each line of the book begins with its key, `1` to `9` and then `0`, which closes the book and
   starts that game afresh. A digit with no line is an unlisted key, as is any digit outside the
   book. The hints are "Digit play that game" and "Any other key close", but an empty book and the
-  rules have "Any key play". `q` closes either page, and then does what it does outside.
+  rules have "Any key play".
 - Over an unfinished game with a move to undo or a night slept, a line's digit asks "Give up game 7
   and start game 9?", even if the numbers are the same. `y` enters the old game as given up, if it
   has a score. A line's digit drops any question that was open under the book, unanswered.
@@ -96,7 +97,7 @@
   saves tried to write. So a backup from this same sitting is overwritten by the next key.
 - A key that the game doesn't list, such as a capital letter, Ctrl-A or Shift-Tab, changes nothing
   beyond clearing a passing notice. It still skips the weaving and closes the rules or the book.
-  Ctrl-Z only suspends, and Ctrl-L only redraws. Alt and a key arrive as Esc and then that key.
+  Ctrl-Z only suspends, and Ctrl-L only redraws.
 - Backspace, and Space in the morning, are listed keys, though no screen shows them.
 - The hints at night, in the morning and at the ending include "? help". The ending's include
   "b book", and the rules list `g` and `b`.

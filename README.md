@@ -55,7 +55,7 @@ restore, since a file that the open copy did read or write is overwritten by its
 
 In the morning, Enter or Space weaves, and `g` gives up. At the ending, `n` starts a new game and
 `a` the same one again. A question takes `y` for yes, and `n` or Esc for no. `?` shows the rules,
-`b` shows the book, and `q` quits.
+`b` shows the book, and `q` quits, though in the rules or the book it only closes the page.
 
 Each line of the book begins with its key: `1` to `9`, and `0` for the tenth. That key starts the
 line's game afresh, and any other closes the book. If your unfinished game has a move to undo or a
@@ -98,6 +98,8 @@ quits. Alt and a key count as Esc and then that key, so Alt-Enter can sleep.
   digit, is only tested.
 - A key that isn't listed for the moment changes nothing, beyond clearing a notice, skipping the
   weaving or closing the rules or the book. The listed keys are those under "Playing".
+- Any key but a line's digit closes the rules or the book, and leaves all else as it was, apart from
+  clearing a notice.
 - At night, Space lifts the strip at the cursor just when it's free. Space or Enter lays a strip in
   hand where it was being tried.
 - No key lowers the best score, even by starting a new game. A score counts as a new best just when
@@ -139,8 +141,8 @@ These are proved of saving and resuming, but not of the file on the disk.
   terminal to the game. That includes treating a key with a modifier, such as Ctrl-A, as unlisted.
 - That a seed gives the game that it gave in earlier versions, by one recorded game and the simple
   players' exact scores.
-- That dismissing a question, the rules or the book leaves the cursor and the strip in hand as they
-  were.
+- That dismissing a question, or opening the rules or the book, leaves the cursor and the strip in
+  hand as they were.
 - How many strips a day weaves and where they fall, the day on which each suitor arrives, which
   feature he chooses, and the game's balance.
 

@@ -134,7 +134,7 @@ test "the book and the best score outlast a sitting" with scenarios {
       "2 game 7 5 days married 2 tries",
     ]
     expect book_rows(press(second, "b")) == rows
-    quit(second, "q")
+    quit(second, "qq")
 
     third = launch("")
     expect screen(third).contains("Night 1") and not screen(third).contains("goes on")
@@ -164,7 +164,7 @@ test "another number replaces a game that she has played in only after y" with s
     rows: List<Text> = ["1 game entered", "1 game 7 1 day gave up 1 try"]
     expect missing(press(agreed, "y"), ["game 9 Night 1"]) == []
     expect book_rows(press(agreed, "b")) == rows
-    quit(agreed)
+    quit(agreed, "qqy")
 
     unasked = launch("--seed 7")
     expect missing(screen(unasked), ["game 7 Night 1", "Space lift"]) == []

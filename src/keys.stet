@@ -94,7 +94,8 @@ spec fn number_beside(app: App, key: Key) -> Seed? {
 // afresh, so that a stray key in the code below can't change the claim too.
 spec fn is_listed(app: App, key: Key) -> Bool {
   if number_beside(app, key) is not none { return true }
-  if app.overlay is not none or app.mode is :weaving(_) { return key is :char('q') }
+  if app.overlay is not none { return false }
+  if app.mode is :weaving(_) { return key is :char('q') }
   if key is :char('?' | 'b') { return true }
   if app.question is not none { return key is :char('y' | 'n') | :escape }
   is_for_loom = key is :up | :down | :left | :right | :char('h' | 'j' | 'k' | 'l')
@@ -243,8 +244,8 @@ pub fn press(edit app: App, key: Key) {
   if app.overlay is not none {
     picked = picked_game(app, key)
     app.overlay = none
-    if picked is some(seed) { return app.offer_game(seed) }
-    if key != :char('q') { return }
+    if picked is some(seed) { app.offer_game(seed) }
+    return
   }
 
   app.overlay = opens(key)

@@ -56,7 +56,9 @@ const interruptions: List<(Key, Key)> = [
   (:enter, :char('n')),
   (:enter, :escape),
   (:char('?'), :char(' ')),
+  (:char('?'), :char('q')),
   (:char('b'), :char(' ')),
+  (:char('b'), :char('q')),
 ]
 
 fn is_interrupted(app: App) -> Bool { app.overlay is not none or app.question is not none }

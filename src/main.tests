@@ -18,7 +18,7 @@ with Env = env([]),
 test "q quits, and the terminal is put back" {
   // If the q were lost, the program would rightly keep running.
   run_as_written()
-  Stdin.after(2s, "qy")
+  Stdin.after(2s, " qy")
   expect main() == 0 and Terminal.mode is :normal
   expect Stdout.out.contains("Unpicked by Night")
 }
