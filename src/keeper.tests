@@ -1,4 +1,5 @@
 // These tests run the real main, time after time, on one simulated machine.
+import file_details
 import sim
 import extra/tui
 import server/scenarios {
@@ -691,5 +692,26 @@ test "of two open copies that move together, one is kept and the other says not"
     is_first_kept = not screen(first).contains("Not saved")
     expect screen(second).contains("Not saved") == is_first_kept
     expect kept() == state_of_game_7(if is_first_kept { "\t " } else { "lll " }).progress()
+  })
+}
+
+const link_refusal = "the file progress is a link, but you may link the whole folder instead"
+
+test "a linked file is refused in one line, but the whole folder may be linked" with scenarios {
+  scenarios.run(main.main, autostart: false, settings: home, () => {
+    quit(first_launch(), "\t qy")
+    contents = read_file_bytes(file)
+    main_host().run_function(() => {
+      io.make_folders("/other")
+      io.rename(file_in(folder), "/other/progress")
+      file_details.make_symlink("/other/progress", file_in(folder))
+    })
+
+    expect run_command("") == refusal(link_refusal)
+    expect read_file_bytes("/other/progress") == contents
+
+    delete_folder()
+    main_host().run_function(() => file_details.make_symlink("/other", folder))
+    expect missing(screen(launch("")), ["Game 7 goes on.", " 9 of 24"]) == []
   })
 }
