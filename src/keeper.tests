@@ -715,3 +715,35 @@ test "a linked file is refused in one line, but the whole folder may be linked" 
     expect missing(screen(launch("")), ["Game 7 goes on.", " 9 of 24"]) == []
   })
 }
+
+test "wherever a linked file leads, neither a start nor an open game follows it" with scenarios {
+  target: Path = match each(0..4) {
+    0 => "/other/progress"
+    1 => "../unpicked/beside"
+    2 => "beside"
+    else => "progress"  // a loop
+  }
+
+  (is_dangling, is_open) = (each(false, true), each(false, true))
+  scenarios.run(main.main, autostart: false, settings: home, () => {
+    run = first_launch()
+    if not is_open { quit(run) }
+    contents = read_file_bytes(file) else panic("nothing was kept")
+    if not is_dangling {
+      for place in ["/other/progress", "{folder}/beside"] { write_file(place, contents) }
+    }
+
+    remove_file(file)
+    main_host().run_function(() => file_details.make_symlink(target, file_in(folder)))
+    files = main_host().edit_disk((edit disk) => copy disk.files)
+    if is_open {
+      for key in ["\t", " "] { expect press(run, key).contains("Not saved") }
+      quit(run)
+    }
+
+    expect run_command("") == refusal(link_refusal)
+    expect main_host().edit_disk((edit disk) => copy disk.files) == files
+    expect main_host().run_function(() => file_details.link_target(file_in(folder)))
+      == target.display().bytes
+  })
+}

@@ -1,8 +1,9 @@
 // Types into the built program, PROGRAM, on a terminal of its own, and checks what it draws.
 //
 // It plays a whole game in which the weaver only sleeps, which lasts five days whatever the seed.
-// Halfway through, it kills the program and starts it again.
+// Halfway through, it kills the program and starts it again. Last, it tries a linked file.
 import exec
+import file_details
 import io
 import net
 import settings
@@ -54,6 +55,19 @@ fn first_sitting() {
   _ = exec.wait_for_end(child)
 }
 
+// Only the built program shows whether the runtime adds a line of its own to the refusal.
+fn start_with_link() {
+  io.rename("unpicked/progress", "moved")
+  file_details.make_symlink("../moved", "unpicked/progress")
+  child = start()
+  terminal = Exec.stream(child, :input) else panic("it has no terminal")
+  var screen = tui.Pane.new(1000, 24, 0)
+  wait_for(terminal, edit screen, "without saving.")
+  said = screen.frame(0).text()
+  if said.trim().lines().size != 1 or not said.contains("is a link") { panic("it said {said}") }
+  if not exec.wait_for_end(child) is :exited(1) { panic("a linked file didn't exit with 1") }
+}
+
 fn main() {
   first_sitting()
   child = start()
@@ -74,4 +88,5 @@ fn main() {
   // Read to the end, since it can't end while the terminal's buffer is full.
   while tasks.limit_waits(10s, () => terminal.next()) is not none {}
   if not exec.wait_for_end(child) is :exited(0) { panic("it didn't end cleanly") }
+  start_with_link()
 }
