@@ -90,6 +90,8 @@
 - If the folder can't be made or read, what's kept is damaged, or another copy is playing from it,
   the program exits with status 1 before the screen opens, and leaves what's kept untouched. Its one
   line names the folder, says why and suggests `--no-save`.
+- A `progress` that's a symbolic link is refused in that same way, wherever it leads, and the line
+  says that the whole folder may be linked instead. Under an open game, it's "Not saved".
 - After a save fails, every screen says "Not saved" until one works. Each key tries again.
 - Every key but Ctrl-C checks the file, even Ctrl-L or a key in a terminal that's too small. If `q`
   at an ending is the key that finds the game isn't kept, it asks "Quit without saving?"

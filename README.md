@@ -14,7 +14,8 @@ It needs a UTF-8 terminal of at least 80 by 24, and looks best in 256 colors.
 Your game and a book of your scores are saved after every change, in the file `unpicked/progress`
 under `$XDG_DATA_HOME` if that begins with `/`, or else under `~/.local/share`. A second copy won't
 start from a folder that one has open. If the file is damaged, the game won't start without
-`--no-save` until you restore or remove it. No backup is kept.
+`--no-save` until you restore or remove it. No backup is kept. The file can't be a symbolic link,
+but the whole folder can.
 
 An open game checks the file at every key:
 - If it holds anything that this copy neither read at its start nor wrote, such as a restored book
@@ -124,8 +125,8 @@ These are proved of saving and resuming, but not of the file on the disk.
 - **That stopping never changes a game, and never loses or repeats an entry in the book.** That
   rests on saving before each screen is drawn, on the file being replaced whole, and on the lock.
   The real `main` is run on a simulated machine with kills, power cuts, failing disks and copies
-  that race, and a script kills the built program. Finding the folder, noticing damage and the
-  messages have fixed cases.
+  that race, and a script kills the built program. Finding the folder, noticing damage, refusing a
+  link and the messages have fixed cases.
 - **That an open game wipes no other's scores, and says "Not saved" just when it should.** In random
   runs, several copies play while the file and the folder are removed, replaced and restored, and
   the file is checked after every key.

@@ -43,9 +43,10 @@ fn find_folder() -> Path fails Unusable {
 
 fn file_in(folder: Path) -> Path { "{folder}/progress" }
 
-// It's none if there's no file.
+// It's none if the folder has no such file. Unlike `io.read`, a Folder's read follows no link.
 fn read_file(folder: Path) -> List<u8>? fails io.Error {
-  io.read(file_in(folder)) catch io.Error { reason: :missing, .. } { none }
+  opened = io.Folder.open_to_read(folder)
+  opened.read("progress") catch io.Error { reason: :missing, .. } { none }
 }
 
 // Reads what's kept. No other copy can start from the folder until the lock is dropped.
@@ -71,7 +72,13 @@ pub fn open() -> (Keeper, io.Lock) fails Unusable {
   }
 
   held = read_file(folder) catch e {
-    fail Unusable { folder: name, reason: "what's kept can't be read ({e.reason})" }
+    reason: LogLine = if e.reason is :link {
+      "the file progress is a link, but you may link the whole folder instead"
+    } else {
+      "what's kept can't be read ({e.reason})"
+    }
+
+    fail Unusable { folder: name, reason }
   }
 
   contents = held else return (Keeper { folder, at_start: none, own: Set() }, lock)
