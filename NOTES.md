@@ -1,9 +1,9 @@
 # Notes
 
 ## Open questions about the spec
-- **Should a `HOME` that doesn't begin with `/` be ignored too?** It's used as it stands, so it gives
-  each working folder a book of its own. Only `XDG_DATA_HOME` was named, and with no other folder to
-  fall back on, ignoring it would refuse a start that works today.
+- **Should a `HOME` that doesn't begin with `/` be ignored too?** It's used as it stands, so it
+  gives each working folder a book of its own. Only `XDG_DATA_HOME` was named, and with no other
+  folder to fall back on, ignoring it would refuse a start that works today.
 
 ## Rules that must always hold
 1. I can lift a strip if no other lies across it, and never otherwise.

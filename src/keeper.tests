@@ -433,6 +433,23 @@ test "an undo is saved after a save that failed once it had replaced the file" w
   })
 }
 
+test "a retry outlasts a power cut, though the file had its bytes already" with scenarios {
+  scenarios.run(main.main, autostart: false, settings: home, () => {
+    run = first_launch()
+    lifted = state_of_game_7("\t ").progress()
+    set_disk_fault(:error_after(1))
+    expect press(run, "\t ").contains("Not saved") and kept() == lifted
+    expect press(run, "x").contains("Not saved")
+    set_disk_fault(:ok)
+    expect not press(run, "x").contains("Not saved")
+    kill(run)
+
+    loss = each(0..10)
+    main_host().edit_disk((edit disk) => disk.restart(loss))
+    expect kept() == lifted
+  })
+}
+
 fn kept() -> Progress? { progress.decode(try read_file_bytes(file)) }
 
 // Each step makes one change to the game, and ends with its words on the screen. The lift draws two
