@@ -13,9 +13,9 @@ It needs a UTF-8 terminal of at least 80 by 24, and looks best in 256 colors.
 
 Your game and a book of your scores are saved after every change, in the file `unpicked/progress`
 under `$XDG_DATA_HOME` if that begins with `/`, or else under `~/.local/share`. A second copy won't
-start from a folder that one has open. If the file is damaged, the game won't start without
-`--no-save` until you restore or remove it. No backup is kept. The file can't be a symbolic link,
-but the whole folder can.
+start while one is open, unless the folder has been replaced meanwhile. If the file is damaged, the
+game won't start without `--no-save` until you restore or remove it. No backup is kept. The file
+can't be a symbolic link, but the whole folder can.
 
 An open game checks the file at every key:
 - If it holds anything that this copy neither read at its start nor wrote, such as a restored book
@@ -117,8 +117,9 @@ These are proved of saving and resuming, but not of the file on the disk.
 - A save counts as done only if the game and the book have just been written, or just been read back
   from the file, and otherwise as failed. That one is tried at every key, on the right file, is only
   tested.
-- The only write is a save that asks the library to replace the file if it's still missing, or still
-  has bytes that this copy read at its start or tried to save. Those are known by their SHA-256.
+- A save only ever asks to write the file if it's still missing, or still has bytes that this copy
+  read at its start or tried to save. Those are known by their SHA-256. That the library keeps to
+  that condition is only tested.
 - The folder that's chosen is an absolute path, or else the one under `HOME`.
 
 ## What's only tested

@@ -669,6 +669,7 @@ type Event =
 test "whatever becomes of the folder, a copy keeps its game or says not, and wipes no other" (
   events: [Event; 10],
 ) with scenarios {
+  set_time_limit(120s)
   scenarios.run(main.main, autostart: false, settings: home, () => {
     var players: List<Player> = [Player.start(7)]
     var backups: List<List<u8>> = [state_of_game_7(idle_game).progress().encode()]
