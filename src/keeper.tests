@@ -452,10 +452,13 @@ test "a retry outlasts a power cut, though the file had its bytes already" with 
 
 fn kept() -> Progress? { progress.decode(try read_file_bytes(file)) }
 
-// Each step makes one change to the game, and ends with its words on the screen. The lift draws two
-// complaints.
+// Each step makes at most one change, and ends with its words on the screen, unless a simulated
+// panic has dropped a key. The lift draws two complaints.
 const steps: List<(Text, Text)> = [
-  ("lll ", "Basket  red 4"),
+  ("l", "At E4"),
+  ("l", "At F4"),
+  ("l", "At G4"),
+  (" ", "Basket  red 4"),
   ("\ry", "Morning of day 2"),
   ("gy", "You gave up."),
   ("a", "Night 1"),
