@@ -11,9 +11,16 @@ import ./main
 import ./reader { Page }
 import ./view { book_rows, idle_game, state_of_game_7, type_keys }
 
+with scenarios
+
 const home: List<Str> = ["HOME=/home/penelope"]
 const folder = "/home/penelope/.local/share/unpicked"
 const file = "{folder}/progress"
+
+// Runs the scene on a new machine, where the game is installed but hasn't been started.
+fn on_machine(settings: [Str] = home, files: [(Str, [u8])] = [], scene: fn()) {
+  scenarios.run(main.main, autostart: false, settings: settings, files: files, scene)
+}
 
 fn screen(run: HostProcess) -> Text {
   var pane = tui.Pane.new(80, 24, 0)
@@ -65,8 +72,8 @@ fn refusal(reason: Str) -> CommandResult {
   }
 }
 
-test "a game goes on after a quit, with all of the night's undo" with scenarios {
-  scenarios.run(main.main, autostart: false, settings: home, () => {
+test "a game goes on after a quit, with all of the night's undo" {
+  on_machine(() => {
     first = first_launch()
     expect press(first, "\t r q").contains("Quit? Your game is kept.")
     quit(first, "y")
@@ -84,8 +91,8 @@ test "a game goes on after a quit, with all of the night's undo" with scenarios 
   })
 }
 
-test "a kill doesn't take back a complaint" with scenarios {
-  scenarios.run(main.main, autostart: false, settings: home, () => {
+test "a kill doesn't take back a complaint" {
+  on_machine(() => {
     first = first_launch()
     expect press(first, "lll \ry").contains("Morning of day 2")
     kill(first)
@@ -108,8 +115,8 @@ test "a kill doesn't take back a complaint" with scenarios {
   })
 }
 
-test "a strip in hand at Ctrl-C is back in the basket" with scenarios {
-  scenarios.run(main.main, autostart: false, settings: home, () => {
+test "a strip in hand at Ctrl-C is back in the basket" {
+  on_machine(() => {
     first = first_launch()
     expect press(first, "\t r").contains("[yellow 4]")
     first.type_text("\x03")
@@ -119,8 +126,8 @@ test "a strip in hand at Ctrl-C is back in the basket" with scenarios {
   })
 }
 
-test "the book and the best score outlast a sitting" with scenarios {
-  scenarios.run(main.main, autostart: false, settings: home, () => {
+test "the book and the best score outlast a sitting" {
+  on_machine(() => {
     first = first_launch("--seed 9")
     expect press(first, idle_game).contains("5 days.  Best ever: 5  A new best!")
     quit(first, "q")
@@ -143,8 +150,8 @@ test "the book and the best score outlast a sitting" with scenarios {
   })
 }
 
-test "a game that the weaving ends by itself is entered, even after a kill" with scenarios {
-  scenarios.run(main.main, autostart: false, settings: home, () => {
+test "a game that the weaving ends by itself is entered, even after a kill" {
+  on_machine(() => {
     first = first_launch()
     expect press(first, idle_game.trim_suffix(" ")).contains("You weave")
     expect becomes_true(2s, () => screen(first).contains("The cloth is done"))
@@ -153,8 +160,8 @@ test "a game that the weaving ends by itself is entered, even after a kill" with
   })
 }
 
-test "another number replaces a game that she has played in only after y" with scenarios {
-  scenarios.run(main.main, autostart: false, settings: home, () => {
+test "another number replaces a game that she has played in only after y" {
+  on_machine(() => {
     quit(first_launch(), "\ry\r qy")
     declined = launch("--seed 9")
     expect press(declined, "\r").contains("Give up game 7 and start game 9?")
@@ -189,8 +196,8 @@ const book_of_9_and_7: List<Text> = [
   "2 game 7 5 days married 1 try",
 ]
 
-test "a digit in the book starts that line's game afresh" with scenarios {
-  scenarios.run(main.main, autostart: false, settings: home, () => {
+test "a digit in the book starts that line's game afresh" {
+  on_machine(() => {
     run = after_games_9_and_7()
     page = press(run, "b")
     expect book_rows(page) == book_of_9_and_7
@@ -207,8 +214,8 @@ test "a digit in the book starts that line's game afresh" with scenarios {
   })
 }
 
-test "a game from the book is entered as another try" with scenarios {
-  scenarios.run(main.main, autostart: false, settings: home, () => {
+test "a game from the book is entered as another try" {
+  on_machine(() => {
     run = after_games_9_and_7()
     expect missing(press(run, "b2"), ["game 7 Night 1", "Antinous red in row 4"]) == []
     expect book_rows(press(run, "\rygyb"))
@@ -216,16 +223,16 @@ test "a game from the book is entered as another try" with scenarios {
   })
 }
 
-test "a digit with no line, or outside the book, leaves the ending as it was" with scenarios {
-  scenarios.run(main.main, autostart: false, settings: home, () => {
+test "a digit with no line, or outside the book, leaves the ending as it was" {
+  on_machine(() => {
     run = after_games_9_and_7()
     ending = screen(run)
     for typed in ["b3", "b0", "ba", "?1", "1"] { expect press(run, typed) == ending }
   })
 }
 
-test "a game from the book goes on after a kill" with scenarios {
-  scenarios.run(main.main, autostart: false, settings: home, () => {
+test "a game from the book goes on after a kill" {
+  on_machine(() => {
     quit(after_games_9_and_7(), "q")
     killed = launch("--seed 12")
     expect missing(screen(killed), ["game 12 Night 1"]) == []
@@ -238,8 +245,8 @@ test "a game from the book goes on after a kill" with scenarios {
   })
 }
 
-test "a kill at a digit's question keeps the old game, and one after y the new" with scenarios {
-  scenarios.run(main.main, autostart: false, settings: home, () => {
+test "a kill at a digit's question keeps the old game, and one after y the new" {
+  on_machine(() => {
     asked = after_games_9_and_7()
     expect press(asked, "a\ryb1").contains("Give up game 7 and start game 9?")
     kill(asked)
@@ -255,8 +262,8 @@ test "a kill at a digit's question keeps the old game, and one after y the new" 
   })
 }
 
-test "0 is the key of the tenth line" with scenarios {
-  scenarios.run(main.main, autostart: false, settings: home, () => {
+test "0 is the key of the tenth line" {
+  on_machine(() => {
     quit(first_launch("--seed 101"), "\rygyq")
     for seed in 102..=110 { quit(launch("--seed {seed}"), "\rygyq") }
     run = launch("--seed 111")
@@ -267,8 +274,8 @@ test "0 is the key of the tenth line" with scenarios {
   })
 }
 
-test "a digit only closes an empty book" with scenarios {
-  scenarios.run(main.main, autostart: false, settings: home, () => {
+test "a digit only closes an empty book" {
+  on_machine(() => {
     run = first_launch()
     night = screen(run)
     expect missing(press(run, "b"), ["The book is empty.", "Any key play"]) == []
@@ -276,8 +283,8 @@ test "a digit only closes an empty book" with scenarios {
   })
 }
 
-test "--no-save plays from the sitting's book, and writes nothing" with scenarios {
-  scenarios.run(main.main, autostart: false, settings: home, () => {
+test "--no-save plays from the sitting's book, and writes nothing" {
+  on_machine(() => {
     run = first_launch("--no-save --seed 7")
     expect press(run, idle_game).contains("The cloth is done")
     expect missing(press(run, "b1"), ["game 7 Night 1"]) == []
@@ -287,8 +294,8 @@ test "--no-save plays from the sitting's book, and writes nothing" with scenario
   })
 }
 
-test "q in the book or the rules gives the ending again, and loses no book" with scenarios {
-  scenarios.run(main.main, autostart: false, settings: home, () => {
+test "q in the book or the rules gives the ending again, and loses no book" {
+  on_machine(() => {
     run = first_launch("--no-save --seed 7")
     ending = press(run, idle_game)
     for typed in ["bq", "?q"] {
@@ -301,8 +308,8 @@ test "q in the book or the rules gives the ending again, and loses no book" with
   })
 }
 
-test "q in the book or the rules asks nothing, and leaves a strip or a question" with scenarios {
-  scenarios.run(main.main, autostart: false, settings: home, () => {
+test "q in the book or the rules asks nothing, and leaves a strip or a question" {
+  on_machine(() => {
     run = launch("--seed 7")
     expect screen(run).contains("You must marry when")
     expect missing(press(run, "q"), ["Night 1", "Space lift"]) == []
@@ -312,8 +319,8 @@ test "q in the book or the rules asks nothing, and leaves a strip or a question"
   })
 }
 
-test "damage stops a start, and neither that nor --no-save touches the file" with scenarios {
-  scenarios.run(main.main, autostart: false, settings: home, () => {
+test "damage stops a start, and neither that nor --no-save touches the file" {
+  on_machine(() => {
     quit(first_launch(), "\t qy")
     whole = read_file_bytes(file) else panic("nothing was kept")
     cut = whole[..each(whole.size / 2, 0)]
@@ -328,8 +335,8 @@ test "damage stops a start, and neither that nor --no-save touches the file" wit
   })
 }
 
-test "a second copy is refused until the first has gone" with scenarios {
-  scenarios.run(main.main, autostart: false, settings: home, () => {
+test "a second copy is refused until the first has gone" {
+  on_machine(() => {
     first = first_launch()
     expect run_command("--seed 9") == refusal("another copy is playing from it")
     quit(first_launch("--no-save"))
@@ -339,8 +346,8 @@ test "a second copy is refused until the first has gone" with scenarios {
   })
 }
 
-test "the game goes on while the disk is full, and is saved once there's room" with scenarios {
-  scenarios.run(main.main, autostart: false, settings: home, () => {
+test "the game goes on while the disk is full, and is saved once there's room" {
+  on_machine(() => {
     first = first_launch()
     set_disk_fault(:full)
     expect missing(press(first, "\t "), ["Basket yellow 4", "Not saved"]) == []
@@ -356,48 +363,41 @@ test "the game goes on while the disk is full, and is saved once there's room" w
   })
 }
 
-test "a folder that can't be made or read stops a start" with scenarios {
+test "a folder that can't be made or read stops a start" {
   (blocker, reason) =
     each((folder, "it isn't a folder"), ("{file}/x", "what's kept can't be read (it's a folder)"))
-  scenarios.run(main.main, autostart: false, settings: home, files: [(blocker, "x")], () => {
-    expect run_command("") == refusal(reason)
-  })
+  on_machine(files: [(blocker, "x")], () => { expect run_command("") == refusal(reason) })
 }
 
-test "XDG_DATA_HOME comes before HOME, unless it's empty" with scenarios {
+test "XDG_DATA_HOME comes before HOME, unless it's empty" {
   (setting, place) =
     each(("XDG_DATA_HOME=/data", "/data/unpicked/progress"), ("XDG_DATA_HOME=", file))
-  scenarios.run(main.main, autostart: false, settings: home + [setting], () => {
+  on_machine(settings: home + [setting], () => {
     quit(first_launch())
     expect read_file_bytes(place) is not none
   })
 }
 
-test "an XDG_DATA_HOME that doesn't begin with / is ignored" with scenarios {
+test "an XDG_DATA_HOME that doesn't begin with / is ignored" {
   setting = each("XDG_DATA_HOME=rel", "XDG_DATA_HOME=~/x")
-  scenarios.run(main.main, autostart: false, settings: home + [setting], () => {
+  on_machine(settings: home + [setting], () => {
     quit(first_launch(), "\t qy")
     expect main_host().edit_disk((edit disk) => disk.files.keys()) == [file]
     expect missing(screen(launch("")), ["Game 7 goes on.", " 9 of 24"]) == []
   })
 }
 
-test "with no HOME, a start is refused unless XDG_DATA_HOME begins with /" with scenarios {
-  scenarios.run(
-    main.main,
-    autostart: false,
-    settings: [each("LANG=C", "XDG_DATA_HOME=rel")],
-    () => {
-      expect run_command("") == CommandResult {
-        exit_code: 1,
-        stderr: "unpicked: can't keep your game in \"~/.local/share/unpicked\": HOME isn't set. Use --no-save to play without saving.\n",
-      }
-    },
-  )
+test "with no HOME, a start is refused unless XDG_DATA_HOME begins with /" {
+  on_machine(settings: [each("LANG=C", "XDG_DATA_HOME=rel")], () => {
+    expect run_command("") == CommandResult {
+      exit_code: 1,
+      stderr: "unpicked: can't keep your game in \"~/.local/share/unpicked\": HOME isn't set. Use --no-save to play without saving.\n",
+    }
+  })
 }
 
-test "of several copies that start together, just one plays" with scenarios {
-  scenarios.run(main.main, autostart: false, settings: home, () => {
+test "of several copies that start together, just one plays" {
+  on_machine(() => {
     runs = simulate(only: [], () => {
       started =
         ["7", "8", "9"].map(seed => scenarios.start_command("--seed {seed}", has_terminal: true))
@@ -410,8 +410,8 @@ test "of several copies that start together, just one plays" with scenarios {
   })
 }
 
-test "an ending that isn't saved asks before quitting, and any key tries again" with scenarios {
-  scenarios.run(main.main, autostart: false, settings: home, () => {
+test "an ending that isn't saved asks before quitting, and any key tries again" {
+  on_machine(() => {
     first = first_launch()
     set_disk_fault(:full)
     expect missing(press(first, "\rygyq"), ["You gave up.", "Not saved", "Quit without saving?"])
@@ -423,8 +423,8 @@ test "an ending that isn't saved asks before quitting, and any key tries again" 
   })
 }
 
-test "an undo is saved after a save that failed once it had replaced the file" with scenarios {
-  scenarios.run(main.main, autostart: false, settings: home, () => {
+test "an undo is saved after a save that failed once it had replaced the file" {
+  on_machine(() => {
     run = first_launch()
     set_disk_fault(:error_after(1))
     expect press(run, "\t ").contains("Not saved") and kept() == state_of_game_7("\t ").progress()
@@ -433,8 +433,8 @@ test "an undo is saved after a save that failed once it had replaced the file" w
   })
 }
 
-test "a retry outlasts a power cut, though the file had its bytes already" with scenarios {
-  scenarios.run(main.main, autostart: false, settings: home, () => {
+test "a retry outlasts a power cut, though the file had its bytes already" {
+  on_machine(() => {
     run = first_launch()
     lifted = state_of_game_7("\t ").progress()
     set_disk_fault(:error_after(1))
@@ -464,9 +464,8 @@ const steps: List<(Text, Text)> = [
   ("a", "Night 1"),
 ]
 
-test "whatever stops it, she comes back to what she saw or was typing, entered once"
-    with scenarios {
-  scenarios.run(main.main, autostart: false, settings: home, () => {
+test "whatever stops it, she comes back to what she saw or was typing, entered once" {
+  on_machine(() => {
     run = first_launch()
     var typed = "", seen = 0
     simulate(() => {
@@ -521,8 +520,8 @@ const book_of_9_and_12: List<Text> = [
   "2 game 12 5 days married 1 try",
 ]
 
-test "an open game leaves another copy's scores in a folder that was replaced" with scenarios {
-  scenarios.run(main.main, autostart: false, settings: home, () => {
+test "an open game leaves another copy's scores in a folder that was replaced" {
+  on_machine(() => {
     sleep_through(9)
     first = launch("--seed 7")
     replace_folder()
@@ -538,8 +537,8 @@ test "an open game leaves another copy's scores in a folder that was replaced" w
   })
 }
 
-test "an open game leaves another copy's scores in a folder that was deleted" with scenarios {
-  scenarios.run(main.main, autostart: false, settings: home, () => {
+test "an open game leaves another copy's scores in a folder that was deleted" {
+  on_machine(() => {
     first = first_launch()
     delete_folder()
     sleep_through(9)
@@ -549,8 +548,8 @@ test "an open game leaves another copy's scores in a folder that was deleted" wi
   })
 }
 
-test "an open game leaves a restored book for the next start" with scenarios {
-  scenarios.run(main.main, autostart: false, settings: home, () => {
+test "an open game leaves a restored book for the next start" {
+  on_machine(() => {
     sleep_through(9)
     sleep_through(12)
     backup = read_file_bytes(file) else panic("nothing was kept")
@@ -564,8 +563,8 @@ test "an open game leaves a restored book for the next start" with scenarios {
   })
 }
 
-test "junk in the file stays, and the game is saved once that's removed" with scenarios {
-  scenarios.run(main.main, autostart: false, settings: home, () => {
+test "junk in the file stays, and the game is saved once that's removed" {
+  on_machine(() => {
     run = first_launch()
     write_file(file, "junk")
     for key in ["\t", " "] { expect press(run, key).contains("Not saved") }
@@ -578,8 +577,8 @@ test "junk in the file stays, and the game is saved once that's removed" with sc
   })
 }
 
-test "a file that was removed is written again, with the whole book" with scenarios {
-  scenarios.run(main.main, autostart: false, settings: home, () => {
+test "a file that was removed is written again, with the whole book" {
+  on_machine(() => {
     sleep_through(9)
     first = launch("--seed 7")
     expect press(first, "\ry\r ").contains("Night 2")
@@ -593,8 +592,8 @@ test "a file that was removed is written again, with the whole book" with scenar
   })
 }
 
-test "q at an ending asks first if it's the key that finds the file changed" with scenarios {
-  scenarios.run(main.main, autostart: false, settings: home, () => {
+test "q at an ending asks first if it's the key that finds the file changed" {
+  on_machine(() => {
     run = first_launch()
     expect press(run, idle_game).contains("The cloth is done")
     write_file(file, "junk")
@@ -604,8 +603,8 @@ test "q at an ending asks first if it's the key that finds the file changed" wit
   })
 }
 
-test "a key in a terminal that's too small finds the file changed, and says so" with scenarios {
-  scenarios.run(main.main, autostart: false, settings: home, () => {
+test "a key in a terminal that's too small finds the file changed, and says so" {
+  on_machine(() => {
     run = first_launch()
     run.resize(columns: 79, rows: 24)
     expect not press(run, " ").contains("Not saved")
@@ -671,9 +670,9 @@ type Event =
 
 test "whatever becomes of the folder, a copy keeps its game or says not, and wipes no other" (
   events: [Event; 10],
-) with scenarios {
+) {
   set_time_limit(120s)
-  scenarios.run(main.main, autostart: false, settings: home, () => {
+  on_machine(() => {
     var players: List<Player> = [Player.start(7)]
     var backups: List<List<u8>> = [state_of_game_7(idle_game).progress().encode()]
     for event in events {
@@ -699,8 +698,8 @@ test "whatever becomes of the folder, a copy keeps its game or says not, and wip
   })
 }
 
-test "of two open copies that move together, one is kept and the other says not" with scenarios {
-  scenarios.run(main.main, autostart: false, settings: home, () => {
+test "of two open copies that move together, one is kept and the other says not" {
+  on_machine(() => {
     first = first_launch()
     replace_folder()
     second = launch("")
@@ -718,8 +717,8 @@ test "of two open copies that move together, one is kept and the other says not"
 
 const link_refusal = "the file progress is a link, but you may link the whole folder instead"
 
-test "a linked file is refused in one line, but the whole folder may be linked" with scenarios {
-  scenarios.run(main.main, autostart: false, settings: home, () => {
+test "a linked file is refused in one line, but the whole folder may be linked" {
+  on_machine(() => {
     quit(first_launch(), "\t qy")
     contents = read_file_bytes(file)
     main_host().run_function(() => {
@@ -737,7 +736,7 @@ test "a linked file is refused in one line, but the whole folder may be linked" 
   })
 }
 
-test "wherever a linked file leads, neither a start nor an open game follows it" with scenarios {
+test "wherever a linked file leads, neither a start nor an open game follows it" {
   target: Path = match each(0..4) {
     0 => "/other/progress"
     1 => "../unpicked/beside"
@@ -746,7 +745,7 @@ test "wherever a linked file leads, neither a start nor an open game follows it"
   }
 
   (is_dangling, is_open) = (each(false, true), each(false, true))
-  scenarios.run(main.main, autostart: false, settings: home, () => {
+  on_machine(() => {
     run = first_launch()
     if not is_open { quit(run) }
     contents = read_file_bytes(file) else panic("nothing was kept")
