@@ -1,76 +1,19 @@
 // These tests run the real main, time after time, on one simulated machine.
 import file_details
 import sim
-import extra/tui
 import server/scenarios {
   CommandResult, HostProcess, becomes_true, main_host, read_file_bytes, remove_file, run_command,
   set_disk_fault, wait, write_file,
 }
 import ./game { Seed }
-import ./main
 import ./reader { Page }
+import ./scenarios/machine {
+  delete_folder, file, first_launch, folder, home, kept_progress, kill, launch, missing, on_machine,
+  press, quit, refusal, replace_folder, screen, sleep_through,
+}
 import ./view { book_rows, idle_game, state_of_game_7, type_keys }
 
 with scenarios
-
-const home: List<Str> = ["HOME=/home/penelope"]
-const folder = "/home/penelope/.local/share/unpicked"
-const file = "{folder}/progress"
-
-// Runs the scene on a new machine, where the game is installed but hasn't been started.
-fn on_machine(settings: [Str] = home, files: [(Str, [u8])] = [], scene: fn()) {
-  scenarios.run(main.main, autostart: false, settings: settings, files: files, scene)
-}
-
-fn screen(run: HostProcess) -> Text {
-  var pane = tui.Pane.new(80, 24, 0)
-  _ = pane.push(run.terminal_output().bytes)
-  pane.frame(0).text()
-}
-
-// Types the keys, and returns the screen once the program has dealt with them.
-fn press(run: HostProcess, typed: Str) -> Text {
-  run.type_text(typed)
-  wait(250ms)  // A simulated save takes about 10 ms, and a whole game may be typed at once.
-  screen(run)
-}
-
-fn launch(arguments: Str) -> HostProcess {
-  run = scenarios.start_command(arguments, has_terminal: true)
-  wait(100ms)
-  run
-}
-
-// Starts with nothing kept, and closes the rules.
-fn first_launch(arguments: Str = "--seed 7") -> HostProcess {
-  run = launch(arguments)
-  expect screen(run).contains("You must marry when")
-  expect press(run, " ").contains("Night 1")
-  run
-}
-
-fn quit(run: HostProcess, typed: Str = "qy") {
-  run.type_text(typed)
-  expect run.wait_for_exit(1s) == 0
-}
-
-fn kill(run: HostProcess) {
-  run.signal(:kill)
-  expect run.wait_for_exit(1s) is not none
-}
-
-// The phrases that aren't on the screen, where a run of blanks counts as one space.
-fn missing(shown: Str, phrases: [Str]) -> List<Str> {
-  text = shown.words().list().join(" ")
-  phrases.filter(phrase => not text.contains(phrase))
-}
-
-fn refusal(reason: Str) -> CommandResult {
-  CommandResult {
-    exit_code: 1,
-    stderr: "unpicked: can't keep your game in {folder}: {reason}. Use --no-save to play without saving.\n",
-  }
-}
 
 test "a game goes on after a quit, with all of the night's undo" {
   on_machine(() => {
@@ -180,16 +123,6 @@ test "another number replaces a game that she has played in only after y" {
   })
 }
 
-// Sleeps through game 9 in one sitting and game 7 in the next, and stays at that ending.
-fn after_games_9_and_7() -> HostProcess {
-  first = first_launch("--seed 9")
-  expect press(first, idle_game).contains("The cloth is done")
-  quit(first, "q")
-  run = launch("--seed 7")
-  expect press(run, idle_game).contains("The cloth is done")
-  run
-}
-
 const book_of_9_and_7: List<Text> = [
   "2 games entered",
   "1 game 9 5 days married 1 try",
@@ -198,7 +131,7 @@ const book_of_9_and_7: List<Text> = [
 
 test "a digit in the book starts that line's game afresh" {
   on_machine(() => {
-    run = after_games_9_and_7()
+    run = sleep_through([9, 7])
     page = press(run, "b")
     expect book_rows(page) == book_of_9_and_7
     expect Page.new(page).text(23) == "Digit play that game Any other key close"
@@ -216,7 +149,7 @@ test "a digit in the book starts that line's game afresh" {
 
 test "a game from the book is entered as another try" {
   on_machine(() => {
-    run = after_games_9_and_7()
+    run = sleep_through([9, 7])
     expect missing(press(run, "b2"), ["game 7 Night 1", "Antinous red in row 4"]) == []
     expect book_rows(press(run, "\rygyb"))
       == ["3 games entered", "1 game 9 5 days married 1 try", "2 game 7 5 days married 2 tries"]
@@ -225,7 +158,7 @@ test "a game from the book is entered as another try" {
 
 test "a digit with no line, or outside the book, leaves the ending as it was" {
   on_machine(() => {
-    run = after_games_9_and_7()
+    run = sleep_through([9, 7])
     ending = screen(run)
     for typed in ["b3", "b0", "ba", "?1", "1"] { expect press(run, typed) == ending }
   })
@@ -233,7 +166,7 @@ test "a digit with no line, or outside the book, leaves the ending as it was" {
 
 test "a game from the book goes on after a kill" {
   on_machine(() => {
-    quit(after_games_9_and_7(), "q")
+    quit(sleep_through([9, 7]), "q")
     killed = launch("--seed 12")
     expect missing(screen(killed), ["game 12 Night 1"]) == []
     expect missing(press(killed, "b1"), ["game 9 Night 1"]) == []
@@ -247,7 +180,7 @@ test "a game from the book goes on after a kill" {
 
 test "a kill at a digit's question keeps the old game, and one after y the new" {
   on_machine(() => {
-    asked = after_games_9_and_7()
+    asked = sleep_through([9, 7])
     expect press(asked, "a\ryb1").contains("Give up game 7 and start game 9?")
     kill(asked)
 
@@ -427,9 +360,10 @@ test "an undo is saved after a save that failed once it had replaced the file" {
   on_machine(() => {
     run = first_launch()
     set_disk_fault(:error_after(1))
-    expect press(run, "\t ").contains("Not saved") and kept() == state_of_game_7("\t ").progress()
+    expect press(run, "\t ").contains("Not saved")
+      and kept_progress() == state_of_game_7("\t ").progress()
     set_disk_fault(:ok)
-    expect not press(run, "u").contains("Not saved") and kept() == App.new(7).progress()
+    expect not press(run, "u").contains("Not saved") and kept_progress() == App.new(7).progress()
   })
 }
 
@@ -438,7 +372,7 @@ test "a retry outlasts a power cut, though the file had its bytes already" {
     run = first_launch()
     lifted = state_of_game_7("\t ").progress()
     set_disk_fault(:error_after(1))
-    expect press(run, "\t ").contains("Not saved") and kept() == lifted
+    expect press(run, "\t ").contains("Not saved") and kept_progress() == lifted
     expect press(run, "x").contains("Not saved")
     set_disk_fault(:ok)
     expect not press(run, "x").contains("Not saved")
@@ -446,11 +380,9 @@ test "a retry outlasts a power cut, though the file had its bytes already" {
 
     loss = each(0..10)
     main_host().edit_disk((edit disk) => disk.restart(loss))
-    expect kept() == lifted
+    expect kept_progress() == lifted
   })
 }
-
-fn kept() -> Progress? { progress.decode(try read_file_bytes(file)) }
 
 // Each step makes at most one change, and ends with its words on the screen, unless a simulated
 // panic has dropped a key. The lift draws two complaints.
@@ -478,7 +410,7 @@ test "whatever stops it, she comes back to what she saw or was typing, entered o
     })
 
     scenarios.power_loss()
-    found = kept() else panic("what was kept is gone or damaged")
+    found = kept_progress() else panic("what was kept is gone or damaged")
     moments = List.filled_by(typed.size - seen + 1, more => state_of_game_7(typed[..seen + more]))
     moment = moments.first_where(app => app.progress() == found) else panic("it's another game")
 
@@ -494,24 +426,6 @@ test "whatever stops it, she comes back to what she saw or was typing, entered o
   })
 }
 
-// Sleeps through a game in a sitting of its own.
-fn sleep_through(seed: Int) {
-  run = launch("--seed {seed}")
-  if screen(run).contains("You must marry when") { _ = press(run, " ") }
-  expect press(run, idle_game).contains("You held out for 5 days.")
-  quit(run, "q")
-}
-
-fn delete_folder() { main_host().run_function(() => io.remove_tree(folder)) }
-
-// Puts a copy of the folder in its place, which no open game has locked.
-fn replace_folder() {
-  contents = read_file_bytes(file)
-  delete_folder()
-  main_host().run_function(() => io.make_folders(folder))
-  if contents is some(copied) { write_file(file, copied) }
-}
-
 const book_of_9: List<Text> = ["1 game entered", "1 game 9 5 days married 1 try"]
 
 const book_of_9_and_12: List<Text> = [
@@ -522,10 +436,10 @@ const book_of_9_and_12: List<Text> = [
 
 test "an open game leaves another copy's scores in a folder that was replaced" {
   on_machine(() => {
-    sleep_through(9)
+    quit(sleep_through([9]), "q")
     first = launch("--seed 7")
     replace_folder()
-    sleep_through(12)
+    quit(sleep_through([12]), "q")
     theirs = read_file_bytes(file)
 
     expect press(first, "\t").contains("Not saved")
@@ -541,7 +455,7 @@ test "an open game leaves another copy's scores in a folder that was deleted" {
   on_machine(() => {
     first = first_launch()
     delete_folder()
-    sleep_through(9)
+    quit(sleep_through([9]), "q")
     for key in ["\t", " "] { expect press(first, key).contains("Not saved") }
     quit(first)
     expect book_rows(press(launch(""), "b")) == book_of_9
@@ -550,8 +464,7 @@ test "an open game leaves another copy's scores in a folder that was deleted" {
 
 test "an open game leaves a restored book for the next start" {
   on_machine(() => {
-    sleep_through(9)
-    sleep_through(12)
+    quit(sleep_through([9, 12]), "q")
     backup = read_file_bytes(file) else panic("nothing was kept")
     remove_file(file)
 
@@ -579,7 +492,7 @@ test "junk in the file stays, and the game is saved once that's removed" {
 
 test "a file that was removed is written again, with the whole book" {
   on_machine(() => {
-    sleep_through(9)
+    quit(sleep_through([9]), "q")
     first = launch("--seed 7")
     expect press(first, "\ry\r ").contains("Night 2")
     remove_file(file)
@@ -621,13 +534,13 @@ fn has_folder() -> Bool { main_host().edit_disk((edit disk) => disk.is_folder(fo
 
 fn Player.start(seed: Seed) -> Player {
   found = read_file_bytes(file)
-  app = match kept() {
+  app = match kept_progress() {
     some(progress) => App.resume(progress, seed)
     none => App { ..App.new(seed), overlay: :rules }
   }
 
   run = launch("--seed {seed}")
-  expect kept() == app.progress()
+  expect kept_progress() == app.progress()
   Player { run, app, own: [found, read_file_bytes(file)].filter_map(contents => contents) }
 }
 
@@ -641,7 +554,7 @@ fn Player.press_key(edit self, key: Str) {
 
   expect is_saved == (had_folder and not is_foreign)
   if is_saved {
-    expect kept() == @app.progress()
+    expect kept_progress() == @app.progress()
     @own.push(read_file_bytes(file) else panic("nothing was kept"))
   } else {
     expect read_file_bytes(file) == before and has_folder() == had_folder
@@ -688,7 +601,7 @@ test "whatever becomes of the folder, a copy keeps its game or says not, and wip
         :folder_replaced => replace_folder()
         :another_copy(seed) => {
           replace_folder()
-          if kept() is none { remove_file(file) }  // Damage would stop it from starting.
+          if kept_progress() is none { remove_file(file) }  // Damage would stop it from starting.
           players.push(Player.start(seed))
         }
       }
@@ -711,7 +624,7 @@ test "of two open copies that move together, one is kept and the other says not"
 
     is_first_kept = not screen(first).contains("Not saved")
     expect screen(second).contains("Not saved") == is_first_kept
-    expect kept() == state_of_game_7(if is_first_kept { "\t " } else { "lll " }).progress()
+    expect kept_progress() == state_of_game_7(if is_first_kept { "\t " } else { "lll " }).progress()
   })
 }
 
@@ -723,8 +636,8 @@ test "a linked file is refused in one line, but the whole folder may be linked" 
     contents = read_file_bytes(file)
     main_host().run_function(() => {
       io.make_folders("/other")
-      io.rename(file_in(folder), "/other/progress")
-      file_details.make_symlink("/other/progress", file_in(folder))
+      io.rename(file, "/other/progress")
+      file_details.make_symlink("/other/progress", file)
     })
 
     expect run_command("") == refusal(link_refusal)
@@ -754,7 +667,7 @@ test "wherever a linked file leads, neither a start nor an open game follows it"
     }
 
     remove_file(file)
-    main_host().run_function(() => file_details.make_symlink(target, file_in(folder)))
+    main_host().run_function(() => file_details.make_symlink(target, file))
     files = main_host().edit_disk((edit disk) => copy disk.files)
     if is_open {
       for key in ["\t", " "] { expect press(run, key).contains("Not saved") }
@@ -763,7 +676,6 @@ test "wherever a linked file leads, neither a start nor an open game follows it"
 
     expect run_command("") == refusal(link_refusal)
     expect main_host().edit_disk((edit disk) => copy disk.files) == files
-    expect main_host().run_function(() => file_details.link_target(file_in(folder)))
-      == target.display().bytes
+    expect main_host().run_function(() => file_details.link_target(file)) == target.display().bytes
   })
 }
