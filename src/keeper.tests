@@ -1,12 +1,10 @@
 // These tests run the real main, time after time, on one simulated machine.
 import file_details
-import sim
 import server/scenarios {
   CommandResult, HostProcess, becomes_true, main_host, read_file_bytes, remove_file, run_command,
   set_disk_fault, wait, write_file,
 }
 import ./game { Seed }
-import ./reader { Page }
 import ./scenarios/machine {
   delete_folder, file, first_launch, folder, home, kept_progress, kill, launch, missing, on_machine,
   press, quit, refusal, replace_folder, screen, sleep_through,
@@ -69,40 +67,6 @@ test "a strip in hand at Ctrl-C is back in the basket" {
   })
 }
 
-test "the book and the best score outlast a sitting" {
-  on_machine(() => {
-    first = first_launch("--seed 9")
-    expect press(first, idle_game).contains("5 days.  Best ever: 5  A new best!")
-    quit(first, "q")
-
-    second = launch("--seed 7")
-    expect Page.new(press(second, idle_game)).text(21) == "You held out for 5 days. Best ever: 5"
-    expect missing(press(second, "a\rygy"), ["You gave up. You held out for 1 day. Best ever: 5"])
-      == []
-    rows: List<Text> = [
-      "3 games entered",
-      "1 game 9 5 days married 1 try",
-      "2 game 7 5 days married 2 tries",
-    ]
-    expect book_rows(press(second, "b")) == rows
-    quit(second, "qq")
-
-    third = launch("")
-    expect screen(third).contains("Night 1") and not screen(third).contains("goes on")
-    expect book_rows(press(third, "b")) == rows
-  })
-}
-
-test "a game that the weaving ends by itself is entered, even after a kill" {
-  on_machine(() => {
-    first = first_launch()
-    expect press(first, idle_game.trim_suffix(" ")).contains("You weave")
-    expect becomes_true(2s, () => screen(first).contains("The cloth is done"))
-    kill(first)
-    expect book_rows(press(launch(""), "b")) == ["1 game entered", "1 game 7 5 days married 1 try"]
-  })
-}
-
 test "another number replaces a game that she has played in only after y" {
   on_machine(() => {
     quit(first_launch(), "\ry\r qy")
@@ -120,135 +84,6 @@ test "another number replaces a game that she has played in only after y" {
     unasked = launch("--seed 7")
     expect missing(screen(unasked), ["game 7 Night 1", "Space lift"]) == []
     expect book_rows(press(unasked, "b")) == rows
-  })
-}
-
-const book_of_9_and_7: List<Text> = [
-  "2 games entered",
-  "1 game 9 5 days married 1 try",
-  "2 game 7 5 days married 1 try",
-]
-
-test "a digit in the book starts that line's game afresh" {
-  on_machine(() => {
-    run = sleep_through([9, 7])
-    page = press(run, "b")
-    expect book_rows(page) == book_of_9_and_7
-    expect Page.new(page).text(23) == "Digit play that game Any other key close"
-    expect missing(press(run, "1"), [
-      "game 9 Night 1 Score 0",
-      "10 of 24",
-      "Relays left 3 Basket empty",
-      "0 of 5",
-      "Antinous green in row 5",
-    ]) == []
-    expect Page.new(screen(run)).entries()[0].evening == "1"
-    expect press(run, "b") == page
-  })
-}
-
-test "a game from the book is entered as another try" {
-  on_machine(() => {
-    run = sleep_through([9, 7])
-    expect missing(press(run, "b2"), ["game 7 Night 1", "Antinous red in row 4"]) == []
-    expect book_rows(press(run, "\rygyb"))
-      == ["3 games entered", "1 game 9 5 days married 1 try", "2 game 7 5 days married 2 tries"]
-  })
-}
-
-test "a digit with no line, or outside the book, leaves the ending as it was" {
-  on_machine(() => {
-    run = sleep_through([9, 7])
-    ending = screen(run)
-    for typed in ["b3", "b0", "ba", "?1", "1"] { expect press(run, typed) == ending }
-  })
-}
-
-test "a game from the book goes on after a kill" {
-  on_machine(() => {
-    quit(sleep_through([9, 7]), "q")
-    killed = launch("--seed 12")
-    expect missing(screen(killed), ["game 12 Night 1"]) == []
-    expect missing(press(killed, "b1"), ["game 9 Night 1"]) == []
-    kill(killed)
-
-    run = launch("")
-    expect screen(run).contains("Game 9 goes on.")
-    expect book_rows(press(run, "b")) == book_of_9_and_7
-  })
-}
-
-test "a kill at a digit's question keeps the old game, and one after y the new" {
-  on_machine(() => {
-    asked = sleep_through([9, 7])
-    expect press(asked, "a\ryb1").contains("Give up game 7 and start game 9?")
-    kill(asked)
-
-    agreed = launch("--seed 12")
-    expect missing(screen(agreed), ["game 7 Morning of day 2", "start game 12?"]) == []
-    expect missing(press(agreed, "b1y"), ["game 9 Night 1"]) == []
-    kill(agreed)
-
-    run = launch("")
-    expect screen(run).contains("Game 9 goes on.")
-    expect book_rows(press(run, "b"))[2] == "2 game 7 5 days married 2 tries"
-  })
-}
-
-test "0 is the key of the tenth line" {
-  on_machine(() => {
-    quit(first_launch("--seed 101"), "\rygyq")
-    for seed in 102..=110 { quit(launch("--seed {seed}"), "\rygyq") }
-    run = launch("--seed 111")
-    rows = book_rows(press(run, "\rygyb"))
-    expect rows[..2] == ["11 games entered", "1 game 101 1 day gave up 1 try"]
-    expect rows[9..] == ["9 game 109 1 day gave up 1 try", "0 game 110 1 day gave up 1 try"]
-    expect missing(press(run, "0"), ["game 110 Night 1"]) == []
-  })
-}
-
-test "a digit only closes an empty book" {
-  on_machine(() => {
-    run = first_launch()
-    night = screen(run)
-    expect missing(press(run, "b"), ["The book is empty.", "Any key play"]) == []
-    expect press(run, "1") == night
-  })
-}
-
-test "--no-save plays from the sitting's book, and writes nothing" {
-  on_machine(() => {
-    run = first_launch("--no-save --seed 7")
-    expect press(run, idle_game).contains("The cloth is done")
-    expect missing(press(run, "b1"), ["game 7 Night 1"]) == []
-    expect press(run, "q").contains("Abandon this game and quit?")
-    quit(run, "y")
-    expect main_host().edit_disk((edit disk) => disk.files.size) == 0
-  })
-}
-
-test "q in the book or the rules gives the ending again, and loses no book" {
-  on_machine(() => {
-    run = first_launch("--no-save --seed 7")
-    ending = press(run, idle_game)
-    for typed in ["bq", "?q"] {
-      expect press(run, typed) == ending and run.exit_code() is none
-    }
-
-    expect book_rows(press(run, "b")) == ["1 game entered", "1 game 7 5 days married 1 try"]
-    expect press(run, "q") == ending
-    quit(run, "q")
-  })
-}
-
-test "q in the book or the rules asks nothing, and leaves a strip or a question" {
-  on_machine(() => {
-    run = launch("--seed 7")
-    expect screen(run).contains("You must marry when")
-    expect missing(press(run, "q"), ["Night 1", "Space lift"]) == []
-    expect missing(press(run, "\t rbq"), ["[yellow 4]", "Space lay"]) == []
-    expect not press(run, "\x1b").contains("[yellow 4]")
-    expect press(run, "g?q").contains("Give up this game?")
   })
 }
 

@@ -1,0 +1,113 @@
+// Starting a game from the book, by its line's digit.
+import server/scenarios { main_host }
+import ../reader { Page }
+import ../view { book_rows, idle_game }
+import ./machine {
+  first_launch, kill, launch, missing, on_machine, press, quit, screen, sleep_through,
+}
+
+with scenarios
+
+const book_of_9_and_7: List<Text> = [
+  "2 games entered",
+  "1 game 9 5 days married 1 try",
+  "2 game 7 5 days married 1 try",
+]
+
+test "a digit in the book starts that line's game afresh" {
+  on_machine(() => {
+    run = sleep_through([9, 7])
+    page = press(run, "b")
+    expect book_rows(page) == book_of_9_and_7
+    expect Page.new(page).text(23) == "Digit play that game Any other key close"
+    expect missing(press(run, "1"), [
+      "game 9 Night 1 Score 0",
+      "10 of 24",
+      "Relays left 3 Basket empty",
+      "0 of 5",
+      "Antinous green in row 5",
+    ]) == []
+    expect Page.new(screen(run)).entries()[0].evening == "1"
+    expect press(run, "b") == page
+  })
+}
+
+test "a game from the book is entered as another try" {
+  on_machine(() => {
+    run = sleep_through([9, 7])
+    expect missing(press(run, "b2"), ["game 7 Night 1", "Antinous red in row 4"]) == []
+    expect book_rows(press(run, "\rygyb"))
+      == ["3 games entered", "1 game 9 5 days married 1 try", "2 game 7 5 days married 2 tries"]
+  })
+}
+
+test "a digit with no line, or outside the book, leaves the ending as it was" {
+  on_machine(() => {
+    run = sleep_through([9, 7])
+    ending = screen(run)
+    for typed in ["b3", "b0", "ba", "?1", "1"] { expect press(run, typed) == ending }
+  })
+}
+
+test "a digit only closes an empty book" {
+  on_machine(() => {
+    run = first_launch()
+    night = screen(run)
+    expect missing(press(run, "b"), ["The book is empty.", "Any key play"]) == []
+    expect press(run, "1") == night
+  })
+}
+
+test "0 is the key of the tenth line" {
+  on_machine(() => {
+    quit(first_launch("--seed 101"), "\rygyq")
+    for seed in 102..=110 { quit(launch("--seed {seed}"), "\rygyq") }
+    run = launch("--seed 111")
+    rows = book_rows(press(run, "\rygyb"))
+    expect rows[..2] == ["11 games entered", "1 game 101 1 day gave up 1 try"]
+    expect rows[9..] == ["9 game 109 1 day gave up 1 try", "0 game 110 1 day gave up 1 try"]
+    expect missing(press(run, "0"), ["game 110 Night 1"]) == []
+  })
+}
+
+test "a game from the book goes on after a kill" {
+  on_machine(() => {
+    quit(sleep_through([9, 7]), "q")
+    killed = launch("--seed 12")
+    expect missing(screen(killed), ["game 12 Night 1"]) == []
+    expect missing(press(killed, "b1"), ["game 9 Night 1"]) == []
+    kill(killed)
+
+    run = launch("")
+    expect screen(run).contains("Game 9 goes on.")
+    expect book_rows(press(run, "b")) == book_of_9_and_7
+  })
+}
+
+test "a kill at a digit's question keeps the old game, and one after y the new" {
+  on_machine(() => {
+    asked = sleep_through([9, 7])
+    expect press(asked, "a\ryb1").contains("Give up game 7 and start game 9?")
+    kill(asked)
+
+    agreed = launch("--seed 12")
+    expect missing(screen(agreed), ["game 7 Morning of day 2", "start game 12?"]) == []
+    expect missing(press(agreed, "b1y"), ["game 9 Night 1"]) == []
+    kill(agreed)
+
+    run = launch("")
+    expect screen(run).contains("Game 9 goes on.")
+    expect book_rows(press(run, "b"))[2] == "2 game 7 5 days married 2 tries"
+  })
+}
+
+test "--no-save plays from the sitting's book, and writes nothing" {
+  on_machine(() => {
+    run = first_launch("--no-save --seed 7")
+    expect press(run, idle_game).contains("The cloth is done")
+    expect missing(press(run, "b1"), ["game 7 Night 1"]) == []
+    expect press(run, "q").contains("Abandon this game and quit?")
+    quit(run, "y")
+    expect main_host().edit_disk((edit disk) => disk.files.size) == 0
+  })
+}

@@ -1,0 +1,31 @@
+// Closing the book and the rules.
+import server/scenarios
+import ../view { book_rows, idle_game }
+import ./machine { first_launch, launch, missing, on_machine, press, quit, screen }
+
+with scenarios
+
+test "q in the book or the rules gives the ending again, and loses no book" {
+  on_machine(() => {
+    run = first_launch("--no-save --seed 7")
+    ending = press(run, idle_game)
+    for typed in ["bq", "?q"] {
+      expect press(run, typed) == ending and run.exit_code() is none
+    }
+
+    expect book_rows(press(run, "b")) == ["1 game entered", "1 game 7 5 days married 1 try"]
+    expect press(run, "q") == ending
+    quit(run, "q")
+  })
+}
+
+test "q in the book or the rules asks nothing, and leaves a strip or a question" {
+  on_machine(() => {
+    run = launch("--seed 7")
+    expect screen(run).contains("You must marry when")
+    expect missing(press(run, "q"), ["Night 1", "Space lift"]) == []
+    expect missing(press(run, "\t rbq"), ["[yellow 4]", "Space lay"]) == []
+    expect not press(run, "\x1b").contains("[yellow 4]")
+    expect press(run, "g?q").contains("Give up this game?")
+  })
+}

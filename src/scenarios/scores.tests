@@ -1,0 +1,41 @@
+// The book and the best score, from one sitting to the next.
+import server/scenarios { becomes_true }
+import ../reader { Page }
+import ../view { book_rows, idle_game }
+import ./machine { first_launch, kill, launch, missing, on_machine, press, quit, screen }
+
+with scenarios
+
+test "the book and the best score outlast a sitting" {
+  on_machine(() => {
+    first = first_launch("--seed 9")
+    expect press(first, idle_game).contains("5 days.  Best ever: 5  A new best!")
+    quit(first, "q")
+
+    second = launch("--seed 7")
+    expect Page.new(press(second, idle_game)).text(21) == "You held out for 5 days. Best ever: 5"
+    expect missing(press(second, "a\rygy"), ["You gave up. You held out for 1 day. Best ever: 5"])
+      == []
+    rows: List<Text> = [
+      "3 games entered",
+      "1 game 9 5 days married 1 try",
+      "2 game 7 5 days married 2 tries",
+    ]
+    expect book_rows(press(second, "b")) == rows
+    quit(second, "qq")
+
+    third = launch("")
+    expect screen(third).contains("Night 1") and not screen(third).contains("goes on")
+    expect book_rows(press(third, "b")) == rows
+  })
+}
+
+test "a game that the weaving ends by itself is entered, even after a kill" {
+  on_machine(() => {
+    first = first_launch()
+    expect press(first, idle_game.trim_suffix(" ")).contains("You weave")
+    expect becomes_true(2s, () => screen(first).contains("The cloth is done"))
+    kill(first)
+    expect book_rows(press(launch(""), "b")) == ["1 game entered", "1 game 7 5 days married 1 try"]
+  })
+}
