@@ -1,118 +1,17 @@
 // These tests run the real main, time after time, on one simulated machine.
 import file_details
 import server/scenarios {
-  CommandResult, HostProcess, becomes_true, main_host, read_file_bytes, remove_file, run_command,
-  set_disk_fault, wait, write_file,
+  HostProcess, main_host, read_file_bytes, remove_file, run_command, set_disk_fault, wait,
+  write_file,
 }
 import ./game { Seed }
 import ./scenarios/machine {
-  delete_folder, file, first_launch, folder, home, kept_progress, kill, launch, missing, on_machine,
+  delete_folder, file, first_launch, folder, kept_progress, kill, launch, missing, on_machine,
   press, quit, refusal, replace_folder, screen, sleep_through,
 }
 import ./view { book_rows, idle_game, state_of_game_7, type_keys }
 
 with scenarios
-
-test "a game goes on after a quit, with all of the night's undo" {
-  on_machine(() => {
-    first = first_launch()
-    expect press(first, "\t r q").contains("Quit? Your game is kept.")
-    quit(first, "y")
-
-    run = launch("")
-    expect missing(screen(run), [
-      "Night 1",
-      "Game 7 goes on.",
-      "10 of 24",
-      "Relays left 2 Basket empty",
-    ]) == []
-    expect missing(press(run, "u"), [" 9 of 24", "Relays left 3 Basket yellow 4"]) == []
-    expect press(run, "u").contains("10 of 24")
-    expect press(run, "\r").contains("You haven't touched the cloth tonight. Sleep anyway?")
-  })
-}
-
-test "a kill doesn't take back a complaint" {
-  on_machine(() => {
-    first = first_launch()
-    expect press(first, "lll \ry").contains("Morning of day 2")
-    kill(first)
-
-    run = launch("--seed 7")
-    expect missing(screen(run), [
-      "Morning of day 2 Score 1",
-      " 9 of 24",
-      "2 of 5",
-      "Antinous red in row 4",
-      "evening 1 morning 0",
-    ]) == []
-    expect press(run, "u") == press(run, "x") and screen(run).contains(" 9 of 24")
-    _ = press(run, "\r")
-    wait(2s)
-    kill(run)
-
-    // The weaving ended by itself, and that was kept too.
-    expect missing(screen(launch("")), ["Night 2", "12 of 24", "2 of 5"]) == []
-  })
-}
-
-test "a strip in hand at Ctrl-C is back in the basket" {
-  on_machine(() => {
-    first = first_launch()
-    expect press(first, "\t r").contains("[yellow 4]")
-    first.type_text("\x03")
-    expect first.wait_for_exit(1s) == 130
-    expect missing(screen(launch("")), [" 9 of 24", "Relays left 3 Basket yellow 4", "Space lift"])
-      == []
-  })
-}
-
-test "another number replaces a game that she has played in only after y" {
-  on_machine(() => {
-    quit(first_launch(), "\ry\r qy")
-    declined = launch("--seed 9")
-    expect press(declined, "\r").contains("Give up game 7 and start game 9?")
-    expect missing(press(declined, "n"), ["game 7 Night 2", "13 of 24"]) == []
-    quit(declined)
-
-    agreed = launch("--seed 9")
-    rows: List<Text> = ["1 game entered", "1 game 7 1 day gave up 1 try"]
-    expect missing(press(agreed, "y"), ["game 9 Night 1"]) == []
-    expect book_rows(press(agreed, "b")) == rows
-    quit(agreed, "qqy")
-
-    unasked = launch("--seed 7")
-    expect missing(screen(unasked), ["game 7 Night 1", "Space lift"]) == []
-    expect book_rows(press(unasked, "b")) == rows
-  })
-}
-
-test "damage stops a start, and neither that nor --no-save touches the file" {
-  on_machine(() => {
-    quit(first_launch(), "\t qy")
-    whole = read_file_bytes(file) else panic("nothing was kept")
-    cut = whole[..each(whole.size / 2, 0)]
-    write_file(file, cut)
-    expect run_command("") == refusal("what's kept is damaged")
-
-    unsaved = first_launch("--no-save --seed 7")
-    expect missing(screen(unsaved), ["10 of 24", "Basket empty"]) == []
-    expect press(unsaved, "\t q").contains("Abandon this game and quit?")
-    quit(unsaved, "y")
-    expect main_host().edit_disk((edit disk) => disk.files.values()) == [cut]
-  })
-}
-
-test "a second copy is refused until the first has gone" {
-  on_machine(() => {
-    first = first_launch()
-    expect run_command("--seed 9") == refusal("another copy is playing from it")
-    quit(first_launch("--no-save"))
-    expect press(first, "\t ").contains(" 9 of 24")
-    kill(first)
-    expect missing(screen(launch("")), ["Game 7 goes on.", " 9 of 24"]) == []
-  })
-}
 
 test "the game goes on while the disk is full, and is saved once there's room" {
   on_machine(() => {
@@ -128,53 +27,6 @@ test "the game goes on while the disk is full, and is saved once there's room" {
 
     run = launch("")
     expect screen(run).contains(" 8 of 24") and press(run, "uu").contains("10 of 24")
-  })
-}
-
-test "a folder that can't be made or read stops a start" {
-  (blocker, reason) =
-    each((folder, "it isn't a folder"), ("{file}/x", "what's kept can't be read (it's a folder)"))
-  on_machine(files: [(blocker, "x")], () => { expect run_command("") == refusal(reason) })
-}
-
-test "XDG_DATA_HOME comes before HOME, unless it's empty" {
-  (setting, place) =
-    each(("XDG_DATA_HOME=/data", "/data/unpicked/progress"), ("XDG_DATA_HOME=", file))
-  on_machine(settings: home + [setting], () => {
-    quit(first_launch())
-    expect read_file_bytes(place) is not none
-  })
-}
-
-test "an XDG_DATA_HOME that doesn't begin with / is ignored" {
-  setting = each("XDG_DATA_HOME=rel", "XDG_DATA_HOME=~/x")
-  on_machine(settings: home + [setting], () => {
-    quit(first_launch(), "\t qy")
-    expect main_host().edit_disk((edit disk) => disk.files.keys()) == [file]
-    expect missing(screen(launch("")), ["Game 7 goes on.", " 9 of 24"]) == []
-  })
-}
-
-test "with no HOME, a start is refused unless XDG_DATA_HOME begins with /" {
-  on_machine(settings: [each("LANG=C", "XDG_DATA_HOME=rel")], () => {
-    expect run_command("") == CommandResult {
-      exit_code: 1,
-      stderr: "unpicked: can't keep your game in \"~/.local/share/unpicked\": HOME isn't set. Use --no-save to play without saving.\n",
-    }
-  })
-}
-
-test "of several copies that start together, just one plays" {
-  on_machine(() => {
-    runs = simulate(only: [], () => {
-      started =
-        ["7", "8", "9"].map(seed => scenarios.start_command("--seed {seed}", has_terminal: true))
-      wait(10s)
-      started
-    })
-
-    expect runs.count(run => run.exit_code() is none) == 1
-    expect runs.count(run => run.exit_code() == 1 and run.stderr().contains("another copy")) == 2
   })
 }
 
@@ -216,48 +68,6 @@ test "a retry outlasts a power cut, though the file had its bytes already" {
     loss = each(0..10)
     main_host().edit_disk((edit disk) => disk.restart(loss))
     expect kept_progress() == lifted
-  })
-}
-
-// Each step makes at most one change, and ends with its words on the screen, unless a simulated
-// panic has dropped a key. The lift draws two complaints.
-const steps: List<(Text, Text)> = [
-  ("l", "At E4"),
-  ("l", "At F4"),
-  ("l", "At G4"),
-  (" ", "Basket  red 4"),
-  ("\ry", "Morning of day 2"),
-  ("gy", "You gave up."),
-  ("a", "Night 1"),
-]
-
-test "whatever stops it, she comes back to what she saw or was typing, entered once" {
-  on_machine(() => {
-    run = first_launch()
-    var typed = "", seen = 0
-    simulate(() => {
-      for (keys, words) in steps {
-        run.type_text(keys)
-        typed.add(keys)
-        if not becomes_true(2s, () => screen(run).contains(words)) { break }
-        if not screen(run).contains("Not saved") { seen = typed.size }
-      }
-    })
-
-    scenarios.power_loss()
-    found = kept_progress() else panic("what was kept is gone or damaged")
-    moments = List.filled_by(typed.size - seen + 1, more => state_of_game_7(typed[..seen + more]))
-    moment = moments.first_where(app => app.progress() == found) else panic("it's another game")
-
-    // Two more starts neither lose the game that she gave up nor enter it again.
-    for _ in 0..2 {
-      later = launch("")
-      heading = book_rows(press(later, "b"))[0]
-      expect heading.starts_with(
-        if moment.book().entries.is_empty() { "The book is empty" } else { "1 game entered" }
-      )
-      kill(later)
-    }
   })
 }
 

@@ -1,0 +1,124 @@
+// Coming back to a game after a quit, a kill or a power cut.
+import server/scenarios { becomes_true, wait }
+import ../view { book_rows, state_of_game_7 }
+import ./machine {
+  first_launch, kept_progress, kill, launch, missing, on_machine, press, quit, screen,
+}
+
+with scenarios
+
+test "a game goes on after a quit, with all of the night's undo" {
+  on_machine(() => {
+    first = first_launch()
+    expect press(first, "\t r q").contains("Quit? Your game is kept.")
+    quit(first, "y")
+
+    run = launch("")
+    expect missing(screen(run), [
+      "Night 1",
+      "Game 7 goes on.",
+      "10 of 24",
+      "Relays left 2 Basket empty",
+    ]) == []
+    expect missing(press(run, "u"), [" 9 of 24", "Relays left 3 Basket yellow 4"]) == []
+    expect press(run, "u").contains("10 of 24")
+    expect press(run, "\r").contains("You haven't touched the cloth tonight. Sleep anyway?")
+  })
+}
+
+test "a kill doesn't take back a complaint" {
+  on_machine(() => {
+    first = first_launch()
+    expect press(first, "lll \ry").contains("Morning of day 2")
+    kill(first)
+
+    run = launch("--seed 7")
+    expect missing(screen(run), [
+      "Morning of day 2 Score 1",
+      " 9 of 24",
+      "2 of 5",
+      "Antinous red in row 4",
+      "evening 1 morning 0",
+    ]) == []
+    expect press(run, "u") == press(run, "x") and screen(run).contains(" 9 of 24")
+    _ = press(run, "\r")
+    wait(2s)
+    kill(run)
+
+    // The weaving ended by itself, and that was kept too.
+    expect missing(screen(launch("")), ["Night 2", "12 of 24", "2 of 5"]) == []
+  })
+}
+
+test "a strip in hand at Ctrl-C is back in the basket" {
+  on_machine(() => {
+    first = first_launch()
+    expect press(first, "\t r").contains("[yellow 4]")
+    first.type_text("\x03")
+    expect first.wait_for_exit(1s) == 130
+    expect missing(screen(launch("")), [" 9 of 24", "Relays left 3 Basket yellow 4", "Space lift"])
+      == []
+  })
+}
+
+test "another number replaces a game that she has played in only after y" {
+  on_machine(() => {
+    quit(first_launch(), "\ry\r qy")
+    declined = launch("--seed 9")
+    expect press(declined, "\r").contains("Give up game 7 and start game 9?")
+    expect missing(press(declined, "n"), ["game 7 Night 2", "13 of 24"]) == []
+    quit(declined)
+
+    agreed = launch("--seed 9")
+    rows: List<Text> = ["1 game entered", "1 game 7 1 day gave up 1 try"]
+    expect missing(press(agreed, "y"), ["game 9 Night 1"]) == []
+    expect book_rows(press(agreed, "b")) == rows
+    quit(agreed, "qqy")
+
+    unasked = launch("--seed 7")
+    expect missing(screen(unasked), ["game 7 Night 1", "Space lift"]) == []
+    expect book_rows(press(unasked, "b")) == rows
+  })
+}
+
+// Each step makes at most one change, and ends with its words on the screen, unless a simulated
+// panic has dropped a key. The lift draws two complaints.
+const steps: List<(Text, Text)> = [
+  ("l", "At E4"),
+  ("l", "At F4"),
+  ("l", "At G4"),
+  (" ", "Basket  red 4"),
+  ("\ry", "Morning of day 2"),
+  ("gy", "You gave up."),
+  ("a", "Night 1"),
+]
+
+test "whatever stops it, she comes back to what she saw or was typing, entered once" {
+  on_machine(() => {
+    run = first_launch()
+    var typed = "", seen = 0
+    simulate(() => {
+      for (keys, words) in steps {
+        run.type_text(keys)
+        typed.add(keys)
+        if not becomes_true(2s, () => screen(run).contains(words)) { break }
+        if not screen(run).contains("Not saved") { seen = typed.size }
+      }
+    })
+
+    scenarios.power_loss()
+    found = kept_progress() else panic("what was kept is gone or damaged")
+    moments = List.filled_by(typed.size - seen + 1, more => state_of_game_7(typed[..seen + more]))
+    moment = moments.first_where(app => app.progress() == found) else panic("it's another game")
+
+    // Two more starts neither lose the game that she gave up nor enter it again.
+    for _ in 0..2 {
+      later = launch("")
+      heading = book_rows(press(later, "b"))[0]
+      expect heading.starts_with(
+        if moment.book().entries.is_empty() { "The book is empty" } else { "1 game entered" }
+      )
+      kill(later)
+    }
+  })
+}
