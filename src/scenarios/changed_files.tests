@@ -1,75 +1,14 @@
-// These tests run the real main, time after time, on one simulated machine.
-import file_details
-import server/scenarios {
-  HostProcess, main_host, read_file_bytes, remove_file, run_command, set_disk_fault, wait,
-  write_file,
+// Removing, replacing and restoring the file or the folder under an open game.
+import server/scenarios { HostProcess, main_host, read_file_bytes, remove_file, wait, write_file }
+import ../app { App }
+import ../game { Seed }
+import ../view { book_rows, idle_game, state_of_game_7, type_keys }
+import ./machine {
+  delete_folder, file, first_launch, folder, kept_progress, launch, missing, on_machine, press,
+  quit, replace_folder, screen, sleep_through,
 }
-import ./game { Seed }
-import ./scenarios/machine {
-  delete_folder, file, first_launch, folder, kept_progress, kill, launch, missing, on_machine,
-  press, quit, refusal, replace_folder, screen, sleep_through,
-}
-import ./view { book_rows, idle_game, state_of_game_7, type_keys }
 
 with scenarios
-
-test "the game goes on while the disk is full, and is saved once there's room" {
-  on_machine(() => {
-    first = first_launch()
-    set_disk_fault(:full)
-    expect missing(press(first, "\t "), ["Basket yellow 4", "Not saved"]) == []
-    expect press(first, "q").contains("Quit without saving?")
-    expect press(first, "n").contains("Not saved")
-    set_disk_fault(:ok)
-    expect press(first, "\t").contains("red 5 B6-F6")
-    expect not press(first, " ").contains("Not saved")
-    quit(first)
-
-    run = launch("")
-    expect screen(run).contains(" 8 of 24") and press(run, "uu").contains("10 of 24")
-  })
-}
-
-test "an ending that isn't saved asks before quitting, and any key tries again" {
-  on_machine(() => {
-    first = first_launch()
-    set_disk_fault(:full)
-    expect missing(press(first, "\rygyq"), ["You gave up.", "Not saved", "Quit without saving?"])
-      == []
-    set_disk_fault(:ok)
-    expect not press(first, "n").contains("Not saved")
-    quit(first, "q")
-    expect book_rows(press(launch(""), "b")) == ["1 game entered", "1 game 7 1 day gave up 1 try"]
-  })
-}
-
-test "an undo is saved after a save that failed once it had replaced the file" {
-  on_machine(() => {
-    run = first_launch()
-    set_disk_fault(:error_after(1))
-    expect press(run, "\t ").contains("Not saved")
-      and kept_progress() == state_of_game_7("\t ").progress()
-    set_disk_fault(:ok)
-    expect not press(run, "u").contains("Not saved") and kept_progress() == App.new(7).progress()
-  })
-}
-
-test "a retry outlasts a power cut, though the file had its bytes already" {
-  on_machine(() => {
-    run = first_launch()
-    lifted = state_of_game_7("\t ").progress()
-    set_disk_fault(:error_after(1))
-    expect press(run, "\t ").contains("Not saved") and kept_progress() == lifted
-    expect press(run, "x").contains("Not saved")
-    set_disk_fault(:ok)
-    expect not press(run, "x").contains("Not saved")
-    kill(run)
-
-    loss = each(0..10)
-    main_host().edit_disk((edit disk) => disk.restart(loss))
-    expect kept_progress() == lifted
-  })
-}
 
 const book_of_9: List<Text> = ["1 game entered", "1 game 9 5 days married 1 try"]
 
@@ -270,57 +209,5 @@ test "of two open copies that move together, one is kept and the other says not"
     is_first_kept = not screen(first).contains("Not saved")
     expect screen(second).contains("Not saved") == is_first_kept
     expect kept_progress() == state_of_game_7(if is_first_kept { "\t " } else { "lll " }).progress()
-  })
-}
-
-const link_refusal = "the file progress is a link, but you may link the whole folder instead"
-
-test "a linked file is refused in one line, but the whole folder may be linked" {
-  on_machine(() => {
-    quit(first_launch(), "\t qy")
-    contents = read_file_bytes(file)
-    main_host().run_function(() => {
-      io.make_folders("/other")
-      io.rename(file, "/other/progress")
-      file_details.make_symlink("/other/progress", file)
-    })
-
-    expect run_command("") == refusal(link_refusal)
-    expect read_file_bytes("/other/progress") == contents
-
-    delete_folder()
-    main_host().run_function(() => file_details.make_symlink("/other", folder))
-    expect missing(screen(launch("")), ["Game 7 goes on.", " 9 of 24"]) == []
-  })
-}
-
-test "wherever a linked file leads, neither a start nor an open game follows it" {
-  target: Path = match each(0..4) {
-    0 => "/other/progress"
-    1 => "../unpicked/beside"
-    2 => "beside"
-    else => "progress"  // a loop
-  }
-
-  (is_dangling, is_open) = (each(false, true), each(false, true))
-  on_machine(() => {
-    run = first_launch()
-    if not is_open { quit(run) }
-    contents = read_file_bytes(file) else panic("nothing was kept")
-    if not is_dangling {
-      for place in ["/other/progress", "{folder}/beside"] { write_file(place, contents) }
-    }
-
-    remove_file(file)
-    main_host().run_function(() => file_details.make_symlink(target, file))
-    files = main_host().edit_disk((edit disk) => copy disk.files)
-    if is_open {
-      for key in ["\t", " "] { expect press(run, key).contains("Not saved") }
-      quit(run)
-    }
-
-    expect run_command("") == refusal(link_refusal)
-    expect main_host().edit_disk((edit disk) => copy disk.files) == files
-    expect main_host().run_function(() => file_details.link_target(file)) == target.display().bytes
   })
 }
