@@ -1,5 +1,6 @@
 import ./book { Entry }
-import ./view { idle_game, state_of_game_7, type_keys }
+import ./moves { idle_game }
+import ./typist { state_of_game_7, type_keys }
 
 fn resumed(typed: Str, wanted: Seed? = none) -> App {
   App.resume(state_of_game_7(typed).progress(), wanted)

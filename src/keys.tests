@@ -1,7 +1,7 @@
 import random
-import ./game { Kept, LaterDay, Seed, joined_on }
+import ./game { Kept, LaterDay, joined_on }
 import ./onlooker { Onlooker }
-import ./view { read_screen }
+import ./typist { read_screen }
 
 // The keys that make moves come up more often, so that a run gets well into a game.
 const likely_keys: List<Key> = [

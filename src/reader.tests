@@ -48,6 +48,12 @@ pub fn Page.text(self, y: Int, from: Int = 0, to: Int = 80) -> Text {
 
 pub fn Page.panel_row(self, y: Int) -> Text { @text(y, panel_start) }
 
+// The rows of the book that aren't blank, with each run of blanks made into one space.
+pub fn Page.book_rows(self) -> List<Text> {
+  expect @text(0) == "The book of scores"
+  List.filled_by(22, row => @text(row + 1)).filter(row => not row.is_empty())
+}
+
 // Every square, row by row. Its letter is under its column's label, and beside its row's.
 pub fn Page.loom(self) -> List<Spot> {
   var spots = List<Spot>()

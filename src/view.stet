@@ -12,8 +12,8 @@ import ./keys
 import ./loom_view
 import ./story
 
-const screen_size = (80, 24)
-const time_per_strip = 300ms
+pub const screen_size = (80, 24)
+pub const time_per_strip = 300ms
 const panel_column = 39
 const not_saved_column = 71
 const pile_in_sight = 3
@@ -58,7 +58,7 @@ fn ask_for_room(app: App, columns: Size, rows: Size) {
   ui.text("Enlarge it, or press Ctrl-C to quit.")
 }
 
-fn screen(app: App) -> Frame {
+pub fn screen(app: App) -> Frame {
   var frame = Frame.new(screen_size)
   if app.overlay is some(overlay) {
     lines = match overlay {

@@ -1,55 +1,19 @@
 // A Session runs the view with no terminal.
 import random
-import extra/tui
 import ./app { Keeping }
-import ./book { Book, Entry }
+import ./book { Entry }
 import ./features { Corner, Feature }
-import ./game { Kept, LaterDay, Seed, Tolerated, joined_on, staged }
+import ./game { Kept, LaterDay, Seed, joined_on, staged }
 import ./hues { hue }
+import ./moves { any_moment, idle_game, stages, to_last_idle_night }
 import ./reader { Page }
-import ./weaving
-import ./suitors { Watch }
+import ./sample_games { book_of, last_night, sample }
 import ./samples { across, at, down }
-
-// Blue lies across red at D4, where the cursor starts, and green lies apart.
-fn sample(complaints: Tolerated = 0) -> App {
-  strips = [across(:red, "C4", 3), down(:blue, "D3", 4), across(:green, "A8", 2)]
-  watches = [
-    Watch { suitor: :antinous, feature: :dye_in_line(:red, :row(3)) },
-    Watch { suitor: :eurymachus, feature: :outline(:bottom_left) },
-    Watch { suitor: :ctesippus, feature: :dye_at(at("D6")) },
-  ]
-  App { game: staged(strips, watches, complaints) }
+import ./suitors { Watch }
+import ./typist {
+  after_event, game_7_after, read_screen, render, screen_after, state_of_game_7, type_keys,
 }
-
-fn render(edit session: ui.Session, edit app: App) -> Frame {
-  session.render((edit provider) => with ui.View = edit provider {
-    show(edit app, (edit _) => {})
-  })
-}
-
-// Types the keys, and returns the text on the screen.
-pub fn type_keys(edit app: App, typed: Str) -> Text {
-  var session = ui.Session.new(screen_size)
-  session.send_keys(typed, uses_alt: false)
-  render(edit session, edit app).text()
-}
-
-fn screen_after(typed: Str) -> Text {
-  var app = sample()
-  type_keys(edit app, typed)
-}
-
-fn game_7_after(typed: Str) -> Text {
-  var app = App.new(7)
-  type_keys(edit app, typed)
-}
-
-pub fn state_of_game_7(typed: Str) -> App {
-  var app = App.new(7)
-  _ = type_keys(edit app, typed)
-  app
-}
+import ./weaving
 
 test "the screen lists the strips under the cursor" {
   expect screen_after("").contains("At D4   blue 4 D3-D6 over red 3 C4-E4")
@@ -212,13 +176,6 @@ test "a complaint is warned of, and only y accepts it" {
   expect screen_after(" \rn") == screen_after(" ")
 }
 
-// Lifting at D4 offends these suitors, and leaves a cloth that tomorrow's three strips will finish.
-fn last_night(watchers: [suitors.Suitor], complaints: Tolerated = 0) -> App {
-  watches = watchers.map(suitor => Watch { suitor, feature: :dye_at(at("D4")) })
-  strips = List.filled(21, across(:green, "A8", 2)) + [across(:red, "C4", 3)]
-  App { game: staged(strips, watches, complaints) }
-}
-
 test "a night that brings both a complaint and the finished cloth warns of both" {
   // These two have the longest names.
   var app = last_night([:eurymachus, :amphinomus])
@@ -255,9 +212,6 @@ test "discovery ends the game, with its complaints still in sight" {
   expect type_keys(edit app, "\r u") == end
 }
 
-// Sleeps through four nights untouched, and skips each day's weaving.
-const to_last_idle_night = "\ry\r\r".repeat(4)
-
 test "an untouched night that would finish the cloth asks only about that" {
   var app = App.new(7)
   asked = type_keys(edit app, to_last_idle_night + "\r")
@@ -265,10 +219,6 @@ test "an untouched night that would finish the cloth asks only about that" {
   expect asked.lines()[22].trim() == "The cloth will be finished tomorrow. Sleep anyway?"
   expect panel_title(type_keys(edit app, "y")) == "Morning of day 6 Score 5"
   expect type_keys(edit app, "\r ").contains("You held out for 5 days.")
-}
-
-fn book_of(seed: Seed, score: Int) -> Book {
-  Book { entries: [Entry { seed, score, how: :finished }] }
 }
 
 test "completion ends the game, which can be played again" {
@@ -286,9 +236,6 @@ test "the last morning forecasts just the strips that will finish the cloth" {
   expect type_keys(edit app, to_last_idle_night + "\ry").contains("22 of 24 strips, +2 today")
   expect type_keys(edit app, "\r").contains("22 of 24 strips, +2 today")
 }
-
-// Sleeps through a whole game, which lasts five days.
-pub const idle_game = to_last_idle_night + "\ry\r "
 
 test "the best score outlasts shorter games" {
   var app = App { ..App.new(7), earlier: book_of(1, 9) }
@@ -483,18 +430,6 @@ fn unlisted_keys() -> List<Text> {
   found
 }
 
-// How to reach each part of game 7, and the keys that are listed elsewhere but not there.
-const stages: List<(Text, Text)> = [
-  ("\t", "tyna\x1b"),                     // at night, on a free strip
-  ("\t \t", "tyna\x1b"),                  // with a move to undo
-  ("\t r", "ynag"),                       // with a strip in hand
-  ("\t\r", "hjklrutaqg \t\r\x7f"),        // at the question before sleep
-  ("\t rq", "hjklrutaqg \t\r\x7f"),       // at the one before quitting
-  ("\t g", "hjklrutaqg \t\r\x7f"),        // at the one before giving up
-  ("\t \r", "hjklrutyna\t\x1b\x7f"),      // in the morning
-  (idle_game, "hjklrutyg \t\r\x1b\x7f"),  // at the ending
-]
-
 test "an unlisted key changes nothing" {
   (typed, listed_elsewhere) = each(stages)
   before = state_of_game_7(typed)
@@ -520,15 +455,6 @@ test "Ctrl-A and Shift-Tab skip the weaving" {
   expect game_7_after("\t \r\r" + each("\x01", "\x1b[Z")).contains("Night 2")
 }
 
-fn after_event(take app: App, take event: tui.Event) -> App {
-  var session = ui.Session.new(screen_size)
-  session.send_event(event)
-  _ = render(edit session, edit app)
-  app
-}
-
-const any_moment: List<Text> = stages.map(stage => stage.0) + ["u", "\t?", "\tb", "\t \r\r"]
-
 test "b opens the book wherever ? opens the rules, and it closes as they do" {
   typed = each(any_moment)
   (rules, scores) = (state_of_game_7(typed + "?"), state_of_game_7(typed + "b"))
@@ -540,16 +466,10 @@ test "b opens the book wherever ? opens the rules, and it closes as they do" {
   }
 }
 
-// The rows of the book that aren't blank, with each run of blanks made into one space.
-pub fn book_rows(screen: Str) -> List<Text> {
-  page = Page.new(screen)
-  expect page.text(0) == "The book of scores"
-  List.filled_by(22, row => page.text(row + 1)).filter(row => not row.is_empty())
-}
-
 test "the book is empty until a game has ended with a score" {
   expect game_7_after(each("", "\ry", "gy") + "b").contains("The book is empty.")
-  expect book_rows(game_7_after("\rygyb")) == ["1 game entered", "1 game 7 1 day gave up 1 try"]
+  expect Page.new(game_7_after("\rygyb")).book_rows()
+    == ["1 game entered", "1 game 7 1 day gave up 1 try"]
 }
 
 test "the book counts every game, and lists the best ten numbers" {
@@ -564,7 +484,7 @@ test "the book counts every game, and lists the best ten numbers" {
     how: :discovered,
   }))
 
-  rows = book_rows(type_keys(edit app, "b"))
+  rows = Page.new(type_keys(edit app, "b")).book_rows()
   expect rows.size == 11 and rows[10] == "0 game 18 2 days gave up 1 try"
   expect rows[..3] == [
     "111 games entered",
@@ -594,7 +514,9 @@ test "each digit starts the game on its line, or only closes the book if it has 
   }
 
   before = copy app
-  line = book_rows(type_keys(edit app, "b"))[1..].first_where(row => row.starts_with("{digit} "))
+  line = Page.new(type_keys(edit app, "b"))
+    .book_rows()[1..]
+    .first_where(row => row.starts_with("{digit} "))
   _ = type_keys(edit app, "{digit}")
   if line is some(row) {
     expect row.starts_with("{digit} game {app.game.seed} ")
@@ -650,8 +572,8 @@ test "the digit of the game that she's playing starts it afresh" {
 
 test "a digit starts the game that she saw, though giving up moves it down the book" {
   var app = App { ..state_of_game_7("\ry\r \ry"), earlier: book_of(9, 1) }
-  expect book_rows(type_keys(edit app, "b"))[1..] == ["1 game 9 1 day married 1 try"]
-  expect book_rows(type_keys(edit app, "1yb"))[1] == "1 game 7 2 days gave up 1 try"
+  expect Page.new(type_keys(edit app, "b")).book_rows()[1..] == ["1 game 9 1 day married 1 try"]
+  expect Page.new(type_keys(edit app, "1yb")).book_rows()[1] == "1 game 7 2 days gave up 1 try"
   expect app.game == Game.new(9)
 }
 
@@ -749,24 +671,6 @@ test "the fullest panel fits on the screen" {
     expect lines.size <= 18 and lines.all(line => panel_column + tui.row_width(line) <= 80)
     expect text.count("✗") == 6 and panel(text).contains("yellow all over")
   }
-}
-
-// Draws the screen without a Session, which would recover from a panic, and checks that the loom on
-// it is the cloth that it should show.
-pub fn read_screen(app: App) -> Page {
-  page = Page.new(screen(app).text())
-  if app.overlay is not none { return page }
-  woven = app.shown_cloth()
-  loom = page.loom()
-  expect loom.size == 64
-  for spot in loom {
-    top = woven.top_at(at(spot.name))
-    expect spot.color
-      == if top is some(index) { woven.strips[index].piece.dye.name } else { "bare" }
-    expect spot.is_capital == (top is some(index) and woven.is_free(index))
-  }
-
-  page
 }
 
 fn every_feature() -> List<Feature> {

@@ -10,15 +10,15 @@ import settings
 import tasks
 import extra/tui
 
-// Plays the program's output on `screen`, which is a terminal emulator, until that shows `text`.
-fn wait_for(terminal: net.Conn, edit screen: tui.Pane, text: Str) {
-  while not screen.frame(0).text().contains(text) {
-    output = tasks.limit_waits(10s, () => terminal.next()) catch _ { none }
-    _ = screen.push(output else panic("it didn't show {text}, but {screen.frame(0).text()}"))
-  }
-}
+const sleep_anyway = "\ry"  // Enter asks, and y agrees.
+const weave = "\r"
+const skip_weaving = " "
 
-fn start() -> exec.Child {
+// A running copy of the program. `screen` is a terminal emulator that its output is played on.
+type Process { child: exec.Child, terminal: net.ConnId, screen: tui.Pane }
+
+// The program always has 80 columns, but a wider screen keeps a refusal on one row.
+fn start(screen_columns: Size = 80) -> Process {
   program = settings.program("PROGRAM") else panic("PROGRAM isn't set")
   options = exec.Start {
     input: :terminal,
@@ -31,62 +31,66 @@ fn start() -> exec.Child {
   }
 
   :started(child) = exec.start(program, options) else panic("it didn't start")
-  child
+  terminal = Exec.stream(child, :input) else panic("it has no terminal")
+  Process { child, terminal, screen: tui.Pane.new(screen_columns, 24, 0) }
+}
+
+fn Process.shown(self) -> Text { @screen.frame(0).text() }
+
+fn Process.wait_for(edit self, text: Str) {
+  while not @shown().contains(text) {
+    output = tasks.limit_waits(10s, () => @terminal.next()) catch _ { none }
+    _ = @screen.push(output else panic("it didn't show {text}, but {@shown()}"))
+  }
+}
+
+fn Process.press(edit self, typed: Str, until: Str) {
+  @terminal.add(typed.bytes)
+  @wait_for(until)
 }
 
 // Plays until the morning after the second night, and then kills the program.
 fn first_sitting() {
-  child = start()
-  terminal = Exec.stream(child, :input) else panic("it has no terminal")
-  var screen = tui.Pane.new(80, 24, 0)
-  wait_for(terminal, edit screen, "You must marry")
-  terminal.add(" ".bytes)
-  wait_for(terminal, edit screen, "Night 1")
-  terminal.add("\ry\r \ry".bytes)
-  wait_for(terminal, edit screen, "Morning of day 3")
+  var run = start()
+  run.wait_for("You must marry")
+  run.press(" ", until: "Night 1")
+  run.press(sleep_anyway + weave + skip_weaving + sleep_anyway, until: "Morning of day 3")
 
-  second = start()
-  its_terminal = Exec.stream(second, :input) else panic("it has no terminal")
-  var its_screen = tui.Pane.new(300, 24, 0)
-  wait_for(its_terminal, edit its_screen, "another copy is playing from it")
-  if not exec.wait_for_end(second) is :exited(1) { panic("a second copy didn't exit with 1") }
+  var second = start(screen_columns: 300)
+  second.wait_for("another copy is playing from it")
+  if not exec.wait_for_end(second.child) is :exited(1) { panic("a second copy didn't exit with 1") }
 
-  _ = Exec.signal(child, :kill, group: false)
-  _ = exec.wait_for_end(child)
+  _ = Exec.signal(run.child, :kill, group: false)
+  _ = exec.wait_for_end(run.child)
+}
+
+// Goes on from that morning to the ending, and quits.
+fn second_sitting() {
+  var run = start()
+  run.wait_for("Morning of day 3")
+  run.press(weave, until: "Night 3")
+  for night in 3..=4 { run.press(sleep_anyway + weave, until: "Night {night + 1}") }
+  run.press(sleep_anyway + weave, until: "You held out for 5 days.  Best ever: 5")
+  run.terminal.add("q".bytes)
+
+  // Read to the end, since it can't end while the terminal's buffer is full.
+  while tasks.limit_waits(10s, () => run.terminal.next()) is not none {}
+  if not exec.wait_for_end(run.child) is :exited(0) { panic("it didn't end cleanly") }
 }
 
 // Only the built program shows whether the runtime adds a line of its own to the refusal.
 fn start_with_link() {
   io.rename("unpicked/progress", "moved")
   file_details.make_symlink("../moved", "unpicked/progress")
-  child = start()
-  terminal = Exec.stream(child, :input) else panic("it has no terminal")
-  var screen = tui.Pane.new(1000, 24, 0)
-  wait_for(terminal, edit screen, "without saving.")
-  said = screen.frame(0).text()
+  var run = start(screen_columns: 1000)
+  run.wait_for("without saving.")
+  said = run.shown()
   if said.trim().lines().size != 1 or not said.contains("is a link") { panic("it said {said}") }
-  if not exec.wait_for_end(child) is :exited(1) { panic("a linked file didn't exit with 1") }
+  if not exec.wait_for_end(run.child) is :exited(1) { panic("a linked file didn't exit with 1") }
 }
 
 fn main() {
   first_sitting()
-  child = start()
-  terminal = Exec.stream(child, :input) else panic("it has no terminal")
-  var screen = tui.Pane.new(80, 24, 0)
-  wait_for(terminal, edit screen, "Morning of day 3")
-  terminal.add("\r".bytes)
-  wait_for(terminal, edit screen, "Night 3")
-  for night in 3..=4 {
-    terminal.add("\ry\r".bytes)
-    wait_for(terminal, edit screen, "Night {night + 1}")
-  }
-
-  terminal.add("\ry\r".bytes)
-  wait_for(terminal, edit screen, "You held out for 5 days.  Best ever: 5")
-  terminal.add("q".bytes)
-
-  // Read to the end, since it can't end while the terminal's buffer is full.
-  while tasks.limit_waits(10s, () => terminal.next()) is not none {}
-  if not exec.wait_for_end(child) is :exited(0) { panic("it didn't end cleanly") }
+  second_sitting()
   start_with_link()
 }

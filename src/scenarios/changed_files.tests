@@ -2,7 +2,9 @@
 import server/scenarios { HostProcess, main_host, read_file_bytes, remove_file, wait, write_file }
 import ../app { App }
 import ../game { Seed }
-import ../view { book_rows, idle_game, state_of_game_7, type_keys }
+import ../moves { idle_game }
+import ../reader { Page }
+import ../typist { state_of_game_7, type_keys }
 import ./machine {
   delete_folder, file, first_launch, folder, kept_progress, launch, missing, on_machine, press,
   quit, replace_folder, screen, sleep_through,
@@ -31,7 +33,7 @@ test "an open game leaves another copy's scores in a folder that was replaced" {
     expect press(first, "q").contains("Quit without saving?")
     quit(first, "y")
     expect read_file_bytes(file) == theirs
-    expect book_rows(press(launch(""), "b")) == book_of_9_and_12
+    expect Page.new(press(launch(""), "b")).book_rows() == book_of_9_and_12
   })
 }
 
@@ -42,7 +44,7 @@ test "an open game leaves another copy's scores in a folder that was deleted" {
     quit(sleep_through([9]), "q")
     for key in ["\t", " "] { expect press(first, key).contains("Not saved") }
     quit(first)
-    expect book_rows(press(launch(""), "b")) == book_of_9
+    expect Page.new(press(launch(""), "b")).book_rows() == book_of_9
   })
 }
 
@@ -56,7 +58,7 @@ test "an open game leaves a restored book for the next start" {
     write_file(file, backup)
     for key in ["\t", " "] { expect press(run, key).contains("Not saved") }
     quit(run)
-    expect book_rows(press(launch(""), "b")) == book_of_9_and_12
+    expect Page.new(press(launch(""), "b")).book_rows() == book_of_9_and_12
   })
 }
 
@@ -85,7 +87,7 @@ test "a file that was removed is written again, with the whole book" {
 
     run = launch("")
     expect missing(screen(run), ["Game 7 goes on.", "Night 2", "13 of 24"]) == []
-    expect book_rows(press(run, "b")) == book_of_9
+    expect Page.new(press(run, "b")).book_rows() == book_of_9
   })
 }
 

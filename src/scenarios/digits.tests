@@ -1,7 +1,7 @@
 // Starting a game from the book, by its line's digit.
 import server/scenarios { main_host }
+import ../moves { idle_game }
 import ../reader { Page }
-import ../view { book_rows, idle_game }
 import ./machine {
   first_launch, kill, launch, missing, on_machine, press, quit, screen, sleep_through,
 }
@@ -18,7 +18,7 @@ test "a digit in the book starts that line's game afresh" {
   on_machine(() => {
     run = sleep_through([9, 7])
     page = press(run, "b")
-    expect book_rows(page) == book_of_9_and_7
+    expect Page.new(page).book_rows() == book_of_9_and_7
     expect Page.new(page).text(23) == "Digit play that game Any other key close"
     expect missing(press(run, "1"), [
       "game 9 Night 1 Score 0",
@@ -36,7 +36,7 @@ test "a game from the book is entered as another try" {
   on_machine(() => {
     run = sleep_through([9, 7])
     expect missing(press(run, "b2"), ["game 7 Night 1", "Antinous red in row 4"]) == []
-    expect book_rows(press(run, "\rygyb"))
+    expect Page.new(press(run, "\rygyb")).book_rows()
       == ["3 games entered", "1 game 9 5 days married 1 try", "2 game 7 5 days married 2 tries"]
   })
 }
@@ -63,7 +63,7 @@ test "0 is the key of the tenth line" {
     quit(first_launch("--seed 101"), "\rygyq")
     for seed in 102..=110 { quit(launch("--seed {seed}"), "\rygyq") }
     run = launch("--seed 111")
-    rows = book_rows(press(run, "\rygyb"))
+    rows = Page.new(press(run, "\rygyb")).book_rows()
     expect rows[..2] == ["11 games entered", "1 game 101 1 day gave up 1 try"]
     expect rows[9..] == ["9 game 109 1 day gave up 1 try", "0 game 110 1 day gave up 1 try"]
     expect missing(press(run, "0"), ["game 110 Night 1"]) == []
@@ -80,7 +80,7 @@ test "a game from the book goes on after a kill" {
 
     run = launch("")
     expect screen(run).contains("Game 9 goes on.")
-    expect book_rows(press(run, "b")) == book_of_9_and_7
+    expect Page.new(press(run, "b")).book_rows() == book_of_9_and_7
   })
 }
 
@@ -97,7 +97,7 @@ test "a kill at a digit's question keeps the old game, and one after y the new" 
 
     run = launch("")
     expect screen(run).contains("Game 9 goes on.")
-    expect book_rows(press(run, "b"))[2] == "2 game 7 5 days married 2 tries"
+    expect Page.new(press(run, "b")).book_rows()[2] == "2 game 7 5 days married 2 tries"
   })
 }
 

@@ -1,7 +1,8 @@
 // Playing on while saves fail.
 import server/scenarios { main_host, set_disk_fault }
 import ../app { App }
-import ../view { book_rows, state_of_game_7 }
+import ../reader { Page }
+import ../typist { state_of_game_7 }
 import ./machine {
   first_launch, kept_progress, kill, launch, missing, on_machine, press, quit, screen,
 }
@@ -34,7 +35,8 @@ test "an ending that isn't saved asks before quitting, and any key tries again" 
     set_disk_fault(:ok)
     expect not press(first, "n").contains("Not saved")
     quit(first, "q")
-    expect book_rows(press(launch(""), "b")) == ["1 game entered", "1 game 7 1 day gave up 1 try"]
+    expect Page.new(press(launch(""), "b")).book_rows()
+      == ["1 game entered", "1 game 7 1 day gave up 1 try"]
   })
 }
 

@@ -4,8 +4,8 @@ import extra/tui
 import server/scenarios { CommandResult, HostProcess, main_host, read_file_bytes, wait, write_file }
 import ../game { Seed }
 import ../main
+import ../moves { idle_game }
 import ../progress { Progress }
-import ../view { idle_game }
 
 pub const home: List<Str> = ["HOME=/home/penelope"]
 pub const folder = "/home/penelope/.local/share/unpicked"

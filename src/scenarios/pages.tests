@@ -1,6 +1,7 @@
 // Closing the book and the rules.
 import server/scenarios
-import ../view { book_rows, idle_game }
+import ../moves { idle_game }
+import ../reader { Page }
 import ./machine { first_launch, launch, missing, on_machine, press, quit, screen }
 
 with scenarios
@@ -13,7 +14,8 @@ test "q in the book or the rules gives the ending again, and loses no book" {
       expect press(run, typed) == ending and run.exit_code() is none
     }
 
-    expect book_rows(press(run, "b")) == ["1 game entered", "1 game 7 5 days married 1 try"]
+    expect Page.new(press(run, "b")).book_rows()
+      == ["1 game entered", "1 game 7 5 days married 1 try"]
     expect press(run, "q") == ending
     quit(run, "q")
   })

@@ -1,6 +1,7 @@
 // Coming back to a game after a quit, a kill or a power cut.
 import server/scenarios { becomes_true, wait }
-import ../view { book_rows, state_of_game_7 }
+import ../reader { Page }
+import ../typist { state_of_game_7 }
 import ./machine {
   first_launch, kept_progress, kill, launch, missing, on_machine, press, quit, screen,
 }
@@ -72,12 +73,12 @@ test "another number replaces a game that she has played in only after y" {
     agreed = launch("--seed 9")
     rows: List<Text> = ["1 game entered", "1 game 7 1 day gave up 1 try"]
     expect missing(press(agreed, "y"), ["game 9 Night 1"]) == []
-    expect book_rows(press(agreed, "b")) == rows
+    expect Page.new(press(agreed, "b")).book_rows() == rows
     quit(agreed, "qqy")
 
     unasked = launch("--seed 7")
     expect missing(screen(unasked), ["game 7 Night 1", "Space lift"]) == []
-    expect book_rows(press(unasked, "b")) == rows
+    expect Page.new(press(unasked, "b")).book_rows() == rows
   })
 }
 
@@ -114,7 +115,7 @@ test "whatever stops it, she comes back to what she saw or was typing, entered o
     // Two more starts neither lose the game that she gave up nor enter it again.
     for _ in 0..2 {
       later = launch("")
-      heading = book_rows(press(later, "b"))[0]
+      heading = Page.new(press(later, "b")).book_rows()[0]
       expect heading.starts_with(
         if moment.book().entries.is_empty() { "The book is empty" } else { "1 game entered" }
       )

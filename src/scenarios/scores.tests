@@ -1,7 +1,7 @@
 // The book and the best score, from one sitting to the next.
 import server/scenarios { becomes_true }
+import ../moves { idle_game }
 import ../reader { Page }
-import ../view { book_rows, idle_game }
 import ./machine { first_launch, kill, launch, missing, on_machine, press, quit, screen }
 
 with scenarios
@@ -21,12 +21,12 @@ test "the book and the best score outlast a sitting" {
       "1 game 9 5 days married 1 try",
       "2 game 7 5 days married 2 tries",
     ]
-    expect book_rows(press(second, "b")) == rows
+    expect Page.new(press(second, "b")).book_rows() == rows
     quit(second, "qq")
 
     third = launch("")
     expect screen(third).contains("Night 1") and not screen(third).contains("goes on")
-    expect book_rows(press(third, "b")) == rows
+    expect Page.new(press(third, "b")).book_rows() == rows
   })
 }
 
@@ -36,6 +36,7 @@ test "a game that the weaving ends by itself is entered, even after a kill" {
     expect press(first, idle_game.trim_suffix(" ")).contains("You weave")
     expect becomes_true(2s, () => screen(first).contains("The cloth is done"))
     kill(first)
-    expect book_rows(press(launch(""), "b")) == ["1 game entered", "1 game 7 5 days married 1 try"]
+    expect Page.new(press(launch(""), "b")).book_rows()
+      == ["1 game entered", "1 game 7 5 days married 1 try"]
   })
 }
