@@ -11,7 +11,7 @@ test "an unfinished game goes on, unless another number is asked for" {
   var app = resumed(typed, each(none, some(Seed(7))))
   expect app
     == App { game: state_of_game_7(typed).game, notice: "Game 7 goes on.", keeping: :working }
-  expect type_keys(edit app, "").lines()[22].trim() == "Game 7 goes on."
+  expect type_keys(edit app, "").message() == "Game 7 goes on."
 }
 
 test "a strip in hand, a question, a page and a weaving that was cut short aren't kept" {
@@ -36,7 +36,7 @@ test "another number asks first after a move or a night, and only y agrees" {
   (typed, score) = each(("\t ", 0), ("\t r ", 0), ("\ry", 1), ("\ry\r ", 1))
   var app = resumed(typed, 9)
   asked = type_keys(edit app, "")
-  expect asked.lines()[22].trim() == "Give up game 7 and start game 9?"
+  expect asked.message() == "Give up game 7 and start game 9?"
   expect type_keys(edit app, "\r uqga") == asked
 
   var declined = copy app
@@ -52,7 +52,7 @@ test "another game can be offered with a strip in hand, which stays there if she
   holding = state_of_game_7("\t rtl")
   var app = copy holding
   app.offer_game(9)
-  expect type_keys(edit app, "").lines()[22].trim() == "Give up game 7 and start game 9?"
+  expect type_keys(edit app, "").message() == "Give up game 7 and start game 9?"
 
   (answer, expected) = each(("n", holding), ("\x1b", holding), ("y", App.new(9)))
   _ = type_keys(edit app, answer)

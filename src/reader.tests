@@ -8,7 +8,13 @@ const top_edge = 2
 const bottom_edge = 19
 const panel_start = 39
 
-pub type Page { rows: List<List<Char>> }
+// The rows below the loom.
+const score_row = 21
+const message_row = 22
+const hint_row = 23
+
+// Both fields hold the whole screen, from the top down.
+pub type Page { pub readonly lines: List<Text>, cells: List<List<Char>> }
 
 // A square, such as "C4", which is "bare" or shows a color. A flagged one has a "!".
 pub data Spot { name: Text, color: Text, is_capital: Bool, is_flagged: Bool }
@@ -35,9 +41,22 @@ table color_of(mark: Char) -> Str? {
   else => none
 }
 
-pub fn Page.new(screen: Str) -> Page { Page { rows: screen.lines().map(row => row.char_list()) } }
+pub fn Page.new(screen: Str) -> Page {
+  lines = screen.lines().map(line => "{line}")
+  Page { lines, cells: lines.map(line => line.char_list()) }
+}
 
-fn Page.cell(self, x: Int, y: Int) -> Char { @rows[y].get(x) else ' ' }
+pub fn Page.contains(self, text: Str) -> Bool { @lines.any(line => line.contains(text)) }
+
+// At an ending, this has the score and the best score.
+pub fn Page.scores(self) -> Str { @lines[score_row].trim() }
+
+// A question or a notice, if there is one.
+pub fn Page.message(self) -> Str { @lines[message_row].trim() }
+
+pub fn Page.hints(self) -> Str { @lines[hint_row].trim() }
+
+fn Page.cell(self, x: Int, y: Int) -> Char { @cells[y].get(x) else ' ' }
 
 // Part of a row, with each run of blanks made into one space.
 pub fn Page.text(self, y: Int, from: Int = 0, to: Int = 80) -> Text {
@@ -47,6 +66,24 @@ pub fn Page.text(self, y: Int, from: Int = 0, to: Int = 80) -> Text {
 }
 
 pub fn Page.panel_row(self, y: Int) -> Text { @text(y, panel_start) }
+
+// The time of day and the score, as in "Night 1 Score 0".
+pub fn Page.title(self) -> Text { @panel_row(0) }
+
+// The panel beside the loom, with each run of blanks made into one space.
+pub fn Page.panel(self) -> Text {
+  List.filled_by(bottom_edge, y => @panel_row(y + 1)).filter(row => not row.is_empty()).join(" ")
+}
+
+// The lines with the loom cut off, and their blanks left as they are.
+pub fn Page.panel_lines(self) -> List<Text> {
+  @cells.map(row => row[min(panel_start, row.size)..].map(char => "{char}").join(""))
+}
+
+// The line that begins with the label of this row of the loom.
+pub fn Page.loom_line(self, label: Str) -> Text {
+  @lines.first_where(line => line.starts_with(" {label} ")) else panic("there's no row {label}")
+}
 
 // The rows of the book that aren't blank, with each run of blanks made into one space.
 pub fn Page.book_rows(self) -> List<Text> {

@@ -1,31 +1,33 @@
 // Types keys into the game with no terminal and no file, and reads what it then shows.
 import extra/term_ui as ui
-import extra/tui { Frame }
+import extra/tui
 import ./app { App }
 import ./reader { Page }
 import ./sample_games { sample }
 import ./samples { at }
 import ./view { screen_size }
 
-pub fn render(edit session: ui.Session, edit app: App) -> Frame {
-  session.render((edit provider) => with ui.View = edit provider {
+pub fn render(edit session: ui.Session, edit app: App) -> Page {
+  frame = session.render((edit provider) => with ui.View = edit provider {
     view.show(edit app, (edit _) => {})
   })
+
+  Page.new(frame.text())
 }
 
-// Types the keys, and returns the text on the screen.
-pub fn type_keys(edit app: App, typed: Str) -> Text {
+// Types the keys, and returns the screen.
+pub fn type_keys(edit app: App, typed: Str) -> Page {
   var session = ui.Session.new(screen_size)
   session.send_keys(typed, uses_alt: false)
-  render(edit session, edit app).text()
+  render(edit session, edit app)
 }
 
-pub fn screen_after(typed: Str) -> Text {
+pub fn screen_after(typed: Str) -> Page {
   var app = sample()
   type_keys(edit app, typed)
 }
 
-pub fn game_7_after(typed: Str) -> Text {
+pub fn game_7_after(typed: Str) -> Page {
   var app = App.new(7)
   type_keys(edit app, typed)
 }

@@ -6,7 +6,6 @@ import ./features { Corner, Feature }
 import ./game { Kept, LaterDay, Seed, joined_on, staged }
 import ./hues { hue }
 import ./moves { any_moment, idle_game, stages, to_last_idle_night }
-import ./reader { Page }
 import ./sample_games { book_of, last_night, sample }
 import ./samples { across, at, down }
 import ./suitors { Watch }
@@ -44,12 +43,12 @@ test "a refusal shows until the next key" {
 }
 
 test "a question or a refusal leaves nothing of a longer row that it replaces" {
-  expect screen_after(" \ry").lines()[22].contains("I put my thumb on this very square")
-  expect screen_after(" \ryq").lines()[22].trim() == "Abandon this game and quit?"
+  expect screen_after(" \ry").message().contains("I put my thumb on this very square")
+  expect screen_after(" \ryq").message() == "Abandon this game and quit?"
 
   // The second night starts with "Amphinomus has joined the suitors."
-  expect screen_after("\ry\r q").lines()[22].trim() == "Abandon this game and quit?"
-  expect screen_after("\ry\r kkkhhh ").lines()[22].trim() == "There's no strip there."
+  expect screen_after("\ry\r q").message() == "Abandon this game and quit?"
+  expect screen_after("\ry\r kkkhhh ").message() == "There's no strip there."
 }
 
 test "a strip in hand is shown where it would lie, and Esc puts it back" {
@@ -79,26 +78,9 @@ test "the piece in hand stays in sight in a full basket" {
   expect type_keys(edit app, "r\t\t\t\t\t\t\t").contains("[red 2]  +3")
 }
 
-// The panel beside the loom, with each run of blanks made into one space.
-fn panel(text: Str) -> Text {
-  rows = text.lines()[1..20].map(line => drop_loom(line.char_list()))
-  rows.join(" ").words().list().join(" ")
-}
-
-fn panel_title(text: Str) -> Text { Page.new(text).panel_row(0) }
-
-fn drop_loom(row: [Char]) -> Text {
-  var rest = ""
-  for column, char in row {
-    if column >= panel_column { rest.push_char(char) }
-  }
-
-  rest
-}
-
 test "the panel shows what each suitor remembers, and what he would see now" {
-  expect panel(screen_after("")).contains("1 Antinous red in row 4 evening 2 now 2 ✓")
-  lifted = panel(screen_after(" "))
+  expect screen_after("").panel().contains("1 Antinous red in row 4 evening 2 now 2 ✓")
+  lifted = screen_after(" ").panel()
   expect lifted.contains("2 of 24 strips, +3 tomorrow")
   expect lifted.contains("Suspicion ◐ ◐ ○ ○ ○ 0 of 5, +2 at dawn")
   expect lifted.contains("red in row 4 evening 2 now 3 ✗ will see")
@@ -106,12 +88,13 @@ test "the panel shows what each suitor remembers, and what he would see now" {
 }
 
 test "an outline is drawn as it was and as it is" {
-  expect panel(screen_after("\t "))
+  expect screen_after("\t ")
+    .panel()
     .contains("bottom left outline evening · · · now · · · ✗ will see · · · · · · ■ ■ · · · ·")
 }
 
 test "an outline's covered squares stand apart" {
-  rows = game_7_after("").lines()[9..13].map(line => drop_loom(line.char_list()))
+  rows = game_7_after("").panel_lines()[9..13]
   expect rows == [
     "2 Eurymachus top right outline",
     "  evening · · ·  now · · ·  ✓",
@@ -121,8 +104,8 @@ test "an outline's covered squares stand apart" {
 }
 
 test "the panel judges a strip in hand before it's laid" {
-  expect panel(screen_after(" r")).contains("red in row 4 evening 2 now 1 ✗")
-  expect panel(screen_after(" rt")).contains("red in row 4 evening 2 now 2 ✓")
+  expect screen_after(" r").panel().contains("red in row 4 evening 2 now 1 ✗")
+  expect screen_after(" rt").panel().contains("red in row 4 evening 2 now 2 ✓")
 }
 
 test "a night that's slept through brings the morning, and Enter weaves the next day" {
@@ -137,7 +120,7 @@ const untouched_question = "You haven't touched the cloth tonight. Sleep anyway?
 
 test "sleeping with no move made asks first, and Enter is no answer" {
   asked = game_7_after("\r")
-  expect asked.contains(untouched_question) and panel_title(asked) == "Night 1 Score 0"
+  expect asked.contains(untouched_question) and asked.title() == "Night 1 Score 0"
   expect game_7_after("\r" + each("n", "\x1b")) == game_7_after("")
   expect game_7_after("\r".repeat(30)) == asked
 }
@@ -165,7 +148,7 @@ test "an Enter that comes too late to skip the weaving doesn't sleep through the
 
   expect type_keys(edit app, "").contains("Night 2")
   late = type_keys(edit app, "\r")
-  expect panel_title(late) == "Night 2 Score 1" and late.contains("13 of 24 strips")
+  expect late.title() == "Night 2 Score 1" and late.contains("13 of 24 strips")
   expect late.contains(untouched_question)
 }
 
@@ -194,9 +177,9 @@ test "discovery comes before the weaving that would have finished the cloth" {
 test "each complaint shows the evening and morning values" {
   morning = screen_after(" \ry")
   expect morning.contains("You unpicked 1 strip in the night. Antinous and Ctesippus complained.")
-  expect panel(morning).contains("red in row 4 ● evening 2 morning 3 ✗ objects")
-  expect panel(morning).contains("the color at D6 ● evening blue morning bare ✗ objects")
-  expect panel(morning).contains("2 of 5")
+  expect morning.panel().contains("red in row 4 ● evening 2 morning 3 ✗ objects")
+  expect morning.panel().contains("the color at D6 ● evening blue morning bare ✗ objects")
+  expect morning.panel().contains("2 of 5")
 }
 
 test "the night's keys do nothing in the morning" {
@@ -208,16 +191,16 @@ test "discovery ends the game, with its complaints still in sight" {
   expect type_keys(edit app, " \r").contains("You will be discovered in the morning.")
   end = type_keys(edit app, "y")
   expect end.contains("Discovered!") and end.contains("You held out for 1 day.")
-  expect panel(end).contains("evening 2 morning 3 ✗ objects")
+  expect end.panel().contains("evening 2 morning 3 ✗ objects")
   expect type_keys(edit app, "\r u") == end
 }
 
 test "an untouched night that would finish the cloth asks only about that" {
   var app = App.new(7)
   asked = type_keys(edit app, to_last_idle_night + "\r")
-  expect panel_title(asked) == "Night 5 Score 4" and asked.contains("22 of 24 strips")
-  expect asked.lines()[22].trim() == "The cloth will be finished tomorrow. Sleep anyway?"
-  expect panel_title(type_keys(edit app, "y")) == "Morning of day 6 Score 5"
+  expect asked.title() == "Night 5 Score 4" and asked.contains("22 of 24 strips")
+  expect asked.message() == "The cloth will be finished tomorrow. Sleep anyway?"
+  expect type_keys(edit app, "y").title() == "Morning of day 6 Score 5"
   expect type_keys(edit app, "\r ").contains("You held out for 5 days.")
 }
 
@@ -253,7 +236,7 @@ test "a new best has to be above 0, and to beat every earlier score" {
     ("a" + idle_game, "5 days.  Best this sitting: 5  A new best!"),
     ("a" + idle_game, "5 days.  Best this sitting: 5"),
   ] {
-    expect type_keys(edit app, typed).lines()[21].trim() == "You held out for {scores}"
+    expect type_keys(edit app, typed).scores() == "You held out for {scores}"
   }
 
   expect app.book().entries.map(entry => entry.score) == [1, 5, 5]
@@ -271,7 +254,7 @@ test "n starts another game, which q leaves without asking once it's over" {
 test "g asks before it gives up, at night or in the morning, and only y agrees" {
   (typed, days) = each(("", "0 days"), ("\ry", "1 day"), ("\ry\r \t ", "1 day"))
   asked = game_7_after(typed + "g")
-  expect asked.lines()[22].trim() == "Give up this game?"
+  expect asked.message() == "Give up this game?"
   expect game_7_after(typed + "g\rg ") == asked
   expect game_7_after(typed + "g" + each("n", "\x1b")) == game_7_after(typed)
 
@@ -281,7 +264,7 @@ test "g asks before it gives up, at night or in the morning, and only y agrees" 
 }
 
 test "nobody objects to a night that she gave up on" {
-  end = panel(screen_after(" gy"))
+  end = screen_after(" gy").panel()
   expect end.contains("0 of 5") and not end.contains("✗")
 }
 
@@ -314,7 +297,7 @@ test "the question before quitting and the best score say whether the game is ke
     (Keeping.failing, "Quit without saving?", "Best ever: 5"),
   )
   var app = App { ..App.new(7), keeping }
-  expect type_keys(edit app, "gyaq").lines()[22].trim() == question
+  expect type_keys(edit app, "gyaq").message() == question
   expect type_keys(edit app, "n" + idle_game).contains("5 days.  {best}  A new best!")
 
   // At the ending, there's something to lose only if it isn't saved.
@@ -327,9 +310,9 @@ test "the question before quitting and the best score say whether the game is ke
 test "every screen says so while the game isn't saved, and loses nothing by it" {
   working = App { ..state_of_game_7(each(any_moment)), keeping: :working, question: none }
   (with_warning, without) =
-    (screen(App { ..working, keeping: :failing }).text(), screen(working).text())
-  expect with_warning.lines()[0] == without.lines()[0].pad_end(71) + "Not saved"
-  expect with_warning.lines()[1..] == without.lines()[1..] and not without.contains("Not saved")
+    (read_screen(App { ..working, keeping: :failing }), read_screen(working))
+  expect with_warning.lines[0] == without.lines[0].pad_end(71) + "Not saved"
+  expect with_warning.lines[1..] == without.lines[1..] and not without.contains("Not saved")
 }
 
 test "q during the last day's weaving shows the ending, and doesn't quit unasked" {
@@ -344,7 +327,7 @@ test "a strip is still in hand after she thinks better of quitting" {
 
 test "the loom marks what's watched, and the squares that spoil an outline" {
   before = screen_after("")
-  expect before.lines()[9].contains(" ·   ·   ·  1")
+  expect before.loom_line("4").contains(" ·   ·   ·  1")
   expect before.contains("║B4║")
   expect before.contains("2━━━━━━━━━━━━──") and not before.contains("!")
   expect screen_after("\t ").contains("8 ┃ · ! · ! ·  ")
@@ -409,7 +392,7 @@ test "the hints in the morning and at the ending offer the rules" {
     ("\t \r", "Enter weave  ? help  q quit"),
     (idle_game, "n new game  a this game again  b book  ? help  q quit"),
   )
-  expect game_7_after(typed).lines()[23].trim() == hints
+  expect game_7_after(typed).hints() == hints
   expect game_7_after(typed + "?").contains("You must marry when")
 }
 
@@ -468,8 +451,7 @@ test "b opens the book wherever ? opens the rules, and it closes as they do" {
 
 test "the book is empty until a game has ended with a score" {
   expect game_7_after(each("", "\ry", "gy") + "b").contains("The book is empty.")
-  expect Page.new(game_7_after("\rygyb")).book_rows()
-    == ["1 game entered", "1 game 7 1 day gave up 1 try"]
+  expect game_7_after("\rygyb").book_rows() == ["1 game entered", "1 game 7 1 day gave up 1 try"]
 }
 
 test "the book counts every game, and lists the best ten numbers" {
@@ -484,7 +466,7 @@ test "the book counts every game, and lists the best ten numbers" {
     how: :discovered,
   }))
 
-  rows = Page.new(type_keys(edit app, "b")).book_rows()
+  rows = type_keys(edit app, "b").book_rows()
   expect rows.size == 11 and rows[10] == "0 game 18 2 days gave up 1 try"
   expect rows[..3] == [
     "111 games entered",
@@ -500,9 +482,9 @@ fn with_game_9_in_book(typed: Str) -> App {
 
 test "only a book with lines offers its digits" {
   var app = with_game_9_in_book("")
-  expect type_keys(edit app, "b").lines()[23].trim() == "Digit play that game  Any other key close"
-  expect type_keys(edit app, " ?").lines()[23].trim() == "Any key play"
-  expect game_7_after(each("", "\ry", "gy") + "b").lines()[23].trim() == "Any key play"
+  expect type_keys(edit app, "b").hints() == "Digit play that game  Any other key close"
+  expect type_keys(edit app, " ?").hints() == "Any key play"
+  expect game_7_after(each("", "\ry", "gy") + "b").hints() == "Any key play"
   expect game_7_after("\rygyb").contains("Digit play that game")
 }
 
@@ -514,9 +496,7 @@ test "each digit starts the game on its line, or only closes the book if it has 
   }
 
   before = copy app
-  line = Page.new(type_keys(edit app, "b"))
-    .book_rows()[1..]
-    .first_where(row => row.starts_with("{digit} "))
+  line = type_keys(edit app, "b").book_rows()[1..].first_where(row => row.starts_with("{digit} "))
   _ = type_keys(edit app, "{digit}")
   if line is some(row) {
     expect row.starts_with("{digit} game {app.game.seed} ")
@@ -542,7 +522,7 @@ test "a digit asks first over a game that she has played in, and only y agrees" 
   before = with_game_9_in_book(typed)
   var app = copy before
   asked = type_keys(edit app, "b1")
-  expect asked.lines()[22].trim() == "Give up game 7 and start game 9?"
+  expect asked.message() == "Give up game 7 and start game 9?"
   expect type_keys(edit app, "1\r uqgab2") == asked
 
   var declined = copy app
@@ -572,8 +552,8 @@ test "the digit of the game that she's playing starts it afresh" {
 
 test "a digit starts the game that she saw, though giving up moves it down the book" {
   var app = App { ..state_of_game_7("\ry\r \ry"), earlier: book_of(9, 1) }
-  expect Page.new(type_keys(edit app, "b")).book_rows()[1..] == ["1 game 9 1 day married 1 try"]
-  expect Page.new(type_keys(edit app, "1yb")).book_rows()[1] == "1 game 7 2 days gave up 1 try"
+  expect type_keys(edit app, "b").book_rows()[1..] == ["1 game 9 1 day married 1 try"]
+  expect type_keys(edit app, "1yb").book_rows()[1] == "1 game 7 2 days gave up 1 try"
   expect app.game == Game.new(9)
 }
 
@@ -607,24 +587,24 @@ test "the game waits while the terminal is too small, and is centered in a large
   var app = sample(), session = ui.Session.new(each((79, 24), (80, 23)))
   session.send_keys(" ")
   small = render(edit session, edit app)
-  expect small.text().contains("needs a terminal of 80 by 24") and app == sample()
+  expect small.contains("needs a terminal of 80 by 24") and app == sample()
 
   session.resize((100, 30))
   large = render(edit session, edit app)
-  expect large.text().lines()[3].starts_with("{" ".repeat(11)}Unpicked")
+  expect large.lines[3].starts_with("{" ".repeat(11)}Unpicked")
 }
 
 test "the day's strips appear one by one, and end as they do when skipped" {
   var app = sample(), session = ui.Session.new(screen_size)
   session.send_keys("\ry\r")
   for strips in 3..=6 {
-    frame = render(edit session, edit app)
-    expect frame.text().contains("Day 2") and frame.text().contains(" {strips} of 24 strips")
+    page = render(edit session, edit app)
+    expect page.contains("Day 2") and page.contains(" {strips} of 24 strips")
     session.advance(time_per_strip)
   }
 
-  frame = render(edit session, edit app)
-  expect frame.text() == screen_after("\ry\r ")
+  page = render(edit session, edit app)
+  expect page == screen_after("\ry\r ")
 }
 
 test "any day is shown strip by strip, and may be skipped at any strip" (
@@ -666,10 +646,10 @@ test "the fullest panel fits on the screen" {
   ]
   var app = App { game: staged([across(:red, "F8", 3), across(:yellow, "D4", 5)], watches, 4) }
   for typed in [" \t ", "\r", "y"] {
-    text = type_keys(edit app, typed)
+    page = type_keys(edit app, typed)
     lines = hall_view.lines(app.game, app.shown_cloth())
     expect lines.size <= 18 and lines.all(line => panel_column + tui.row_width(line) <= 80)
-    expect text.count("✗") == 6 and panel(text).contains("yellow all over")
+    expect page.lines.sum(line => line.count("✗")) == 6 and page.panel().contains("yellow all over")
   }
 }
 
