@@ -48,6 +48,12 @@ pub fn Page.new(screen: Str) -> Page {
 
 pub fn Page.contains(self, text: Str) -> Bool { @lines.any(line => line.contains(text)) }
 
+// The phrases that aren't on the screen, where a run of blanks counts as one space.
+pub fn Page.missing(self, phrases: [Str]) -> List<Str> {
+  text = @lines.join(" ").words().list().join(" ")
+  phrases.filter(phrase => not text.contains(phrase))
+}
+
 // At an ending, this has the score and the best score.
 pub fn Page.scores(self) -> Str { @lines[score_row].trim() }
 

@@ -3,11 +3,10 @@ import server/scenarios { HostProcess, main_host, read_file_bytes, remove_file, 
 import ../app { App }
 import ../game { Seed }
 import ../moves { idle_game }
-import ../reader { Page }
 import ../typist { state_of_game_7, type_keys }
 import ./machine {
-  delete_folder, file, first_launch, folder, kept_progress, launch, missing, on_machine, press,
-  quit, replace_folder, screen, sleep_through,
+  delete_folder, file, first_launch, folder, kept_progress, launch, on_machine, press, quit,
+  replace_folder, screen, sleep_through,
 }
 
 with scenarios
@@ -29,11 +28,11 @@ test "an open game leaves another copy's scores in a folder that was replaced" {
     theirs = read_file_bytes(file)
 
     expect press(first, "\t").contains("Not saved")
-    expect missing(press(first, " "), ["Not saved", "Basket yellow 4"]) == []
+    expect press(first, " ").missing(["Not saved", "Basket yellow 4"]) == []
     expect press(first, "q").contains("Quit without saving?")
     quit(first, "y")
     expect read_file_bytes(file) == theirs
-    expect Page.new(press(launch(""), "b")).book_rows() == book_of_9_and_12
+    expect press(launch(""), "b").book_rows() == book_of_9_and_12
   })
 }
 
@@ -44,7 +43,7 @@ test "an open game leaves another copy's scores in a folder that was deleted" {
     quit(sleep_through([9]), "q")
     for key in ["\t", " "] { expect press(first, key).contains("Not saved") }
     quit(first)
-    expect Page.new(press(launch(""), "b")).book_rows() == book_of_9
+    expect press(launch(""), "b").book_rows() == book_of_9
   })
 }
 
@@ -58,7 +57,7 @@ test "an open game leaves a restored book for the next start" {
     write_file(file, backup)
     for key in ["\t", " "] { expect press(run, key).contains("Not saved") }
     quit(run)
-    expect Page.new(press(launch(""), "b")).book_rows() == book_of_9_and_12
+    expect press(launch(""), "b").book_rows() == book_of_9_and_12
   })
 }
 
@@ -72,7 +71,7 @@ test "junk in the file stays, and the game is saved once that's removed" {
     remove_file(file)
     expect not press(run, "x").contains("Not saved")
     quit(run)
-    expect missing(screen(launch("")), ["Game 7 goes on.", " 9 of 24"]) == []
+    expect screen(launch("")).missing(["Game 7 goes on.", " 9 of 24"]) == []
   })
 }
 
@@ -86,8 +85,8 @@ test "a file that was removed is written again, with the whole book" {
     quit(first, "y")
 
     run = launch("")
-    expect missing(screen(run), ["Game 7 goes on.", "Night 2", "13 of 24"]) == []
-    expect Page.new(press(run, "b")).book_rows() == book_of_9
+    expect screen(run).missing(["Game 7 goes on.", "Night 2", "13 of 24"]) == []
+    expect press(run, "b").book_rows() == book_of_9
   })
 }
 
@@ -96,7 +95,7 @@ test "q at an ending asks first if it's the key that finds the file changed" {
     run = first_launch()
     expect press(run, idle_game).contains("The cloth is done")
     write_file(file, "junk")
-    expect missing(press(run, "q"), ["Not saved", "Quit without saving?"]) == []
+    expect press(run, "q").missing(["Not saved", "Quit without saving?"]) == []
     quit(run, "y")
     expect read_file_bytes(file) == "junk".bytes
   })
@@ -108,7 +107,7 @@ test "a key in a terminal that's too small finds the file changed, and says so" 
     run.resize(columns: 79, rows: 24)
     expect not press(run, " ").contains("Not saved")
     write_file(file, "junk")
-    expect missing(press(run, " "), ["Enlarge it", "Not saved"]) == []
+    expect press(run, " ").missing(["Enlarge it", "Not saved"]) == []
   })
 }
 

@@ -1,10 +1,7 @@
 // Starting a game from the book, by its line's digit.
 import server/scenarios { main_host }
 import ../moves { idle_game }
-import ../reader { Page }
-import ./machine {
-  first_launch, kill, launch, missing, on_machine, press, quit, screen, sleep_through,
-}
+import ./machine { first_launch, kill, launch, on_machine, press, quit, screen, sleep_through }
 
 with scenarios
 
@@ -18,16 +15,16 @@ test "a digit in the book starts that line's game afresh" {
   on_machine(() => {
     run = sleep_through([9, 7])
     page = press(run, "b")
-    expect Page.new(page).book_rows() == book_of_9_and_7
-    expect Page.new(page).text(23) == "Digit play that game Any other key close"
-    expect missing(press(run, "1"), [
+    expect page.book_rows() == book_of_9_and_7
+    expect page.hints() == "Digit play that game  Any other key close"
+    expect press(run, "1").missing([
       "game 9 Night 1 Score 0",
       "10 of 24",
       "Relays left 3 Basket empty",
       "0 of 5",
       "Antinous green in row 5",
     ]) == []
-    expect Page.new(screen(run)).entries()[0].evening == "1"
+    expect screen(run).entries()[0].evening == "1"
     expect press(run, "b") == page
   })
 }
@@ -35,8 +32,8 @@ test "a digit in the book starts that line's game afresh" {
 test "a game from the book is entered as another try" {
   on_machine(() => {
     run = sleep_through([9, 7])
-    expect missing(press(run, "b2"), ["game 7 Night 1", "Antinous red in row 4"]) == []
-    expect Page.new(press(run, "\rygyb")).book_rows()
+    expect press(run, "b2").missing(["game 7 Night 1", "Antinous red in row 4"]) == []
+    expect press(run, "\rygyb").book_rows()
       == ["3 games entered", "1 game 9 5 days married 1 try", "2 game 7 5 days married 2 tries"]
   })
 }
@@ -53,7 +50,7 @@ test "a digit only closes an empty book" {
   on_machine(() => {
     run = first_launch()
     night = screen(run)
-    expect missing(press(run, "b"), ["The book is empty.", "Any key play"]) == []
+    expect press(run, "b").missing(["The book is empty.", "Any key play"]) == []
     expect press(run, "1") == night
   })
 }
@@ -63,10 +60,10 @@ test "0 is the key of the tenth line" {
     quit(first_launch("--seed 101"), "\rygyq")
     for seed in 102..=110 { quit(launch("--seed {seed}"), "\rygyq") }
     run = launch("--seed 111")
-    rows = Page.new(press(run, "\rygyb")).book_rows()
+    rows = press(run, "\rygyb").book_rows()
     expect rows[..2] == ["11 games entered", "1 game 101 1 day gave up 1 try"]
     expect rows[9..] == ["9 game 109 1 day gave up 1 try", "0 game 110 1 day gave up 1 try"]
-    expect missing(press(run, "0"), ["game 110 Night 1"]) == []
+    expect press(run, "0").missing(["game 110 Night 1"]) == []
   })
 }
 
@@ -74,13 +71,13 @@ test "a game from the book goes on after a kill" {
   on_machine(() => {
     quit(sleep_through([9, 7]), "q")
     killed = launch("--seed 12")
-    expect missing(screen(killed), ["game 12 Night 1"]) == []
-    expect missing(press(killed, "b1"), ["game 9 Night 1"]) == []
+    expect screen(killed).missing(["game 12 Night 1"]) == []
+    expect press(killed, "b1").missing(["game 9 Night 1"]) == []
     kill(killed)
 
     run = launch("")
     expect screen(run).contains("Game 9 goes on.")
-    expect Page.new(press(run, "b")).book_rows() == book_of_9_and_7
+    expect press(run, "b").book_rows() == book_of_9_and_7
   })
 }
 
@@ -91,13 +88,13 @@ test "a kill at a digit's question keeps the old game, and one after y the new" 
     kill(asked)
 
     agreed = launch("--seed 12")
-    expect missing(screen(agreed), ["game 7 Morning of day 2", "start game 12?"]) == []
-    expect missing(press(agreed, "b1y"), ["game 9 Night 1"]) == []
+    expect screen(agreed).missing(["game 7 Morning of day 2", "start game 12?"]) == []
+    expect press(agreed, "b1y").missing(["game 9 Night 1"]) == []
     kill(agreed)
 
     run = launch("")
     expect screen(run).contains("Game 9 goes on.")
-    expect Page.new(press(run, "b")).book_rows()[2] == "2 game 7 5 days married 2 tries"
+    expect press(run, "b").book_rows()[2] == "2 game 7 5 days married 2 tries"
   })
 }
 
@@ -105,7 +102,7 @@ test "--no-save plays from the sitting's book, and writes nothing" {
   on_machine(() => {
     run = first_launch("--no-save --seed 7")
     expect press(run, idle_game).contains("The cloth is done")
-    expect missing(press(run, "b1"), ["game 7 Night 1"]) == []
+    expect press(run, "b1").missing(["game 7 Night 1"]) == []
     expect press(run, "q").contains("Abandon this game and quit?")
     quit(run, "y")
     expect main_host().edit_disk((edit disk) => disk.files.size) == 0

@@ -1,11 +1,8 @@
 // Playing on while saves fail.
 import server/scenarios { main_host, set_disk_fault }
 import ../app { App }
-import ../reader { Page }
 import ../typist { state_of_game_7 }
-import ./machine {
-  first_launch, kept_progress, kill, launch, missing, on_machine, press, quit, screen,
-}
+import ./machine { first_launch, kept_progress, kill, launch, on_machine, press, quit, screen }
 
 with scenarios
 
@@ -13,7 +10,7 @@ test "the game goes on while the disk is full, and is saved once there's room" {
   on_machine(() => {
     first = first_launch()
     set_disk_fault(:full)
-    expect missing(press(first, "\t "), ["Basket yellow 4", "Not saved"]) == []
+    expect press(first, "\t ").missing(["Basket yellow 4", "Not saved"]) == []
     expect press(first, "q").contains("Quit without saving?")
     expect press(first, "n").contains("Not saved")
     set_disk_fault(:ok)
@@ -30,13 +27,12 @@ test "an ending that isn't saved asks before quitting, and any key tries again" 
   on_machine(() => {
     first = first_launch()
     set_disk_fault(:full)
-    expect missing(press(first, "\rygyq"), ["You gave up.", "Not saved", "Quit without saving?"])
+    expect press(first, "\rygyq").missing(["You gave up.", "Not saved", "Quit without saving?"])
       == []
     set_disk_fault(:ok)
     expect not press(first, "n").contains("Not saved")
     quit(first, "q")
-    expect Page.new(press(launch(""), "b")).book_rows()
-      == ["1 game entered", "1 game 7 1 day gave up 1 try"]
+    expect press(launch(""), "b").book_rows() == ["1 game entered", "1 game 7 1 day gave up 1 try"]
   })
 }
 

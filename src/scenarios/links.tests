@@ -3,8 +3,7 @@ import file_details
 import io
 import server/scenarios { main_host, read_file_bytes, remove_file, run_command, write_file }
 import ./machine {
-  delete_folder, file, first_launch, folder, launch, missing, on_machine, press, quit, refusal,
-  screen,
+  delete_folder, file, first_launch, folder, launch, on_machine, press, quit, refusal, screen,
 }
 
 with scenarios
@@ -26,7 +25,7 @@ test "a linked file is refused in one line, but the whole folder may be linked" 
 
     delete_folder()
     main_host().run_function(() => file_details.make_symlink("/other", folder))
-    expect missing(screen(launch("")), ["Game 7 goes on.", " 9 of 24"]) == []
+    expect screen(launch("")).missing(["Game 7 goes on.", " 9 of 24"]) == []
   })
 }
 

@@ -6,6 +6,7 @@ import ../game { Seed }
 import ../main
 import ../moves { idle_game }
 import ../progress { Progress }
+import ../reader { Page }
 
 pub const home: List<Str> = ["HOME=/home/penelope"]
 pub const folder = "/home/penelope/.local/share/unpicked"
@@ -16,23 +17,17 @@ pub fn on_machine(settings: [Str] = home, files: [(Str, [u8])] = [], scene: fn()
   scenarios.run(main.main, autostart: false, settings: settings, files: files, scene)
 }
 
-pub fn screen(run: HostProcess) -> Text {
+pub fn screen(run: HostProcess) -> Page {
   var pane = tui.Pane.new(80, 24, 0)
   _ = pane.push(run.terminal_output().bytes)
-  pane.frame(0).text()
+  Page.new(pane.frame(0).text())
 }
 
 // Types the keys, and returns the screen once the program has dealt with them.
-pub fn press(run: HostProcess, typed: Str) -> Text {
+pub fn press(run: HostProcess, typed: Str) -> Page {
   run.type_text(typed)
   wait(250ms)  // A simulated save takes about 10 ms, and a whole game may be typed at once.
   screen(run)
-}
-
-// The phrases that aren't on the screen, where a run of blanks counts as one space.
-pub fn missing(shown: Str, phrases: [Str]) -> List<Str> {
-  text = shown.words().list().join(" ")
-  phrases.filter(phrase => not text.contains(phrase))
 }
 
 pub fn launch(arguments: Str) -> HostProcess {
@@ -66,7 +61,7 @@ pub fn sleep_through(seeds: [Seed]) -> HostProcess {
     if open is some(earlier) { quit(earlier, "q") }
     arguments = "--seed {seed}"
     run = if kept_progress() is none { first_launch(arguments) } else { launch(arguments) }
-    expect missing(press(run, idle_game), ["The cloth is done", "You held out for 5 days."]) == []
+    expect press(run, idle_game).missing(["The cloth is done", "You held out for 5 days."]) == []
     open = run
   }
 

@@ -1,8 +1,7 @@
 // Closing the book and the rules.
 import server/scenarios
 import ../moves { idle_game }
-import ../reader { Page }
-import ./machine { first_launch, launch, missing, on_machine, press, quit, screen }
+import ./machine { first_launch, launch, on_machine, press, quit, screen }
 
 with scenarios
 
@@ -14,8 +13,7 @@ test "q in the book or the rules gives the ending again, and loses no book" {
       expect press(run, typed) == ending and run.exit_code() is none
     }
 
-    expect Page.new(press(run, "b")).book_rows()
-      == ["1 game entered", "1 game 7 5 days married 1 try"]
+    expect press(run, "b").book_rows() == ["1 game entered", "1 game 7 5 days married 1 try"]
     expect press(run, "q") == ending
     quit(run, "q")
   })
@@ -25,8 +23,8 @@ test "q in the book or the rules asks nothing, and leaves a strip or a question"
   on_machine(() => {
     run = launch("--seed 7")
     expect screen(run).contains("You must marry when")
-    expect missing(press(run, "q"), ["Night 1", "Space lift"]) == []
-    expect missing(press(run, "\t rbq"), ["[yellow 4]", "Space lay"]) == []
+    expect press(run, "q").missing(["Night 1", "Space lift"]) == []
+    expect press(run, "\t rbq").missing(["[yellow 4]", "Space lay"]) == []
     expect not press(run, "\x1b").contains("[yellow 4]")
     expect press(run, "g?q").contains("Give up this game?")
   })

@@ -1,10 +1,7 @@
 // Coming back to a game after a quit, a kill or a power cut.
 import server/scenarios { becomes_true, wait }
-import ../reader { Page }
 import ../typist { state_of_game_7 }
-import ./machine {
-  first_launch, kept_progress, kill, launch, missing, on_machine, press, quit, screen,
-}
+import ./machine { first_launch, kept_progress, kill, launch, on_machine, press, quit, screen }
 
 with scenarios
 
@@ -15,13 +12,10 @@ test "a game goes on after a quit, with all of the night's undo" {
     quit(first, "y")
 
     run = launch("")
-    expect missing(screen(run), [
-      "Night 1",
-      "Game 7 goes on.",
-      "10 of 24",
-      "Relays left 2 Basket empty",
-    ]) == []
-    expect missing(press(run, "u"), [" 9 of 24", "Relays left 3 Basket yellow 4"]) == []
+    expect screen(run)
+        .missing(["Night 1", "Game 7 goes on.", "10 of 24", "Relays left 2 Basket empty"])
+      == []
+    expect press(run, "u").missing([" 9 of 24", "Relays left 3 Basket yellow 4"]) == []
     expect press(run, "u").contains("10 of 24")
     expect press(run, "\r").contains("You haven't touched the cloth tonight. Sleep anyway?")
   })
@@ -34,7 +28,7 @@ test "a kill doesn't take back a complaint" {
     kill(first)
 
     run = launch("--seed 7")
-    expect missing(screen(run), [
+    expect screen(run).missing([
       "Morning of day 2 Score 1",
       " 9 of 24",
       "2 of 5",
@@ -47,7 +41,7 @@ test "a kill doesn't take back a complaint" {
     kill(run)
 
     // The weaving ended by itself, and that was kept too.
-    expect missing(screen(launch("")), ["Night 2", "12 of 24", "2 of 5"]) == []
+    expect screen(launch("")).missing(["Night 2", "12 of 24", "2 of 5"]) == []
   })
 }
 
@@ -57,7 +51,7 @@ test "a strip in hand at Ctrl-C is back in the basket" {
     expect press(first, "\t r").contains("[yellow 4]")
     first.type_text("\x03")
     expect first.wait_for_exit(1s) == 130
-    expect missing(screen(launch("")), [" 9 of 24", "Relays left 3 Basket yellow 4", "Space lift"])
+    expect screen(launch("")).missing([" 9 of 24", "Relays left 3 Basket yellow 4", "Space lift"])
       == []
   })
 }
@@ -67,18 +61,18 @@ test "another number replaces a game that she has played in only after y" {
     quit(first_launch(), "\ry\r qy")
     declined = launch("--seed 9")
     expect press(declined, "\r").contains("Give up game 7 and start game 9?")
-    expect missing(press(declined, "n"), ["game 7 Night 2", "13 of 24"]) == []
+    expect press(declined, "n").missing(["game 7 Night 2", "13 of 24"]) == []
     quit(declined)
 
     agreed = launch("--seed 9")
     rows: List<Text> = ["1 game entered", "1 game 7 1 day gave up 1 try"]
-    expect missing(press(agreed, "y"), ["game 9 Night 1"]) == []
-    expect Page.new(press(agreed, "b")).book_rows() == rows
+    expect press(agreed, "y").missing(["game 9 Night 1"]) == []
+    expect press(agreed, "b").book_rows() == rows
     quit(agreed, "qqy")
 
     unasked = launch("--seed 7")
-    expect missing(screen(unasked), ["game 7 Night 1", "Space lift"]) == []
-    expect Page.new(press(unasked, "b")).book_rows() == rows
+    expect screen(unasked).missing(["game 7 Night 1", "Space lift"]) == []
+    expect press(unasked, "b").book_rows() == rows
   })
 }
 
@@ -115,7 +109,7 @@ test "whatever stops it, she comes back to what she saw or was typing, entered o
     // Two more starts neither lose the game that she gave up nor enter it again.
     for _ in 0..2 {
       later = launch("")
-      heading = Page.new(press(later, "b")).book_rows()[0]
+      heading = press(later, "b").book_rows()[0]
       expect heading.starts_with(
         if moment.book().entries.is_empty() { "The book is empty" } else { "1 game entered" }
       )

@@ -1,8 +1,7 @@
 // The book and the best score, from one sitting to the next.
 import server/scenarios { becomes_true }
 import ../moves { idle_game }
-import ../reader { Page }
-import ./machine { first_launch, kill, launch, missing, on_machine, press, quit, screen }
+import ./machine { first_launch, kill, launch, on_machine, press, quit, screen }
 
 with scenarios
 
@@ -13,20 +12,20 @@ test "the book and the best score outlast a sitting" {
     quit(first, "q")
 
     second = launch("--seed 7")
-    expect Page.new(press(second, idle_game)).text(21) == "You held out for 5 days. Best ever: 5"
-    expect missing(press(second, "a\rygy"), ["You gave up. You held out for 1 day. Best ever: 5"])
+    expect press(second, idle_game).scores() == "You held out for 5 days.  Best ever: 5"
+    expect press(second, "a\rygy").missing(["You gave up. You held out for 1 day. Best ever: 5"])
       == []
     rows: List<Text> = [
       "3 games entered",
       "1 game 9 5 days married 1 try",
       "2 game 7 5 days married 2 tries",
     ]
-    expect Page.new(press(second, "b")).book_rows() == rows
+    expect press(second, "b").book_rows() == rows
     quit(second, "qq")
 
     third = launch("")
     expect screen(third).contains("Night 1") and not screen(third).contains("goes on")
-    expect Page.new(press(third, "b")).book_rows() == rows
+    expect press(third, "b").book_rows() == rows
   })
 }
 
@@ -36,7 +35,6 @@ test "a game that the weaving ends by itself is entered, even after a kill" {
     expect press(first, idle_game.trim_suffix(" ")).contains("You weave")
     expect becomes_true(2s, () => screen(first).contains("The cloth is done"))
     kill(first)
-    expect Page.new(press(launch(""), "b")).book_rows()
-      == ["1 game entered", "1 game 7 5 days married 1 try"]
+    expect press(launch(""), "b").book_rows() == ["1 game entered", "1 game 7 5 days married 1 try"]
   })
 }

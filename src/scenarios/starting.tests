@@ -1,7 +1,7 @@
 // Which folder a start uses, and when it's refused.
 import server/scenarios { CommandResult, main_host, read_file_bytes, run_command, wait, write_file }
 import ./machine {
-  file, first_launch, folder, home, kill, launch, missing, on_machine, press, quit, refusal, screen,
+  file, first_launch, folder, home, kill, launch, on_machine, press, quit, refusal, screen,
 }
 
 with scenarios
@@ -20,7 +20,7 @@ test "an XDG_DATA_HOME that doesn't begin with / is ignored" {
   on_machine(settings: home + [setting], () => {
     quit(first_launch(), "\t qy")
     expect main_host().edit_disk((edit disk) => disk.files.keys()) == [file]
-    expect missing(screen(launch("")), ["Game 7 goes on.", " 9 of 24"]) == []
+    expect screen(launch("")).missing(["Game 7 goes on.", " 9 of 24"]) == []
   })
 }
 
@@ -48,7 +48,7 @@ test "damage stops a start, and neither that nor --no-save touches the file" {
     expect run_command("") == refusal("what's kept is damaged")
 
     unsaved = first_launch("--no-save --seed 7")
-    expect missing(screen(unsaved), ["10 of 24", "Basket empty"]) == []
+    expect screen(unsaved).missing(["10 of 24", "Basket empty"]) == []
     expect press(unsaved, "\t q").contains("Abandon this game and quit?")
     quit(unsaved, "y")
     expect main_host().edit_disk((edit disk) => disk.files.values()) == [cut]
@@ -62,7 +62,7 @@ test "a second copy is refused until the first has gone" {
     quit(first_launch("--no-save"))
     expect press(first, "\t ").contains(" 9 of 24")
     kill(first)
-    expect missing(screen(launch("")), ["Game 7 goes on.", " 9 of 24"]) == []
+    expect screen(launch("")).missing(["Game 7 goes on.", " 9 of 24"]) == []
   })
 }
 
