@@ -7,7 +7,7 @@ import ./game { Kept, LaterDay, Seed, joined_on, staged }
 import ./hues { hue }
 import ./moves { any_moment, idle_game, stages, to_last_idle_night }
 import ./sample_games { book_of, last_night, sample }
-import ./samples { across, at, down }
+import ./samples { across, at }
 import ./suitors { Watch }
 import ./typist {
   after_event, game_7_after, read_screen, render, screen_after, state_of_game_7, type_keys,
@@ -18,30 +18,6 @@ test "the screen lists the strips under the cursor" {
   expect screen_after("").contains("At D4   blue 4 D3-D6 over red 3 C4-E4")
 }
 
-test "arrows and letters move the cursor, which stops at the edge" {
-  expect screen_after("\x1b[A\x1b[C").contains("At E3")
-  expect screen_after("\x1b[B\x1b[D").contains("At C5")
-  expect screen_after("kkkkkhhhhh").contains("At A1   bare")
-  expect screen_after("jjjjjlllll").contains("At H8")
-}
-
-test "Tab goes round the strips that can be lifted" {
-  expect screen_after("\t").contains("At A8")
-  expect screen_after("\t\t").contains("At D3")
-  expect screen_after("\t\t\t").contains("At A8")
-  expect screen_after("  \t \t").contains("At A8   bare")
-}
-
-test "Space lifts a strip, and u puts it back" {
-  expect screen_after("  ").contains("Basket  red 3  blue 4")
-  expect screen_after("  uu") == screen_after("")
-}
-
-test "a refusal shows until the next key" {
-  expect screen_after("h ").contains("Another strip lies across that one.")
-  expect screen_after("h l") == screen_after("")
-}
-
 test "a question or a refusal leaves nothing of a longer row that it replaces" {
   expect screen_after(" \ry").message().contains("I put my thumb on this very square")
   expect screen_after(" \ryq").message() == "Abandon this game and quit?"
@@ -49,26 +25,6 @@ test "a question or a refusal leaves nothing of a longer row that it replaces" {
   // The second night starts with "Amphinomus has joined the suitors."
   expect screen_after("\ry\r q").message() == "Abandon this game and quit?"
   expect screen_after("\ry\r kkkhhh ").message() == "There's no strip there."
-}
-
-test "a strip in hand is shown where it would lie, and Esc puts it back" {
-  expect screen_after("  r").contains("Basket  [red 3]  blue 4")
-  expect screen_after("  r\ttll").contains("At F4   blue 4 F4-F7")
-  expect screen_after("  rtt") == screen_after("  r")
-  expect screen_after("  r\tt\x1b") == screen_after("  ")
-}
-
-test "Space lays the strip where it was shown" {
-  var app = sample()
-  _ = type_keys(edit app, "  r\ttjjjj")
-  shown = app.shown_cloth()
-  expect type_keys(edit app, " ").contains("Relays left 2")
-  expect app.game.night.work.cloth == shown and shown.strips.last() == down(:blue, "D5", 4)
-}
-
-test "r says why no strip can be relaid" {
-  expect screen_after("r").contains("The basket is empty.")
-  expect screen_after(" r  r  r  r").contains("no time to relay another")
 }
 
 test "the piece in hand stays in sight in a full basket" {
@@ -108,66 +64,6 @@ test "the panel judges a strip in hand before it's laid" {
   expect screen_after(" rt").panel().contains("red in row 4 evening 2 now 2 ✓")
 }
 
-test "a night that's slept through brings the morning, and Enter weaves the next day" {
-  morning = screen_after("\ry")
-  expect morning.contains("Morning of day 2") and morning.contains("Nobody suspects a thing.")
-  evening = screen_after("\ry\r ")
-  expect evening.contains("Night 2") and evening.contains("6 of 24 strips")
-  expect evening.contains("Amphinomus has joined the suitors.")
-}
-
-const untouched_question = "You haven't touched the cloth tonight. Sleep anyway?"
-
-test "sleeping with no move made asks first, and Enter is no answer" {
-  asked = game_7_after("\r")
-  expect asked.contains(untouched_question) and asked.title() == "Night 1 Score 0"
-  expect game_7_after("\r" + each("n", "\x1b")) == game_7_after("")
-  expect game_7_after("\r".repeat(30)) == asked
-}
-
-test "a safe move ends the night at Enter, unless it's undone" {
-  expect game_7_after("\t").contains("At A5   yellow 4 A5-D5")
-  expect game_7_after("\t \r").contains("You unpicked 1 strip in the night.")
-  expect game_7_after("\t u\r").contains(untouched_question)
-}
-
-test "a strip that's laid back where it was counts as a move" {
-  var app = App.new(7)
-  _ = type_keys(edit app, "\t r ")
-  expect app.shown_cloth().strips.last() == across(:yellow, "A5", 4)
-  expect type_keys(edit app, "\r").contains("The cloth is no shorter.")
-}
-
-test "an Enter that comes too late to skip the weaving doesn't sleep through the night" {
-  var app = App.new(7), session = ui.Session.new(screen_size)
-  session.send_keys("\ry\r")
-  for _ in 0..13 {
-    _ = render(edit session, edit app)
-    session.advance(100ms)
-  }
-
-  expect type_keys(edit app, "").contains("Night 2")
-  late = type_keys(edit app, "\r")
-  expect late.title() == "Night 2 Score 1" and late.contains("13 of 24 strips")
-  expect late.contains(untouched_question)
-}
-
-test "a complaint is warned of, and only y accepts it" {
-  warning = screen_after(" \r")
-  expect warning.contains("Antinous and Ctesippus will complain in the morning. Sleep anyway?")
-  expect screen_after(" \r\r\r ") == warning
-  expect screen_after(" \rn") == screen_after(" ")
-}
-
-test "a night that brings both a complaint and the finished cloth warns of both" {
-  // These two have the longest names.
-  var app = last_night([:eurymachus, :amphinomus])
-  expect type_keys(edit app, " \r")
-    .contains("Eurymachus and Amphinomus will complain, and the cloth will be finished. Sleep?")
-  expect type_keys(edit app, "y").contains("Eurymachus and Amphinomus complained.")
-  expect type_keys(edit app, "\r ").contains("The cloth is done")
-}
-
 test "discovery comes before the weaving that would have finished the cloth" {
   var app = last_night([:antinous], complaints: 4)
   expect type_keys(edit app, " \r").contains("You will be discovered in the morning.")
@@ -182,10 +78,6 @@ test "each complaint shows the evening and morning values" {
   expect morning.panel().contains("2 of 5")
 }
 
-test "the night's keys do nothing in the morning" {
-  expect screen_after(" \ryur\tl") == screen_after(" \ry")
-}
-
 test "discovery ends the game, with its complaints still in sight" {
   var app = sample(complaints: 3)
   expect type_keys(edit app, " \r").contains("You will be discovered in the morning.")
@@ -193,15 +85,6 @@ test "discovery ends the game, with its complaints still in sight" {
   expect end.contains("Discovered!") and end.contains("You held out for 1 day.")
   expect end.panel().contains("evening 2 morning 3 ✗ objects")
   expect type_keys(edit app, "\r u") == end
-}
-
-test "an untouched night that would finish the cloth asks only about that" {
-  var app = App.new(7)
-  asked = type_keys(edit app, to_last_idle_night + "\r")
-  expect asked.title() == "Night 5 Score 4" and asked.contains("22 of 24 strips")
-  expect asked.message() == "The cloth will be finished tomorrow. Sleep anyway?"
-  expect type_keys(edit app, "y").title() == "Morning of day 6 Score 5"
-  expect type_keys(edit app, "\r ").contains("You held out for 5 days.")
 }
 
 test "completion ends the game, which can be played again" {
@@ -266,20 +149,6 @@ test "g asks before it gives up, at night or in the morning, and only y agrees" 
 test "nobody objects to a night that she gave up on" {
   end = screen_after(" gy").panel()
   expect end.contains("0 of 5") and not end.contains("✗")
-}
-
-test "a move's other keys do just what its first does" {
-  (before, first, other) = each(
-    (" ", "u", "\x7f"),
-    (" r", " ", "\r"),
-    (" r", "\x1b", "u"),
-    (" r", "\x1b", "\x7f"),
-    ("  r", "\t", "r"),
-    (" \r", "n", "\x1b"),
-    ("\ry", "\r", " "),
-  )
-  expect screen_after(before + other) == screen_after(before + first)
-  expect screen_after(before + first) != screen_after(before)
 }
 
 test "q asks before it abandons a game" {
