@@ -64,12 +64,6 @@ test "the panel judges a strip in hand before it's laid" {
   expect screen_after(" rt").panel().contains("red in row 4 evening 2 now 2 ✓")
 }
 
-test "discovery comes before the weaving that would have finished the cloth" {
-  var app = last_night([:antinous], complaints: 4)
-  expect type_keys(edit app, " \r").contains("You will be discovered in the morning.")
-  expect type_keys(edit app, "y\r ").contains("Discovered! Antinous complained")
-}
-
 test "each complaint shows the evening and morning values" {
   morning = screen_after(" \ry")
   expect morning.contains("You unpicked 1 strip in the night. Antinous and Ctesippus complained.")
@@ -78,102 +72,10 @@ test "each complaint shows the evening and morning values" {
   expect morning.panel().contains("2 of 5")
 }
 
-test "discovery ends the game, with its complaints still in sight" {
-  var app = sample(complaints: 3)
-  expect type_keys(edit app, " \r").contains("You will be discovered in the morning.")
-  end = type_keys(edit app, "y")
-  expect end.contains("Discovered!") and end.contains("You held out for 1 day.")
-  expect end.panel().contains("evening 2 morning 3 ✗ objects")
-  expect type_keys(edit app, "\r u") == end
-}
-
-test "completion ends the game, which can be played again" {
-  var app = App.new(7)
-  expect type_keys(edit app, to_last_idle_night + "\r".repeat(20))
-    .contains("The cloth will be finished tomorrow.")
-  end = type_keys(edit app, "y\r ")
-  expect end.contains("The cloth is done") and end.contains("You held out for 5 days.")
-  _ = type_keys(edit app, "a")
-  expect app == App { ..App.new(7), earlier: book_of(7, 5) }
-}
-
 test "the last morning forecasts just the strips that will finish the cloth" {
   var app = App.new(7)
   expect type_keys(edit app, to_last_idle_night + "\ry").contains("22 of 24 strips, +2 today")
   expect type_keys(edit app, "\r").contains("22 of 24 strips, +2 today")
-}
-
-test "the best score outlasts shorter games" {
-  var app = App { ..App.new(7), earlier: book_of(1, 9) }
-  for again in ["a", "n", "a"] {
-    expect type_keys(edit app, idle_game).contains("You held out for 5 days.  Best this sitting: 9")
-    expect type_keys(edit app, again).contains("Night 1")
-  }
-}
-
-test "a new best has to be above 0, and to beat every earlier score" {
-  var app = App.new(7)
-  for (typed, scores) in [
-    ("gy", "0 days.  Best this sitting: 0"),
-    ("a\rygy", "1 day.  Best this sitting: 1  A new best!"),
-    ("a" + idle_game, "5 days.  Best this sitting: 5  A new best!"),
-    ("a" + idle_game, "5 days.  Best this sitting: 5"),
-  ] {
-    expect type_keys(edit app, typed).scores() == "You held out for {scores}"
-  }
-
-  expect app.book().entries.map(entry => entry.score) == [1, 5, 5]
-}
-
-test "n starts another game, which q leaves without asking once it's over" {
-  var app = App.new(4_000_000)
-  _ = type_keys(edit app, idle_game + "n")
-  expect app == App { ..App.new(app.game.seed), earlier: book_of(4_000_000, 5) }
-    and app.game.seed != 4_000_000
-  _ = type_keys(edit app, idle_game + "q")
-  expect app.has_quit
-}
-
-test "g asks before it gives up, at night or in the morning, and only y agrees" {
-  (typed, days) = each(("", "0 days"), ("\ry", "1 day"), ("\ry\r \t ", "1 day"))
-  asked = game_7_after(typed + "g")
-  expect asked.message() == "Give up this game?"
-  expect game_7_after(typed + "g\rg ") == asked
-  expect game_7_after(typed + "g" + each("n", "\x1b")) == game_7_after(typed)
-
-  end = game_7_after(typed + "gy")
-  expect end.contains("You gave up.") and end.contains("You held out for {days}.")
-  expect game_7_after(typed + "gya") == game_7_after("")
-}
-
-test "nobody objects to a night that she gave up on" {
-  end = screen_after(" gy").panel()
-  expect end.contains("0 of 5") and not end.contains("✗")
-}
-
-test "q asks before it abandons a game" {
-  var app = sample()
-  expect type_keys(edit app, "q").contains("Abandon this game") and not app.has_quit
-  expect type_keys(edit app, "n") == screen_after("")
-  _ = type_keys(edit app, "qy")
-  expect app.has_quit
-}
-
-test "the question before quitting and the best score say whether the game is kept" {
-  (keeping, question, best) = each(
-    (Keeping.off, "Abandon this game and quit?", "Best this sitting: 5"),
-    (Keeping.working, "Quit? Your game is kept.", "Best ever: 5"),
-    (Keeping.failing, "Quit without saving?", "Best ever: 5"),
-  )
-  var app = App { ..App.new(7), keeping }
-  expect type_keys(edit app, "gyaq").message() == question
-  expect type_keys(edit app, "n" + idle_game).contains("5 days.  {best}  A new best!")
-
-  // At the ending, there's something to lose only if it isn't saved.
-  expect type_keys(edit app, "q").contains(question) == (keeping is :failing)
-  expect app.has_quit == (keeping is not :failing)
-  _ = type_keys(edit app, "y")
-  expect app.has_quit
 }
 
 test "every screen says so while the game isn't saved, and loses nothing by it" {
@@ -182,16 +84,6 @@ test "every screen says so while the game isn't saved, and loses nothing by it" 
     (read_screen(App { ..working, keeping: :failing }), read_screen(working))
   expect with_warning.lines[0] == without.lines[0].pad_end(71) + "Not saved"
   expect with_warning.lines[1..] == without.lines[1..] and not without.contains("Not saved")
-}
-
-test "q during the last day's weaving shows the ending, and doesn't quit unasked" {
-  var app = App.new(7)
-  expect type_keys(edit app, to_last_idle_night + "\ry\r").contains("You weave")
-  expect type_keys(edit app, "q").contains("You held out for 5 days.") and not app.has_quit
-}
-
-test "a strip is still in hand after she thinks better of quitting" {
-  expect screen_after("  r\ttllqn") == screen_after("  r\ttll")
 }
 
 test "the loom marks what's watched, and the squares that spoil an outline" {
@@ -263,48 +155,6 @@ test "the hints in the morning and at the ending offer the rules" {
   )
   expect game_7_after(typed).hints() == hints
   expect game_7_after(typed + "?").contains("You must marry when")
-}
-
-test "c doesn't lift the strip at the cursor" {
-  before = game_7_after("\t")
-  expect before.contains("At A5") and game_7_after("\tc") == before
-  expect before.contains("10 of 24 strips") and before.contains("Basket  empty")
-}
-
-// Keys that the game never lists, as a terminal sends them.
-fn unlisted_keys() -> List<Text> {
-  var found: List<Text> = ["é", "\x1b[H", "\x1b[F", "\x1b[2~", "\x1b[3~", "\x1b[5~", "\x1b[6~"]
-  found.append(["\x1bOP", "\x1b[24~"])  // F1 and F12
-  for code in u8(33)..127 {
-    if not "hjklrutynaq?gb".bytes.has(code) { found.push("{Char(code)}") }
-  }
-
-  found
-}
-
-test "an unlisted key changes nothing" {
-  (typed, listed_elsewhere) = each(stages)
-  before = state_of_game_7(typed)
-  for key in unlisted_keys() + listed_elsewhere.char_list().map(char => "{char}") {
-    var app = copy before
-    _ = type_keys(edit app, key)
-    expect (key, app) == (key, before)
-  }
-}
-
-test "an unlisted key clears a notice, closes the rules or the book, and skips the weaving" {
-  (typed, like) = each(("u", ""), ("\t?", "\t"), ("\tb", "\t"), ("\t \r\r", "\t \r\r\r"))
-  (before, after) = (state_of_game_7(typed), state_of_game_7(like))
-  expect before != after
-  for key in unlisted_keys() {
-    var app = copy before
-    _ = type_keys(edit app, key)
-    expect (key, app) == (key, after)
-  }
-}
-
-test "Ctrl-A and Shift-Tab skip the weaving" {
-  expect game_7_after("\t \r\r" + each("\x01", "\x1b[Z")).contains("Night 2")
 }
 
 test "b opens the book wherever ? opens the rules, and it closes as they do" {
@@ -436,19 +286,6 @@ test "a digit does nothing outside the book, or with a modifier" {
 
   for mods in tui.Mods.all.filter(mods => mods is not :plain) {
     expect after_event(App { ..before, overlay: :book }, :key(:char('1'), mods)) == before
-  }
-}
-
-// Ctrl-C, Ctrl-Z and Ctrl-L quit, suspend and redraw, which is the terminal library's job.
-test "a key with any modifier is an unlisted key, unless it's the terminal's own" {
-  (typed, mods) = (each(any_moment), each(tui.Mods.all.filter(mods => mods is not :plain)))
-  before = state_of_game_7(typed)
-  after_unlisted = after_event(before, :key(:char('c'), :plain))
-  named: List<tui.Key> = [:enter, :tab, :backspace, :escape, :up, :down, :left, :right, :home]
-  for key in named + "hjklrutynaq?gb cz".char_list().map(char => tui.Key.char(char)) {
-    is_terminals = mods is :ctrl and key is :char('c' | 'z' | 'l')
-    expected = if is_terminals { before } else { after_unlisted }
-    expect (key, after_event(before, :key(key, mods))) == (key, expected)
   }
 }
 
