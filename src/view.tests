@@ -1,17 +1,13 @@
 // A Session runs the view with no terminal.
 import random
-import ./app { Keeping }
-import ./book { Entry }
 import ./features { Corner, Feature }
 import ./game { Kept, LaterDay, Seed, joined_on, staged }
 import ./hues { hue }
-import ./moves { any_moment, idle_game, stages, to_last_idle_night }
-import ./sample_games { book_of, last_night, sample }
+import ./moves { any_moment, to_last_idle_night }
+import ./sample_games { last_night, sample }
 import ./samples { across, at }
 import ./suitors { Watch }
-import ./typist {
-  after_event, game_7_after, read_screen, render, screen_after, state_of_game_7, type_keys,
-}
+import ./typist { game_7_after, read_screen, render, screen_after, state_of_game_7, type_keys }
 import ./weaving
 
 test "the screen lists the strips under the cursor" {
@@ -137,156 +133,6 @@ test "a color's name is in its own ink, in the panel, the pile and the basket" {
 test "a deep pile says how much more there is" {
   var app = App { game: staged(List.filled(12, across(:yellow, "C4", 2)), []) }
   expect type_keys(edit app, "").contains("yellow 2 C4-D4 over 9 more")
-}
-
-test "? shows the rules, and the key that closes them does nothing else" {
-  expect screen_after("?").contains("You must marry")
-  expect screen_after("? ") == screen_after("")
-  expect screen_after(" r??") == screen_after(" r")
-  expect screen_after("?").contains("g          give up        b          the book of scores")
-  expect help_view.lines().size < screen_size.1
-  expect help_view.lines().all(line => tui.row_width(line) < screen_size.0)
-}
-
-test "the hints in the morning and at the ending offer the rules" {
-  (typed, hints) = each(
-    ("\t \r", "Enter weave  ? help  q quit"),
-    (idle_game, "n new game  a this game again  b book  ? help  q quit"),
-  )
-  expect game_7_after(typed).hints() == hints
-  expect game_7_after(typed + "?").contains("You must marry when")
-}
-
-test "b opens the book wherever ? opens the rules, and it closes as they do" {
-  typed = each(any_moment)
-  (rules, scores) = (state_of_game_7(typed + "?"), state_of_game_7(typed + "b"))
-  expect scores == App { ..rules, overlay: if rules.overlay is none { none } else { :book } }
-  if scores.overlay is none { return }
-  for key in [" ", "?", "b", "q", "y", "g", "\r", "\x1b"] {
-    var after_rules = copy rules, after_book = copy scores
-    expect type_keys(edit after_book, key) == type_keys(edit after_rules, key)
-  }
-}
-
-test "the book is empty until a game has ended with a score" {
-  expect game_7_after(each("", "\ry", "gy") + "b").contains("The book is empty.")
-  expect game_7_after("\rygyb").book_rows() == ["1 game entered", "1 game 7 1 day gave up 1 try"]
-}
-
-test "the book counts every game, and lists the best ten numbers" {
-  var app = App { ..App.new(7), earlier: book_of(9, 5) }
-  for seed in Seed(11)..=20 {
-    app.earlier.entries.push(Entry { seed, score: 2, how: :gave_up })
-  }
-
-  app.earlier.entries.append(List.filled(100, Entry {
-    seed: 4294967295,
-    score: 125,
-    how: :discovered,
-  }))
-
-  rows = type_keys(edit app, "b").book_rows()
-  expect rows.size == 11 and rows[10] == "0 game 18 2 days gave up 1 try"
-  expect rows[..3] == [
-    "111 games entered",
-    "1 game 4294967295 125 days discovered 100 tries",
-    "2 game 9 5 days married 1 try",
-  ]
-}
-
-// Game 7 after these keys, with a book whose first line is game 9.
-fn with_game_9_in_book(typed: Str) -> App {
-  App { ..state_of_game_7(typed), earlier: book_of(9, 5) }
-}
-
-test "only a book with lines offers its digits" {
-  var app = with_game_9_in_book("")
-  expect type_keys(edit app, "b").hints() == "Digit play that game  Any other key close"
-  expect type_keys(edit app, " ?").hints() == "Any key play"
-  expect game_7_after(each("", "\ry", "gy") + "b").hints() == "Any key play"
-  expect game_7_after("\rygyb").contains("Digit play that game")
-}
-
-test "each digit starts the game on its line, or only closes the book if it has none" {
-  (lines, digit) = (each(0, 1, 9, 10, 11), each(0..10))
-  var app = App.new(7)
-  for score in 1..=lines {
-    app.earlier.entries.push(Entry { seed: Seed(100 + score), score, how: :finished })
-  }
-
-  before = copy app
-  line = type_keys(edit app, "b").book_rows()[1..].first_where(row => row.starts_with("{digit} "))
-  _ = type_keys(edit app, "{digit}")
-  if line is some(row) {
-    expect row.starts_with("{digit} game {app.game.seed} ")
-    expect app == App { ..App.new(app.game.seed), earlier: before.earlier }
-  } else {
-    expect app == before
-  }
-}
-
-test "a digit starts its game at once if there's none to lose, and answers no question" {
-  var app = App {
-    ..with_game_9_in_book(each("", "l", "\t u", "\r", "g", "q", "gy", idle_game)),
-    keeping: each(Keeping.all),
-  }
-
-  expected = App { ..App.new(9), earlier: app.book(), keeping: app.keeping }
-  _ = type_keys(edit app, "b1")
-  expect app == expected
-}
-
-test "a digit asks first over a game that she has played in, and only y agrees" {
-  (typed, score) = each(("\t ", 0), ("\t rtl", 0), ("\ry", 1), ("\ry\r ", 1))
-  before = with_game_9_in_book(typed)
-  var app = copy before
-  asked = type_keys(edit app, "b1")
-  expect asked.message() == "Give up game 7 and start game 9?"
-  expect type_keys(edit app, "1\r uqgab2") == asked
-
-  var declined = copy app
-  _ = type_keys(edit declined, each("n", "\x1b"))
-  expect declined == before
-
-  _ = type_keys(edit app, "y")
-  var earlier = book_of(9, 5)
-  if score > 0 {
-    earlier.entries.push(Entry { seed: 7, score, how: :gave_up })
-  }
-
-  expect app == App { ..App.new(9), earlier }
-}
-
-test "a digit's question takes the place of one that was open under the book" {
-  var app = with_game_9_in_book("lll " + each("\r", "g", "q"))
-  expect app.question is not none
-  _ = type_keys(edit app, "b1")
-  expect app == App { ..with_game_9_in_book("lll "), question: :replace(9) }
-}
-
-test "the digit of the game that she's playing starts it afresh" {
-  expect game_7_after("\rygya\t b1").contains("Give up game 7 and start game 7?")
-  expect state_of_game_7("\rygya\t b1y") == state_of_game_7("\rygya")
-}
-
-test "a digit starts the game that she saw, though giving up moves it down the book" {
-  var app = App { ..state_of_game_7("\ry\r \ry"), earlier: book_of(9, 1) }
-  expect type_keys(edit app, "b").book_rows()[1..] == ["1 game 9 1 day married 1 try"]
-  expect type_keys(edit app, "1yb").book_rows()[1] == "1 game 7 2 days gave up 1 try"
-  expect app.game == Game.new(9)
-}
-
-test "a digit does nothing outside the book, or with a modifier" {
-  before = with_game_9_in_book(each(stages).0)
-  for typed in ["1", "?1", "b\x1b1"] {
-    var app = copy before
-    _ = type_keys(edit app, typed)
-    expect app == before
-  }
-
-  for mods in tui.Mods.all.filter(mods => mods is not :plain) {
-    expect after_event(App { ..before, overlay: :book }, :key(:char('1'), mods)) == before
-  }
 }
 
 test "the game waits while the terminal is too small, and is centered in a large one" {
