@@ -3,13 +3,13 @@ import random
 import ./app { App }
 import ./features { Corner }
 import ./game { staged }
-import ./moves { to_last_idle_night }
+import ./moves { lift, lift_next, sleep_anyway, take_in_hand, to_last_idle_night, turn, weave }
 import ./typist { game_7_after, read_screen, screen_after, type_keys }
 import ./weaving
 
 test "the panel shows what each suitor remembers, and what he would see now" {
   expect screen_after("").panel().contains("1 Antinous red in row 4 evening 2 now 2 ✓")
-  lifted = screen_after(" ").panel()
+  lifted = screen_after(lift).panel()
   expect lifted.contains("2 of 24 strips, +3 tomorrow")
   expect lifted.contains("Suspicion ◐ ◐ ○ ○ ○ 0 of 5, +2 at dawn")
   expect lifted.contains("red in row 4 evening 2 now 3 ✗ will see")
@@ -17,7 +17,7 @@ test "the panel shows what each suitor remembers, and what he would see now" {
 }
 
 test "an outline is drawn as it was and as it is" {
-  expect screen_after("\t ")
+  expect screen_after(lift_next)
     .panel()
     .contains("bottom left outline evening · · · now · · · ✗ will see · · · · · · ■ ■ · · · ·")
 }
@@ -33,12 +33,12 @@ test "an outline's covered squares stand apart" {
 }
 
 test "the panel judges a strip in hand before it's laid" {
-  expect screen_after(" r").panel().contains("red in row 4 evening 2 now 1 ✗")
-  expect screen_after(" rt").panel().contains("red in row 4 evening 2 now 2 ✓")
+  expect screen_after(lift + take_in_hand).panel().contains("red in row 4 evening 2 now 1 ✗")
+  expect screen_after(lift + take_in_hand + turn).panel().contains("red in row 4 evening 2 now 2 ✓")
 }
 
 test "each complaint shows the evening and morning values" {
-  morning = screen_after(" \ry")
+  morning = screen_after(lift + sleep_anyway)
   expect morning.contains("You unpicked 1 strip in the night. Antinous and Ctesippus complained.")
   expect morning.panel().contains("red in row 4 ● evening 2 morning 3 ✗ objects")
   expect morning.panel().contains("the color at D6 ● evening blue morning bare ✗ objects")
@@ -47,8 +47,9 @@ test "each complaint shows the evening and morning values" {
 
 test "the last morning forecasts just the strips that will finish the cloth" {
   var app = App.new(7)
-  expect type_keys(edit app, to_last_idle_night + "\ry").contains("22 of 24 strips, +2 today")
-  expect type_keys(edit app, "\r").contains("22 of 24 strips, +2 today")
+  expect type_keys(edit app, to_last_idle_night + sleep_anyway)
+    .contains("22 of 24 strips, +2 today")
+  expect type_keys(edit app, weave).contains("22 of 24 strips, +2 today")
 }
 
 fn every_feature() -> List<Feature> {

@@ -1,7 +1,10 @@
-// A Session runs the view with no terminal.
+// What the screen shows, apart from the panel's words and the pages.
 import ./game { Kept, LaterDay, Seed, joined_on, staged }
 import ./hues { hue }
-import ./moves { any_moment }
+import ./moves {
+  any_moment, enter, go_left, go_up, lift, lift_next, pass_night, sleep, sleep_anyway, tab,
+  take_in_hand, weave,
+}
 import ./sample_games { last_night, sample }
 import ./samples { across, at }
 import ./suitors { Watch }
@@ -12,19 +15,20 @@ test "the screen lists the strips under the cursor" {
 }
 
 test "a question or a refusal leaves nothing of a longer row that it replaces" {
-  expect screen_after(" \ry").message().contains("I put my thumb on this very square")
-  expect screen_after(" \ryq").message() == "Abandon this game and quit?"
+  expect screen_after(lift + sleep_anyway).message().contains("I put my thumb on this very square")
+  expect screen_after(lift + sleep_anyway + "q").message() == "Abandon this game and quit?"
 
   // The second night starts with "Amphinomus has joined the suitors."
-  expect screen_after("\ry\r q").message() == "Abandon this game and quit?"
-  expect screen_after("\ry\r kkkhhh ").message() == "There's no strip there."
+  expect screen_after(pass_night + "q").message() == "Abandon this game and quit?"
+  expect screen_after(pass_night + go_up(3) + go_left(3) + lift).message()
+    == "There's no strip there."
 }
 
 test "the piece in hand stays in sight in a full basket" {
   strips = List.filled(7, across(:yellow, "C4", 2)) + [across(:red, "C4", 2)]
   var app = App { game: staged(strips, []) }
-  expect type_keys(edit app, "        ").contains("yellow 2  +3")
-  expect type_keys(edit app, "r\t\t\t\t\t\t\t").contains("[red 2]  +3")
+  expect type_keys(edit app, lift.repeat(8)).contains("yellow 2  +3")
+  expect type_keys(edit app, take_in_hand + tab.repeat(7)).contains("[red 2]  +3")
 }
 
 test "every screen says so while the game isn't saved, and loses nothing by it" {
@@ -40,7 +44,7 @@ test "the loom marks what's watched, and the squares that spoil an outline" {
   expect before.loom_line("4").contains(" ·   ·   ·  1")
   expect before.contains("║B4║")
   expect before.contains("2━━━━━━━━━━━━──") and not before.contains("!")
-  expect screen_after("\t ").contains("8 ┃ · ! · ! ·  ")
+  expect screen_after(lift_next).contains("8 ┃ · ! · ! ·  ")
 }
 
 // The color of each bold run of this text on the screen, from the top down.
@@ -52,12 +56,12 @@ fn colors_of(text: Str, take app: App, typed: Str) -> List<tui.Color> {
 
 test "a badge turns red, on the loom and in the panel, when its suitor would object" {
   expect colors_of("1", sample(), "") == [:cyan, :cyan]
-  expect colors_of("1", sample(), " ") == [:red, :red]
+  expect colors_of("1", sample(), lift) == [:red, :red]
 }
 
 test "the forecast turns red on the night that it would finish the cloth" {
-  expect colors_of(", +3 tomorrow", last_night([]), " ") == [:red]
-  expect colors_of(", +3 tomorrow", last_night([]), " \t ").is_empty()
+  expect colors_of(", +3 tomorrow", last_night([]), lift) == [:red]
+  expect colors_of(", +3 tomorrow", last_night([]), lift + lift_next).is_empty()
 }
 
 test "a color's name is in its own ink, in the panel, the pile and the basket" {
@@ -69,7 +73,7 @@ test "a color's name is in its own ink, in the panel, the pile and the basket" {
     Watch { suitor: :agelaus, feature: :dye_in_all(other) },
   ]
   var app = App { game: staged(strips, watches) }
-  _ = type_keys(edit app, each("  ", "  r\t"))
+  _ = type_keys(edit app, each(lift + lift, lift + lift + take_in_hand + tab))
   var names_seen = 0
   for run in screen(app).runs().join([]) {
     for word in run.text.replace("[", "").words() {
@@ -90,7 +94,7 @@ test "a deep pile says how much more there is" {
 
 test "the game waits while the terminal is too small, and is centered in a large one" {
   var app = sample(), session = ui.Session.new(each((79, 24), (80, 23)))
-  session.send_keys(" ")
+  session.send_keys(lift)
   small = render(edit session, edit app)
   expect small.contains("needs a terminal of 80 by 24") and app == sample()
 
@@ -101,7 +105,7 @@ test "the game waits while the terminal is too small, and is centered in a large
 
 test "the day's strips appear one by one, and end as they do when skipped" {
   var app = sample(), session = ui.Session.new(screen_size)
-  session.send_keys("\ry\r")
+  session.send_keys(sleep_anyway + weave)
   for strips in 3..=6 {
     page = render(edit session, edit app)
     expect page.contains("Day 2") and page.contains(" {strips} of 24 strips")
@@ -109,7 +113,7 @@ test "the day's strips appear one by one, and end as they do when skipped" {
   }
 
   page = render(edit session, edit app)
-  expect page == screen_after("\ry\r ")
+  expect page == screen_after(pass_night)
 }
 
 test "any day is shown strip by strip, and may be skipped at any strip" (
@@ -123,7 +127,7 @@ test "any day is shown strip by strip, and may be skipped at any strip" (
   evening.game.weave()
   strips = evening.game.night.evening.strips
 
-  session.send_keys("\r")
+  session.send_keys(weave)
   for laid in app.game.night.work.cloth.strips.size..=strips.size {
     _ = render(edit session, edit app)
     expect app.shown_cloth().strips == strips[..laid]
@@ -131,7 +135,7 @@ test "any day is shown strip by strip, and may be skipped at any strip" (
     expect read_screen(app).panel_row(3) == "{laid} of 24 strips{due}"
 
     var skipped = copy app
-    _ = type_keys(edit skipped, "\r")
+    _ = type_keys(edit skipped, enter)
     expect skipped == evening
     session.advance(time_per_strip)
   }
@@ -150,7 +154,7 @@ test "the fullest panel fits on the screen" {
     Watch { suitor: :agelaus, feature: :dye_in_all(:yellow) },
   ]
   var app = App { game: staged([across(:red, "F8", 3), across(:yellow, "D4", 5)], watches, 4) }
-  for typed in [" \t ", "\r", "y"] {
+  for typed in [lift + lift_next, sleep, "y"] {
     page = type_keys(edit app, typed)
     lines = hall_view.lines(app.game, app.shown_cloth())
     expect lines.size <= 18 and lines.all(line => panel_column + tui.row_width(line) <= 80)
