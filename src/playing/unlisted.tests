@@ -1,7 +1,11 @@
 // Keys that the game doesn't list.
 import extra/tui
-import ../moves { any_moment, stages }
+import ../moves {
+  any_moment, ctrl_a, enter, lift_next, open_book, open_rules, sleep, stages, tab, undo, weave,
+}
 import ../typist { after_event, game_7_after, state_of_game_7, type_keys }
+
+const shift_tab = "\x1b[Z"
 
 // Keys that the game never lists, as a terminal sends them.
 fn unlisted_keys() -> List<Text> {
@@ -15,8 +19,8 @@ fn unlisted_keys() -> List<Text> {
 }
 
 test "c doesn't lift the strip at the cursor" {
-  before = game_7_after("\t")
-  expect before.contains("At A5") and game_7_after("\tc") == before
+  before = game_7_after(tab)
+  expect before.contains("At A5") and game_7_after(tab + "c") == before
   expect before.contains("10 of 24 strips") and before.contains("Basket  empty")
 }
 
@@ -31,7 +35,12 @@ test "an unlisted key changes nothing" {
 }
 
 test "an unlisted key clears a notice, closes the rules or the book, and skips the weaving" {
-  (typed, like) = each(("u", ""), ("\t?", "\t"), ("\tb", "\t"), ("\t \r\r", "\t \r\r\r"))
+  (typed, like) = each(
+    (undo, ""),
+    (tab + open_rules, tab),
+    (tab + open_book, tab),
+    (lift_next + sleep + weave, lift_next + sleep + weave + enter),
+  )
   (before, after) = (state_of_game_7(typed), state_of_game_7(like))
   expect before != after
   for key in unlisted_keys() {
@@ -42,7 +51,7 @@ test "an unlisted key clears a notice, closes the rules or the book, and skips t
 }
 
 test "Ctrl-A and Shift-Tab skip the weaving" {
-  expect game_7_after("\t \r\r" + each("\x01", "\x1b[Z")).contains("Night 2")
+  expect game_7_after(lift_next + sleep + weave + each(ctrl_a, shift_tab)).contains("Night 2")
 }
 
 // Ctrl-C, Ctrl-Z and Ctrl-L quit, suspend and redraw, which is the terminal library's job.
