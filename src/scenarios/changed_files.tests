@@ -2,7 +2,10 @@
 import server/scenarios { HostProcess, main_host, read_file_bytes, remove_file, wait, write_file }
 import ../app { App }
 import ../game { Seed }
-import ../moves { idle_game }
+import ../moves {
+  ctrl_a, ctrl_l, idle_game, lift, lift_next, lift_watched_strip, one_day_game, open_book,
+  pass_night, play_again, tab, undo,
+}
 import ../typist { state_of_game_7, type_keys }
 import ./machine {
   delete_folder, file, first_launch, folder, kept_progress, launch, on_machine, press, quit,
@@ -27,12 +30,12 @@ test "an open game leaves another copy's scores in a folder that was replaced" {
     quit(sleep_through([12]), "q")
     theirs = read_file_bytes(file)
 
-    expect press(first, "\t").contains("Not saved")
-    expect press(first, " ").missing(["Not saved", "Basket yellow 4"]) == []
+    expect press(first, tab).contains("Not saved")
+    expect press(first, lift).missing(["Not saved", "Basket yellow 4"]) == []
     expect press(first, "q").contains("Quit without saving?")
     quit(first, "y")
     expect read_file_bytes(file) == theirs
-    expect press(launch(""), "b").book_rows() == book_of_9_and_12
+    expect press(launch(""), open_book).book_rows() == book_of_9_and_12
   })
 }
 
@@ -41,9 +44,9 @@ test "an open game leaves another copy's scores in a folder that was deleted" {
     first = first_launch()
     delete_folder()
     quit(sleep_through([9]), "q")
-    for key in ["\t", " "] { expect press(first, key).contains("Not saved") }
+    for key in [tab, lift] { expect press(first, key).contains("Not saved") }
     quit(first)
-    expect press(launch(""), "b").book_rows() == book_of_9
+    expect press(launch(""), open_book).book_rows() == book_of_9
   })
 }
 
@@ -55,9 +58,9 @@ test "an open game leaves a restored book for the next start" {
 
     run = first_launch()
     write_file(file, backup)
-    for key in ["\t", " "] { expect press(run, key).contains("Not saved") }
+    for key in [tab, lift] { expect press(run, key).contains("Not saved") }
     quit(run)
-    expect press(launch(""), "b").book_rows() == book_of_9_and_12
+    expect press(launch(""), open_book).book_rows() == book_of_9_and_12
   })
 }
 
@@ -65,7 +68,7 @@ test "junk in the file stays, and the game is saved once that's removed" {
   on_machine(() => {
     run = first_launch()
     write_file(file, "junk")
-    for key in ["\t", " "] { expect press(run, key).contains("Not saved") }
+    for key in [tab, lift] { expect press(run, key).contains("Not saved") }
     expect read_file_bytes(file) == "junk".bytes
 
     remove_file(file)
@@ -79,14 +82,14 @@ test "a file that was removed is written again, with the whole book" {
   on_machine(() => {
     quit(sleep_through([9]), "q")
     first = launch("--seed 7")
-    expect press(first, "\ry\r ").contains("Night 2")
+    expect press(first, pass_night).contains("Night 2")
     remove_file(file)
     expect press(first, "q").contains("Quit? Your game is kept.")
     quit(first, "y")
 
     run = launch("")
     expect screen(run).missing(["Game 7 goes on.", "Night 2", "13 of 24"]) == []
-    expect press(run, "b").book_rows() == book_of_9
+    expect press(run, open_book).book_rows() == book_of_9
   })
 }
 
@@ -105,9 +108,9 @@ test "a key in a terminal that's too small finds the file changed, and says so" 
   on_machine(() => {
     run = first_launch()
     run.resize(columns: 79, rows: 24)
-    expect not press(run, " ").contains("Not saved")
+    expect not press(run, lift).contains("Not saved")
     write_file(file, "junk")
-    expect press(run, " ").missing(["Enlarge it", "Not saved"]) == []
+    expect press(run, lift).missing(["Enlarge it", "Not saved"]) == []
   })
 }
 
@@ -147,13 +150,13 @@ fn Player.press_key(edit self, key: Str) {
 }
 
 table Typing | keys: Str {
-  look       | "\t"
-  lift       | "\t "
-  undo       | "u"
-  redraw     | "\x0c"
-  unlisted   | "\x01"
-  open_book  | "bx"
-  score      | "\rygya"
+  look       | tab
+  lift       | lift_next
+  undo       | undo
+  redraw     | ctrl_l
+  unlisted   | ctrl_a
+  open_book  | open_book + "x"
+  score      | one_day_game + play_again
 }
 
 // What can happen while a game is open. A number picks one of the copies, or of the earlier files.
@@ -192,7 +195,7 @@ test "whatever becomes of the folder, a copy keeps its game or says not, and wip
       }
     }
 
-    for edit player in players { player.press_key("\t") }
+    for edit player in players { player.press_key(tab) }
   })
 }
 
@@ -202,13 +205,14 @@ test "of two open copies that move together, one is kept and the other says not"
     replace_folder()
     second = launch("")
     simulate(only: [], () => {
-      first.type_text("\t ")
-      second.type_text("lll ")
+      first.type_text(lift_next)
+      second.type_text(lift_watched_strip)
       wait(1m)
     })
 
     is_first_kept = not screen(first).contains("Not saved")
     expect screen(second).contains("Not saved") == is_first_kept
-    expect kept_progress() == state_of_game_7(if is_first_kept { "\t " } else { "lll " }).progress()
+    expect kept_progress()
+      == state_of_game_7(if is_first_kept { lift_next } else { lift_watched_strip }).progress()
   })
 }

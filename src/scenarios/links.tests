@@ -2,6 +2,7 @@
 import file_details
 import io
 import server/scenarios { main_host, read_file_bytes, remove_file, run_command, write_file }
+import ../moves { lift, lift_next, quit_game, tab }
 import ./machine {
   delete_folder, file, first_launch, folder, launch, on_machine, press, quit, refusal, screen,
 }
@@ -12,7 +13,7 @@ const link_refusal = "the file progress is a link, but you may link the whole fo
 
 test "a linked file is refused in one line, but the whole folder may be linked" {
   on_machine(() => {
-    quit(first_launch(), "\t qy")
+    quit(first_launch(), lift_next + quit_game)
     contents = read_file_bytes(file)
     main_host().run_function(() => {
       io.make_folders("/other")
@@ -50,7 +51,7 @@ test "wherever a linked file leads, neither a start nor an open game follows it"
     main_host().run_function(() => file_details.make_symlink(target, file))
     files = main_host().edit_disk((edit disk) => copy disk.files)
     if is_open {
-      for key in ["\t", " "] { expect press(run, key).contains("Not saved") }
+      for key in [tab, lift] { expect press(run, key).contains("Not saved") }
       quit(run)
     }
 

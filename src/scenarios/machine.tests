@@ -4,7 +4,7 @@ import extra/tui
 import server/scenarios { CommandResult, HostProcess, main_host, read_file_bytes, wait, write_file }
 import ../game { Seed }
 import ../main
-import ../moves { idle_game }
+import ../moves { close_page, idle_game, quit_game }
 import ../progress { Progress }
 import ../reader { Page }
 
@@ -40,11 +40,11 @@ pub fn launch(arguments: Str) -> HostProcess {
 pub fn first_launch(arguments: Str = "--seed 7") -> HostProcess {
   run = launch(arguments)
   expect screen(run).contains("You must marry when")
-  expect press(run, " ").contains("Night 1")
+  expect press(run, close_page).contains("Night 1")
   run
 }
 
-pub fn quit(run: HostProcess, typed: Str = "qy") {
+pub fn quit(run: HostProcess, typed: Str = quit_game) {
   run.type_text(typed)
   expect run.wait_for_exit(1s) == 0
 }

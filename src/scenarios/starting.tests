@@ -1,5 +1,6 @@
 // Which folder a start uses, and when it's refused.
 import server/scenarios { CommandResult, main_host, read_file_bytes, run_command, wait, write_file }
+import ../moves { lift_next, quit_game }
 import ./machine {
   file, first_launch, folder, home, kill, launch, on_machine, press, quit, refusal, screen,
 }
@@ -18,7 +19,7 @@ test "XDG_DATA_HOME comes before HOME, unless it's empty" {
 test "an XDG_DATA_HOME that doesn't begin with / is ignored" {
   setting = each("XDG_DATA_HOME=rel", "XDG_DATA_HOME=~/x")
   on_machine(settings: home + [setting], () => {
-    quit(first_launch(), "\t qy")
+    quit(first_launch(), lift_next + quit_game)
     expect main_host().edit_disk((edit disk) => disk.files.keys()) == [file]
     expect screen(launch("")).missing(["Game 7 goes on.", " 9 of 24"]) == []
   })
@@ -41,7 +42,7 @@ test "a folder that can't be made or read stops a start" {
 
 test "damage stops a start, and neither that nor --no-save touches the file" {
   on_machine(() => {
-    quit(first_launch(), "\t qy")
+    quit(first_launch(), lift_next + quit_game)
     whole = read_file_bytes(file) else panic("nothing was kept")
     cut = whole[..each(whole.size / 2, 0)]
     write_file(file, cut)
@@ -49,7 +50,7 @@ test "damage stops a start, and neither that nor --no-save touches the file" {
 
     unsaved = first_launch("--no-save --seed 7")
     expect screen(unsaved).missing(["10 of 24", "Basket empty"]) == []
-    expect press(unsaved, "\t q").contains("Abandon this game and quit?")
+    expect press(unsaved, lift_next + "q").contains("Abandon this game and quit?")
     quit(unsaved, "y")
     expect main_host().edit_disk((edit disk) => disk.files.values()) == [cut]
   })
@@ -60,7 +61,7 @@ test "a second copy is refused until the first has gone" {
     first = first_launch()
     expect run_command("--seed 9") == refusal("another copy is playing from it")
     quit(first_launch("--no-save"))
-    expect press(first, "\t ").contains(" 9 of 24")
+    expect press(first, lift_next).contains(" 9 of 24")
     kill(first)
     expect screen(launch("")).missing(["Game 7 goes on.", " 9 of 24"]) == []
   })
