@@ -1,5 +1,5 @@
 // Removing, replacing and restoring the file or the folder under an open game.
-import server/scenarios { HostProcess, main_host, read_file_bytes, remove_file, wait, write_file }
+import server/scenarios { HostProcess, read_file_bytes, remove_file, wait, write_file }
 import ../app { App }
 import ../game { Seed }
 import ../moves {
@@ -8,8 +8,8 @@ import ../moves {
 }
 import ../typist { state_of_game_7, type_keys }
 import ./machine {
-  delete_folder, file, first_launch, folder, kept_progress, launch, on_machine, press, quit,
-  replace_folder, screen, sleep_through,
+  delete_folder, file, first_launch, has_folder, kept_progress, launch, make_folder, on_machine,
+  press, quit, replace_folder, screen, sleep_through,
 }
 
 with scenarios
@@ -64,6 +64,19 @@ test "an open game leaves a restored book for the next start" {
   })
 }
 
+test "a backup from this same sitting is overwritten by the next key" {
+  on_machine(() => {
+    run = first_launch()
+    _ = press(run, lift_next)
+    backup = read_file_bytes(file) else panic("nothing was kept")
+    _ = press(run, lift_next)
+    write_file(file, backup)
+    expect not press(run, "x").contains("Not saved")
+    quit(run)
+    expect screen(launch("")).missing(["Game 7 goes on.", " 8 of 24"]) == []
+  })
+}
+
 test "junk in the file stays, and the game is saved once that's removed" {
   on_machine(() => {
     run = first_launch()
@@ -93,6 +106,24 @@ test "a file that was removed is written again, with the whole book" {
   })
 }
 
+test "a deleted folder isn't made again, but an empty one gets the game and the book" {
+  on_machine(() => {
+    quit(sleep_through([9]), "q")
+    first = launch("--seed 7")
+    delete_folder()
+    for key in [tab, lift] { expect press(first, key).contains("Not saved") }
+    expect not has_folder()
+
+    make_folder()
+    expect not press(first, "x").contains("Not saved")
+    quit(first)
+
+    run = launch("")
+    expect screen(run).missing(["Game 7 goes on.", " 9 of 24"]) == []
+    expect press(run, open_book).book_rows() == book_of_9
+  })
+}
+
 test "q at an ending asks first if it's the key that finds the file changed" {
   on_machine(() => {
     run = first_launch()
@@ -117,8 +148,6 @@ test "a key in a terminal that's too small finds the file changed, and says so" 
 // An open copy, with the state that its keys should have led to, and the files that it read at its
 // start or wrote.
 type Player { run: HostProcess, app: App, own: List<List<u8>> }
-
-fn has_folder() -> Bool { main_host().edit_disk((edit disk) => disk.is_folder(folder)) }
 
 fn Player.start(seed: Seed) -> Player {
   found = read_file_bytes(file)

@@ -71,13 +71,15 @@ pub fn sleep_through(seeds: [Seed]) -> HostProcess {
 // It's none if the file is missing or damaged.
 pub fn kept_progress() -> Progress? { progress.decode(try read_file_bytes(file)) }
 
+pub fn has_folder() -> Bool { main_host().edit_disk((edit disk) => disk.is_folder(folder)) }
+pub fn make_folder() { main_host().run_function(() => io.make_folders(folder)) }
 pub fn delete_folder() { main_host().run_function(() => io.remove_tree(folder)) }
 
 // Puts a copy of the folder in its place, which no open game has locked.
 pub fn replace_folder() {
   contents = read_file_bytes(file)
   delete_folder()
-  main_host().run_function(() => io.make_folders(folder))
+  make_folder()
   if contents is some(copied) { write_file(file, copied) }
 }
 

@@ -49,6 +49,19 @@ test "a kill doesn't take back a complaint" {
   })
 }
 
+test "the notice of a resumed game covers a suitor's words until the next key" {
+  on_machine(() => {
+    first = first_launch()
+    morning = press(first, lift_watched_strip + sleep_anyway)
+    expect morning.contains("Antinous: “") and morning.message().starts_with("Eurymachus: “")
+    quit(first)
+
+    run = launch("")
+    expect screen(run).message() == "Game 7 goes on." and screen(run).contains("Antinous: “")
+    expect press(run, "x") == morning and morning.contains("Morning of day 2")
+  })
+}
+
 test "a strip in hand at Ctrl-C is back in the basket" {
   on_machine(() => {
     first = first_launch()

@@ -2,7 +2,8 @@
 import server/scenarios { CommandResult, main_host, read_file_bytes, run_command, wait, write_file }
 import ../moves { lift_next, quit_game }
 import ./machine {
-  file, first_launch, folder, home, kill, launch, on_machine, press, quit, refusal, screen,
+  file, first_launch, folder, has_folder, home, kill, launch, on_machine, press, quit, refusal,
+  screen,
 }
 
 with scenarios
@@ -25,12 +26,31 @@ test "an XDG_DATA_HOME that doesn't begin with / is ignored" {
   })
 }
 
+test "a HOME that doesn't begin with / is used as it stands" {
+  on_machine(settings: ["HOME=rel"], () => {
+    quit(first_launch(), lift_next + quit_game)
+    expect main_host().edit_disk((edit disk) => disk.files.keys())
+      == ["rel/.local/share/unpicked/progress"]
+    expect screen(launch("")).missing(["Game 7 goes on.", " 9 of 24"]) == []
+  })
+}
+
 test "with no HOME, a start is refused unless XDG_DATA_HOME begins with /" {
   on_machine(settings: [each("LANG=C", "XDG_DATA_HOME=rel")], () => {
     expect run_command("") == CommandResult {
       exit_code: 1,
       stderr: "unpicked: can't keep your game in \"~/.local/share/unpicked\": HOME isn't set. Use --no-save to play without saving.\n",
     }
+  })
+}
+
+test "a --seed that isn't a game's number is refused before the folder is made" {
+  (seed, reason) =
+    each(("4294967296", "must be from 0 to 4294967295"), ("x", "has to be an integer"))
+  on_machine(() => {
+    expect run_command("--seed {seed}")
+      == CommandResult { exit_code: 2, stderr: "unpicked: --seed {reason} (see --help)\n" }
+    expect not has_folder()
   })
 }
 
