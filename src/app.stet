@@ -62,10 +62,9 @@ pub fn App.progress(self) -> Progress { Progress { game: @game, earlier: @earlie
 pub fn App.resume(kept: Progress, wanted: Seed?) -> App {
   spec has_ended = kept.game.phase is :over(_)
   spec wants_another = wanted is not none and wanted != kept.game.seed
-  spec has_played = kept.game.score() > 0 or kept.game.night.past.size > 0
 
   // A start never loses a game that she has played in, or one that she didn't ask to leave.
-  claim if has_ended or (wants_another and not has_played) {
+  claim if has_ended or (wants_another and not kept.game.is_at_stake()) {
     result.game.is_at_dusk()
       and result.game.score() == 0
       and (wanted is none or wanted == result.game.seed)

@@ -58,6 +58,12 @@ pub spec fn Game.is_at_dusk(self) -> Bool {
     and suitors.is_one_for_each_guest(@watches, @day)
 }
 
+// Whether she would lose anything with this game: it's unfinished, with a night slept or a move to
+// undo. `App.offer_game` has a test of its own, so that one slip can't change it and its claims.
+pub spec fn Game.is_at_stake(self) -> Bool {
+  @phase is not :over(_) and (@score() > 0 or @night.past.size > 0)
+}
+
 pub fn Game.new(seed: Seed) -> Game {
   claim result.is_at_dusk() and result.night.evening.strips.size == strips_on_first_day
   claim result.seed == seed and result.score() == 0 and result.complainers.is_empty()

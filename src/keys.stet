@@ -146,7 +146,7 @@ pub fn press(edit app: App, key: Key) {
   }
 
   // Nor can she lose it to a new one without y, unless she picks that before she has played at all.
-  spec is_at_stake = is_under_way and (before.game.score() > 0 or before.game.night.past.size > 0)
+  spec is_at_stake = before.game.is_at_stake()
   claim if is_under_way and not has_replaced and (is_at_stake or chosen is none) {
     app.game.seed == before.game.seed and app.game.day >= before.game.day
   }
