@@ -195,11 +195,13 @@ pub fn App.offer_sleep(edit self) {
   if is_safe and has_moved { @game.sleep() } else { @question = :sleep }
 }
 
+// At an ending she has nothing to lose by quitting, unless it isn't saved.
+pub fn App.can_quit_unasked(self) -> Bool { @game.phase is :over(_) and @keeping is not :failing }
+
 pub fn App.offer_quit(edit self) {
   require @mode is not :weaving(_)
 
-  is_done = @game.phase is :over(_) and @keeping is not :failing
-  if is_done { @has_quit = true } else { @question = :quit }
+  if @can_quit_unasked() { @has_quit = true } else { @question = :quit }
 }
 
 // Starts the game of this number, but asks first if that would lose one that she has played in.

@@ -49,12 +49,16 @@ pub fn hints(app: App) -> List<(Str, Str)> {
   }
 }
 
-// The key that `press` is given. Ctrl-C, Ctrl-Z and Ctrl-L are left to the terminal library. Any
-// other key with a modifier is unlisted, so it goes in as F0, which no keyboard has.
-pub table for_game(key: Key, mods: Mods) -> Key? {
-  _                                      | :plain => key
-  :char('c') or :char('z') or :char('l') | :ctrl  => none
-  _                                      | _      => :function(0)
+// Who deals with a key. The terminal library quits at Ctrl-C, suspends at Ctrl-Z and redraws at
+// Ctrl-L. The game's key is the one that `press` is given.
+pub type Route = game(Key) | terminal | quit_at_once
+
+// Any other key with a modifier is unlisted, so it goes in as F0, which no keyboard has.
+pub table route(key: Key, mods: Mods) -> Route {
+  _                        | :plain => :game(key)
+  :char('c')               | :ctrl  => :quit_at_once
+  :char('z') or :char('l') | :ctrl  => :terminal
+  _                        | _      => :game(:function(0))
 }
 
 // The rows and columns that a key moves the cursor by.

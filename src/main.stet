@@ -5,13 +5,10 @@ must only panic explicitly
 
 import cli
 import io
-import screen_io { ScreenIo }
-import terminal
-import extra/term_ui as ui
 import ./app { App }
 import ./game
 import ./keeper { Keeper }
-import ./view
+import ./sitting { Sitting }
 
 // The keeper's claims say what may be overwritten, and nothing goes round it.
 claim never uses files except [keeper.open, Keeper.keep]
@@ -22,37 +19,6 @@ data Options is cli.Cli {
   no_save: Bool,     // don't read or write the kept game and the book
 }
 
-// How long the program has to finish after a signal such as SIGTERM.
-const time_to_stop = 5s
-
-// The game has no use for the mouse or Alt, so text can be selected, and Esc is always just Esc.
-const screen_options = ui.Options { uses_mouse: false, uses_alt: false }
-
-// There's no keeper with --no-save.
-data Sitting { app: App, keeper: Keeper? }
-
-// Takes over the terminal, runs the view until it ends, and then puts the terminal back.
-fn run_on_screen(edit sitting: Sitting) -> ui.Ending {
-  (ending, received) = terminal.full_screen(time_to_stop, screen => with ScreenIo = screen.io() {
-    keep(edit sitting.keeper, edit sitting.app)
-    ui.run(
-      edit sitting,
-      screen_options,
-      (edit draft, edit provider) => with ui.View = edit provider {
-        view.show(edit draft.app, (edit app) => keep(edit draft.keeper, edit app))
-      },
-    )
-  })
-
-  // If a signal stopped the program, it exits by that signal once main has returned.
-  if received is some(signal) { Signals.exit_with_signal(signal) }
-  ending
-}
-
-fn keep(edit store: Keeper?, edit app: App) {
-  if edit store is some(opened) { opened.keep(edit app) }
-}
-
 fn play(take store: Keeper?, seed: game.Seed?) -> u8 {
   app = match store?.at_start {
     some(kept) => App.resume(kept, seed)
@@ -60,9 +26,7 @@ fn play(take store: Keeper?, seed: game.Seed?) -> u8 {
   }
 
   var sitting = Sitting { app, keeper: store }
-  ending = run_on_screen(edit sitting) catch e {
-    return io.report(1, "unpicked: can't use the terminal: {e}")
-  }
+  ending = sitting.run() catch e { return io.report(1, "unpicked: can't use the terminal: {e}") }
 
   match ending {
     :quit => 0

@@ -1,4 +1,4 @@
-// The words under the loom that tell what has happened, and ask before a costly step.
+// The words that tell what has happened, and ask before a costly step.
 import ./app { App, Keeping, Question }
 import ./game { Ending, Fate, Game }
 import ./ink { Line, alarm, calm, faint, plain, strong }
@@ -53,6 +53,11 @@ pub fn ending(app: App, how: Ending) -> List<Line> {
   ]
   if app.is_new_best() { scores.push(calm("  A new best!")) }
   [[alarm(headline)], scores]
+}
+
+// Every screen shows this, even that of a terminal that's too small.
+pub fn save_warning(keeping: Keeping) -> Str? {
+  if keeping is :failing { "Not saved" } else { none }
 }
 
 table quit_question(keeping: Keeping) -> Str {

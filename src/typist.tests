@@ -5,13 +5,13 @@ import ./app { App }
 import ./reader { Page }
 import ./sample_games { sample }
 import ./samples { at }
+import ./sitting { Sitting }
 import ./view { screen_size }
 
 pub fn render(edit session: ui.Session, edit app: App) -> Page {
-  frame = session.render((edit provider) => with ui.View = edit provider {
-    view.show(edit app, (edit _) => {})
-  })
-
+  var sitting = Sitting { app, keeper: none }
+  frame = session.render((edit provider) => with ui.View = edit provider { sitting.show() })
+  app = sitting.app
   Page.new(frame.text())
 }
 

@@ -1,4 +1,4 @@
-// Lays out the screen, and passes it the keys.
+// Lays out the screen.
 import extra/term_ui as ui
 import extra/tui { Frame, Run, Style }
 import ./app { App, Weaving }
@@ -13,45 +13,24 @@ import ./loom_view
 import ./story
 
 pub const screen_size = (80, 24)
-pub const time_per_strip = 300ms
 const panel_column = 39
 const not_saved_column = 71
 const pile_in_sight = 3
 const pieces_in_sight = 5
 
-// This runs again after every key or timer, so change the state only inside a handler. Each
-// handler calls `keep` before anything is drawn, so that she never sees a move that a kill would
-// undo.
-pub fn show(edit app: App, keep: fn(edit App)) {
-  ui.with_size((columns, rows) => {
-    has_room = columns >= screen_size.0 and rows >= screen_size.1
-    ui.intercept_keys(event => {
-      :key(pressed, mods) = event else return false
-      if (pressed, mods) == (:char('c'), :ctrl) { return false }  // It quits at once.
-      key = if has_room { keys.for_game(pressed, mods) } else { none }
-
-      // At an ending, q quits unasked if the game is kept, so find out first whether it still is.
-      if app.game.phase is :over(_) and app.keeping is :working { keep(edit app) }
-      if key is some(played) { keys.press(edit app, played) }
-      keep(edit app)
-      if app.has_quit { ui.quit() }
-      key is not none
-    })
-
-    if not has_room { return ask_for_room(app, columns, rows) }
-    if app.mode is :weaving(weaving) and ui.every("shuttle", time_per_strip) {
-      app.show_next_strip(weaving)
-      keep(edit app)
-    }
-
-    (left, top) = ((columns - screen_size.0) / 2, (rows - screen_size.1) / 2)
-    ui.canvas((edit frame) => frame.put_frame(left, top, screen(app)))
-  })
+pub fn fits(columns: Size, rows: Size) -> Bool {
+  columns >= screen_size.0 and rows >= screen_size.1
 }
 
-// The game waits, so that no move is made unseen.
+// Centers the screen in a terminal of this size.
+pub fn draw(app: App, columns: Size, rows: Size) {
+  if not fits(columns, rows) { return ask_for_room(app, columns, rows) }
+  (left, top) = ((columns - screen_size.0) / 2, (rows - screen_size.1) / 2)
+  ui.canvas((edit frame) => frame.put_frame(left, top, screen(app)))
+}
+
 fn ask_for_room(app: App, columns: Size, rows: Size) {
-  if app.keeping is :failing { ui.text("Not saved") }
+  if story.save_warning(app.keeping) is some(warning) { ui.text(warning) }
   ui.text(
     "The game needs a terminal of {screen_size.0} by {screen_size.1}, and this one is {columns} by {rows}."
   )
@@ -73,7 +52,10 @@ pub fn screen(app: App) -> Frame {
     draw_game(edit frame, app)
   }
 
-  if app.keeping is :failing { frame.put_row(not_saved_column, 0, [alarm("Not saved")]) }
+  if story.save_warning(app.keeping) is some(warning) {
+    frame.put_row(not_saved_column, 0, [alarm(warning)])
+  }
+
   frame.put_row(1, 23, hint_line(app))
   frame
 }

@@ -1,14 +1,13 @@
 // What the screen shows, apart from the panel's words and the pages.
-import ./game { Kept, LaterDay, Seed, joined_on, staged }
+import ./game { staged }
 import ./hues { hue }
 import ./moves {
-  any_moment, enter, go_left, go_up, lift, lift_next, pass_night, sleep, sleep_anyway, tab,
-  take_in_hand, weave,
+  any_moment, go_left, go_up, lift, lift_next, pass_night, sleep, sleep_anyway, tab, take_in_hand,
 }
 import ./sample_games { last_night, sample }
 import ./samples { across, at }
 import ./suitors { Watch }
-import ./typist { read_screen, render, screen_after, state_of_game_7, type_keys }
+import ./typist { read_screen, screen_after, state_of_game_7, type_keys }
 
 test "the screen lists the strips under the cursor" {
   expect screen_after("").contains("At D4   blue 4 D3-D6 over red 3 C4-E4")
@@ -90,58 +89,6 @@ test "a color's name is in its own ink, in the panel, the pile and the basket" {
 test "a deep pile says how much more there is" {
   var app = App { game: staged(List.filled(12, across(:yellow, "C4", 2)), []) }
   expect type_keys(edit app, "").contains("yellow 2 C4-D4 over 9 more")
-}
-
-test "the game waits while the terminal is too small, and is centered in a large one" {
-  var app = sample(), session = ui.Session.new(each((79, 24), (80, 23)))
-  session.send_keys(lift)
-  small = render(edit session, edit app)
-  expect small.contains("needs a terminal of 80 by 24") and app == sample()
-
-  session.resize((100, 30))
-  large = render(edit session, edit app)
-  expect large.lines[3].starts_with("{" ".repeat(11)}Unpicked")
-}
-
-test "the day's strips appear one by one, and end as they do when skipped" {
-  var app = sample(), session = ui.Session.new(screen_size)
-  session.send_keys(sleep_anyway + weave)
-  for strips in 3..=6 {
-    page = render(edit session, edit app)
-    expect page.contains("Day 2") and page.contains(" {strips} of 24 strips")
-    session.advance(time_per_strip)
-  }
-
-  page = render(edit session, edit app)
-  expect page == screen_after(pass_night)
-}
-
-test "any day is shown strip by strip, and may be skipped at any strip" (
-  day: LaterDay,
-  kept: Kept,
-  seed: Seed,
-) {
-  var app = App { game: joined_on(day, kept, seed) }, session = ui.Session.new(screen_size)
-  app.game.sleep()
-  var evening = copy app
-  evening.game.weave()
-  strips = evening.game.night.evening.strips
-
-  session.send_keys(weave)
-  for laid in app.game.night.work.cloth.strips.size..=strips.size {
-    _ = render(edit session, edit app)
-    expect app.shown_cloth().strips == strips[..laid]
-    due = if laid < strips.size { ", +{strips.size - laid} today" } else { "" }
-    expect read_screen(app).panel_row(3) == "{laid} of 24 strips{due}"
-
-    var skipped = copy app
-    _ = type_keys(edit skipped, enter)
-    expect skipped == evening
-    session.advance(time_per_strip)
-  }
-
-  _ = render(edit session, edit app)
-  expect app == evening
 }
 
 test "the fullest panel fits on the screen" {
