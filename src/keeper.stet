@@ -1,10 +1,12 @@
-// The folder in which the game and the book are kept.
+// The folder in which the game and the book are kept, and how they're saved. `sitting` says when.
 import file_changes { Snapshot }
 import io
 import settings
 import sha256 { sha256 }
 import ./app { App }
 import ./progress { Progress }
+
+const file_name = "progress"
 
 pub type Keeper {
   folder: Path,
@@ -18,6 +20,22 @@ pub data Unusable { folder: Text, reason: LogLine }
 
 Unusable is Shown {
   fn text(self) -> LogLine { "can't keep your game in {@folder}: {@reason}" }
+}
+
+// What can go wrong with a folder that has been found.
+type Problem = not_made(io.Error) | not_locked(io.Error) | not_read(io.Error) | damaged
+
+fn refusal(folder: Path, problem: Problem) -> Unusable {
+  reason: LogLine = match problem {
+    :not_locked(e) if e.reason is :busy => "another copy is playing from it"
+    :not_made(e) | :not_locked(e) => "{e.reason}"
+    :not_read(e) if e.reason is :link =>
+      "the file {file_name} is a link, but you may link the whole folder instead"
+    :not_read(e) => "what's kept can't be read ({e.reason})"
+    :damaged => "what's kept is damaged"
+  }
+
+  Unusable { folder: folder.display(), reason }
 }
 
 // The XDG standard says to ignore a relative value.
@@ -41,12 +59,10 @@ fn find_folder() -> Path fails Unusable {
   found else fail Unusable { folder: "~/.local/share/unpicked", reason: "HOME isn't set" }
 }
 
-fn file_in(folder: Path) -> Path { "{folder}/progress" }
-
 // It's none if the folder has no such file. Unlike `io.read`, a Folder's read follows no link.
 fn read_file(folder: Path) -> List<u8>? fails io.Error {
   opened = io.Folder.open_to_read(folder)
-  opened.read("progress") catch io.Error { reason: :missing, .. } { none }
+  opened.read(file_name) catch io.Error { reason: :missing, .. } { none }
 }
 
 // Reads what's kept. No other copy can start from the folder until the lock is dropped.
@@ -59,32 +75,20 @@ pub fn open() -> (Keeper, io.Lock) fails Unusable {
   }
 
   folder = find_folder()
-  name = folder.display()
-  io.make_folders(folder) catch e { fail Unusable { folder: name, reason: "{e.reason}" } }
-  lock = io.lock("{folder}/", 0s) catch e {
-    reason: LogLine = if e.reason is :busy {
-      "another copy is playing from it"
-    } else {
-      "{e.reason}"
-    }
+  lock = make_and_lock(folder)
+  (load(folder), lock)
+}
 
-    fail Unusable { folder: name, reason }
-  }
+fn make_and_lock(folder: Path) -> io.Lock fails Unusable {
+  io.make_folders(folder) catch e { fail refusal(folder, :not_made(e)) }
+  io.lock("{folder}/", 0s) catch e { fail refusal(folder, :not_locked(e)) }
+}
 
-  held = read_file(folder) catch e {
-    reason: LogLine = if e.reason is :link {
-      "the file progress is a link, but you may link the whole folder instead"
-    } else {
-      "what's kept can't be read ({e.reason})"
-    }
-
-    fail Unusable { folder: name, reason }
-  }
-
-  contents = held else return (Keeper { folder, at_start: none, own: Set() }, lock)
-  at_start = progress.decode(contents)
-    else fail Unusable { folder: name, reason: "what's kept is damaged" }
-  (Keeper { folder, at_start, own: Set.of([sha256(contents)]) }, lock)
+fn load(folder: Path) -> Keeper fails Unusable {
+  held = read_file(folder) catch e { fail refusal(folder, :not_read(e)) }
+  contents = held else return Keeper { folder, at_start: none, own: Set() }
+  at_start = progress.decode(contents) else fail refusal(folder, :damaged)
+  Keeper { folder, at_start, own: Set.of([sha256(contents)]) }
 }
 
 // Saves the game and the book unless the file has them already, and notes whether they're kept.
@@ -125,6 +129,9 @@ fn Keeper.save(edit self, current: Progress, is_retry: Bool) -> Bool {
   contents = current.encode()
   if held == contents and not is_retry { return true }
   @own.add(sha256(contents))
-  Snapshot { bytes: held }.replace_if_unchanged(file_in(@folder), contents) catch _ { return false }
+  Snapshot { bytes: held }.replace_if_unchanged("{@folder}/{file_name}", contents) catch _ {
+    return false
+  }
+
   true
 }
