@@ -1,11 +1,11 @@
 // The page of best scores.
 import ./book { Book, Standing }
 import ./game { Ending }
-import ./ink { Line, faint, plain, strong }
+import ./ink { TextLine, faint, plain, strong }
 import ./keys { line_keys }
 
-pub fn lines(scores: Book) -> List<Line> {
-  var page: List<Line> = [[strong("The book of scores")], []]
+pub fn lines(scores: Book) -> List<TextLine> {
+  var page: List<TextLine> = [[strong("The book of scores")], []]
   if scores.entries.is_empty() {
     return page + [[plain("The book is empty. Every game that ends with a score is entered.")]]
   }
@@ -21,7 +21,7 @@ table outcome(how: Ending) -> Str {
   :gave_up    => "gave up"
 }
 
-fn standing_line(key: Char, standing: Standing) -> Line {
+fn standing_line(key: Char, standing: Standing) -> TextLine {
   best = standing.best
   [
     strong("{key}  "),

@@ -211,13 +211,13 @@ pub fn Game.weave(edit self) {
   claim @is_at_dusk() or @phase == :over(:finished)
 
   var woven = copy @night.work.cloth, rng = random.stream(@seed, @day)
-  kept = woven.strips.size
+  old_strips = woven.strips.size
   weaving.weave(edit woven, @due_today(), edit rng)
   @night = Night.new(woven)
   if woven.strips.size >= strips_to_finish {
     (@phase, @watches) = (:over(:finished), [])
   } else {
     @phase = :night
-    @watches = suitors.memorize(@day, woven, woven.strips[kept..], edit rng)
+    @watches = suitors.memorize(@day, woven, woven.strips[old_strips..], edit rng)
   }
 }

@@ -14,14 +14,14 @@ pub fn staged(strips: [cloth.Strip], watches: [Watch], complaints: Tolerated = 0
 
 // With any pair of these, the cloth isn't yet done by the evening.
 pub type LaterDay = Int where 2 <= it <= 30
-pub type Kept = Int where 0 <= it <= 15
+pub type OldStrips = Int where 0 <= it <= 15
 
 // The night of a later day, which has woven over this many older strips.
-pub fn joined_on(day: Day, kept: Size, seed: Seed) -> Game {
-  require 2 <= day <= 30 and kept + pace(day) < strips_to_finish
+pub fn joined_on(day: Day, old_strips: Size, seed: Seed) -> Game {
+  require 2 <= day <= 30 and old_strips + pace(day) < strips_to_finish
 
   var woven = Cloth.new(), rng = random.new(seed)
-  weaving.weave(edit woven, kept, edit rng)
+  weaving.weave(edit woven, old_strips, edit rng)
   var game = Game { seed, day, phase: :morning, night: Night.new(woven), watches: [] }
   game.weave()
   game

@@ -1,9 +1,9 @@
 // The panel beside the loom: how near the end is, and what each suitor remembers and sees.
 import extra/tui { Color, Run, Style }
 import ./cloth { Cloth, Dye }
-import ./features { Feature, Reading, corner_side }
+import ./features { Feature, Line, Reading, corner_side }
 import ./game { Game, complaints_to_discover, pace, strips_to_finish }
-import ./ink { Line, alarm, calm, faint, plain, strong }
+import ./ink { TextLine, alarm, calm, faint, plain, strong }
 import ./loom_view
 import ./suitors { Suitor, Watch }
 
@@ -11,7 +11,7 @@ import ./suitors { Suitor, Watch }
 const most_suitors_with_gaps = 4
 
 // `shown` is the cloth on the screen, which may include a strip that's only being tried out.
-pub fn lines(state: Game, shown: Cloth) -> List<Line> {
+pub fn lines(state: Game, shown: Cloth) -> List<TextLine> {
   var panel = meters(state, shown)
   for place, watch in state.watches {
     if place == 0 or state.watches.size <= most_suitors_with_gaps { panel.push([]) }
@@ -22,7 +22,7 @@ pub fn lines(state: Game, shown: Cloth) -> List<Line> {
 }
 
 // Each meter shows in a lighter shade what's still to come before the next evening.
-fn meters(state: Game, shown: Cloth) -> List<Line> {
+fn meters(state: Game, shown: Cloth) -> List<TextLine> {
   (due, when) = match state.phase {
     // At night it's the full pace, since that says how many strips she has to lift.
     :night => (pace(state.day + 1), "tomorrow")
@@ -33,8 +33,8 @@ fn meters(state: Game, shown: Cloth) -> List<Line> {
   cloth_meter(shown.strips.size, due, when) + [suspicion_meter(state, shown)]
 }
 
-pub fn cloth_meter(woven: Size, due: Size, when: Str) -> List<Line> {
-  var count: Line = [plain("           {woven} of {strips_to_finish} strips")]
+pub fn cloth_meter(woven: Size, due: Size, when: Str) -> List<TextLine> {
+  var count: TextLine = [plain("           {woven} of {strips_to_finish} strips")]
   if due > 0 {
     forecast = ", +{due} {when}"
     count.push(if woven + due >= strips_to_finish { alarm(forecast) } else { faint(forecast) })
@@ -44,7 +44,7 @@ pub fn cloth_meter(woven: Size, due: Size, when: Str) -> List<Line> {
   [[strong("Cloth      "), Run { text: bar, style: loom_view.wood }], count]
 }
 
-fn suspicion_meter(state: Game, shown: Cloth) -> Line {
+fn suspicion_meter(state: Game, shown: Cloth) -> TextLine {
   made = state.complainers.size
   coming = if state.phase is :night {
     state.watches.count(watch => state.complaint(watch, shown) is not none)
@@ -52,7 +52,7 @@ fn suspicion_meter(state: Game, shown: Cloth) -> Line {
     0
   }
 
-  var suspicion: Line = [
+  var suspicion: TextLine = [
     strong("Suspicion  "),
     alarm(meter(made, coming, complaints_to_discover, ["● ", "◐ ", "○ "])),
     plain(" {made} of {complaints_to_discover}"),
@@ -78,10 +78,10 @@ pub fn badge(suitor: Suitor, is_content: Bool) -> Run {
   Run { text: "{Int(suitor) + 1}", style: Style { color, reverse: true, bold: true } }
 }
 
-fn suitor_lines(state: Game, watch: Watch, shown: Cloth) -> List<Line> {
+fn suitor_lines(state: Game, watch: Watch, shown: Cloth) -> List<TextLine> {
   is_night = state.phase is :night
   complaint = state.complaint(watch, shown)
-  var heading: Line = [
+  var heading: TextLine = [
     badge(watch.suitor, complaint is none),
     strong(" {watch.suitor.title.pad_end(11)}"),
   ]
@@ -103,7 +103,7 @@ fn suitor_lines(state: Game, watch: Watch, shown: Cloth) -> List<Line> {
   }
 
   if after.size != before.size { panic("two readings of one feature have the same form") }
-  var block: List<Line> = [heading]
+  var block: List<TextLine> = [heading]
   for row in 0..before.size {
     block.push(
       if row == 0 {
@@ -129,9 +129,9 @@ fn suitor_lines(state: Game, watch: Watch, shown: Cloth) -> List<Line> {
   block
 }
 
-fn dye_run(dye: Dye) -> Run { Run { text: dye.name, style: loom_view.ink(dye) } }
+fn dye_run(dye: Dye) -> Run { Run { text: dye.name, style: loom_view.dye_style(dye) } }
 
-fn describe(feature: Feature) -> Line {
+fn describe(feature: Feature) -> TextLine {
   match feature {
     :dye_in_line(dye, line) => [dye_run(dye), plain(" in {line_name(line)}")]
     :gaps_in_line(line) => [plain("gaps in {line_name(line)}")]
@@ -141,7 +141,7 @@ fn describe(feature: Feature) -> Line {
   }
 }
 
-fn line_name(line: features.Line) -> Text {
+fn line_name(line: Line) -> Text {
   match line {
     :row(row) => "row {row + 1}"
     :column(column) => "column {cloth.column_name(column)}"
@@ -154,7 +154,7 @@ fn reading_rows(reading: Reading) -> List<Run> {
   match reading {
     :count(count) => [strong("{count}".pad_end(6))]
     :color(none) => [strong("bare  ")]
-    :color(some(dye)) => [Run { text: dye.name.pad_end(6), style: loom_view.ink(dye) }]
+    :color(some(dye)) => [Run { text: dye.name.pad_end(6), style: loom_view.dye_style(dye) }]
     :shape(covered) => covered.chunks(corner_side).map(row => {
       plain(row.map(is_covered => if is_covered { "■ " } else { "· " }).join(""))
     })

@@ -77,6 +77,7 @@ test "every feature is named, marked and valued as it's seen on the loom" {
     app.game.sleep()
     morning = read_screen(app)
     morning.check_suitors(evening, is_night: false)
-    expect morning.entries().map(entry => entry.complaints) == [app.game.complainers.size]
+    expect morning.inspections().map(inspection => inspection.complaints)
+      == [app.game.complainers.size]
   }
 }

@@ -1,9 +1,9 @@
 // The page of rules and keys.
 import ./game { complaints_to_discover, strips_to_finish }
-import ./ink { Line, faint, plain, strong }
+import ./ink { TextLine, faint, plain, strong }
 import ./night { relays_per_night }
 
-pub fn lines() -> List<Line> {
+pub fn lines() -> List<TextLine> {
   [
     [strong("Unpicked by Night")],
     [],
@@ -30,17 +30,19 @@ pub fn lines() -> List<Line> {
     topic("Outlines", "An outline is which of a corner's nine squares are covered, in any"),
     topic("", "color. A ! marks each square that has changed."),
     [],
-    keys("←↑↓→ hjkl", "move") + keys("Tab", "next free strip, or next in the basket"),
-    keys("Space", "lift or lay") + keys("r", "take a strip to relay"),
-    keys("u", "undo") + keys("t", "turn it"),
-    keys("Enter", "go to sleep") + keys("Esc", "put it back"),
-    keys("g", "give up") + keys("b", "the book of scores"),
-    keys("?", "these rules") + keys("q", "quit"),
+    key_help("←↑↓→ hjkl", "move") + key_help("Tab", "next free strip, or next in the basket"),
+    key_help("Space", "lift or lay") + key_help("r", "take a strip to relay"),
+    key_help("u", "undo") + key_help("t", "turn it"),
+    key_help("Enter", "go to sleep") + key_help("Esc", "put it back"),
+    key_help("g", "give up") + key_help("b", "the book of scores"),
+    key_help("?", "these rules") + key_help("q", "quit"),
     [],
     [faint("Doing nothing lasts 5 days, careful lifting about 14, and cunning 20 or more.")],
   ]
 }
 
-fn topic(title: Str, text: Str) -> Line { [strong(title.pad_end(9)), plain(text)] }
+fn topic(title: Str, text: Str) -> TextLine { [strong(title.pad_end(9)), plain(text)] }
 
-fn keys(key: Str, action: Str) -> Line { [strong(key.pad_end(11)), plain(action.pad_end(15))] }
+fn key_help(key: Str, action: Str) -> TextLine {
+  [strong(key.pad_end(11)), plain(action.pad_end(15))]
+}

@@ -1,7 +1,8 @@
 // Pieces of styled text.
 import extra/tui { Run, Style }
 
-pub type Line = List<Run>
+// One row of the screen.
+pub type TextLine = List<Run>
 
 pub fn plain(text: Str) -> Run { Run { text } }
 pub fn strong(text: Str) -> Run { Run { text, style: Style { bold: true } } }

@@ -1,5 +1,5 @@
 import random
-import ./game { Kept, LaterDay, joined_on }
+import ./game { LaterDay, OldStrips, joined_on }
 import ./onlooker { Onlooker }
 import ./typist { read_screen }
 
@@ -82,13 +82,13 @@ test "dismissing a question, the rules or the book leaves everything as it was" 
 }
 
 // Random keys seldom last a week, so some runs join a game on a later day.
-type Start = first_night | later(day: LaterDay, kept: Kept)
+type Start = first_night | later(day: LaterDay, old_strips: OldStrips)
 
 // Presses random keys with an onlooker at the screen, and returns the sights that she saw.
 fn play_watched(start: Start, seed: Seed) -> Set<Text> {
   var app = match start {
     :first_night => App.new(seed)
-    :later(day, kept) => App { game: joined_on(day, kept, seed) }
+    :later(day, old_strips) => App { game: joined_on(day, old_strips, seed) }
   }
 
   var onlooker = Onlooker.new(app.game.day), rng = random.new(seed)

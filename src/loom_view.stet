@@ -41,7 +41,7 @@ table Outline | top: (Str, Str) | bottom: (Str, Str) | level: Str | upright: Str
 }
 
 // The style for text that names this color.
-pub fn ink(dye: Dye) -> Style { Style { color: :numbered(paint(dye).bright) } }
+pub fn dye_style(dye: Dye) -> Style { Style { color: :numbered(paint(dye).bright) } }
 
 // A square's top left cell.
 fn origin(square: Square) -> Cell {

@@ -1,7 +1,7 @@
 // Someone who knows the rules in NOTES.md, and looks at the screen after every key. She keeps her
 // own count of the days and the complaints, and expects all that the screen says to agree with it.
 import extra/tui { Key }
-import ./reader { Entry, Page, Spot }
+import ./reader { Page, Spot }
 
 type Stage = night | morning | over
 
@@ -67,7 +67,7 @@ fn game_number(row: Str) -> Text {
 }
 
 fn memorized_on(page: Page) -> List<Text> {
-  page.entries().map(entry => "{entry.suitor}: {entry.feature}")
+  page.inspections().map(inspection => "{inspection.suitor}: {inspection.feature}")
 }
 
 // She starts to watch as this day's night begins, in a game that has had no complaints.
@@ -141,7 +141,7 @@ fn Onlooker.begin_night(edit self, page: Page) {
   }
 
   expect strips_on(page) < 24 and page.text(21) == "Relays left 3 Basket empty"
-  expect page.entries().map(entry => entry.suitor)
+  expect page.inspections().map(inspection => inspection.suitor)
     == guests.filter(guest => guest.1 <= @day).map(guest => guest.0)
   (@stage, @evening, @memorized) = (:night, page.loom(), memorized_on(page))
   @strips_at_dusk = strips_on(page)
@@ -149,10 +149,11 @@ fn Onlooker.begin_night(edit self, page: Page) {
 
 fn Onlooker.check_night(edit self, page: Page) {
   @check_title(page, "Night")
-  @check_entries(page, is_night: true)
+  @check_inspections(page, is_night: true)
   (@loom, @strips) = (page.loom(), strips_on(page))
-  @objectors =
-    page.entries().filter(entry => entry.evening != entry.later).map(entry => entry.suitor)
+  @objectors = page.inspections()
+    .filter(inspection => inspection.evening != inspection.later)
+    .map(inspection => inspection.suitor)
   @check_cloth_meter(page, strips_on(page), pace_on(@day + 1), "tomorrow")
   @check_suspicion_meter(page, @objectors.size)
 
@@ -194,7 +195,7 @@ fn Onlooker.begin_morning(edit self) {
 fn Onlooker.check_morning(edit self, page: Page) {
   @check_title(page, "Morning of day")
   expect page.loom() == @loom
-  @check_entries(page, is_night: false)
+  @check_inspections(page, is_night: false)
   @check_suspicion_meter(page, 0)
   if @complainers.size >= 5 {
     @check_cloth_meter(page, @left_at_dawn(), 0, "")
@@ -245,7 +246,7 @@ fn Onlooker.check_giving_up(edit self, page: Page) {
   expect @was_asked_to_give_up or @stage is :over
   @check_title(page, "Day")
   expect page.loom().map(spot => spot.color) == @loom.map(spot => spot.color)
-  expect page.entries().is_empty()
+  expect page.inspections().is_empty()
   @check_cloth_meter(page, @left_at_dawn(), 0, "")
   @check_suspicion_meter(page, 0)
   @check_ending(page, "You gave up.")
@@ -264,11 +265,11 @@ fn Onlooker.check_title(self, page: Page, time_of_day: Str) {
   expect page.panel_row(0) == "{time_of_day} {@day} Score {@day - 1}"
 }
 
-fn Onlooker.check_entries(self, page: Page, is_night: Bool) {
+fn Onlooker.check_inspections(self, page: Page, is_night: Bool) {
   page.check_suitors(@evening, is_night)
   expect memorized_on(page) == @memorized
-  for entry in page.entries() {
-    expect entry.complaints == @complainers.count(name => name == entry.suitor)
+  for inspection in page.inspections() {
+    expect inspection.complaints == @complainers.count(name => name == inspection.suitor)
   }
 }
 

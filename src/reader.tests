@@ -20,7 +20,7 @@ pub type Page { pub readonly lines: List<Text>, cells: List<List<Char>> }
 pub data Spot { name: Text, color: Text, is_capital: Bool, is_flagged: Bool }
 
 // A suitor's part of the panel. A value is a number, a color, or a shape such as "##./#../...".
-pub data Entry {
+pub data Inspection {
   badge: Char,
   suitor: Text,
   feature: Text,
@@ -143,16 +143,16 @@ fn Page.place_name(self, x: Int, y: Int) -> Text {
   }
 }
 
-pub fn Page.entries(self) -> List<Entry> {
-  var entries = List<Entry>()
+pub fn Page.inspections(self) -> List<Inspection> {
+  var inspections = List<Inspection>()
   for y in top_edge..bottom_edge {
-    if @cell(panel_start, y).is_digit() { entries.push(@entry(y)) }
+    if @cell(panel_start, y).is_digit() { inspections.push(@inspection(y)) }
   }
 
-  entries
+  inspections
 }
 
-fn Page.entry(self, y: Int) -> Entry {
+fn Page.inspection(self, y: Int) -> Inspection {
   heading = @panel_row(y)
   title = heading.replace("●", "").words().map(word => "{word}")
   words = @panel_row(y + 1).words().map(word => "{word}")
@@ -166,7 +166,7 @@ fn Page.entry(self, y: Int) -> Entry {
     (words[1], words[3])
   }
 
-  Entry {
+  Inspection {
     badge: @cell(panel_start, y),
     suitor: title[1],
     feature: title[2..].join(" "),
@@ -226,20 +226,21 @@ fn value_of(feature: Str, loom: [Spot]) -> Text {
 pub fn Page.check_suitors(self, evening: [Spot], is_night: Bool) {
   loom = @loom()
   var flaws = List<Text>()
-  for entry in @entries() {
-    expect entry.evening == value_of(entry.feature, evening)
-    expect entry.later == value_of(entry.feature, loom)
-    expect entry.when == if is_night { "now" } else { "morning" }
+  for inspection in @inspections() {
+    expect inspection.evening == value_of(inspection.feature, evening)
+    expect inspection.later == value_of(inspection.feature, loom)
+    expect inspection.when == if is_night { "now" } else { "morning" }
     objection = if is_night { "✗ will see" } else { "✗ objects" }
-    expect entry.verdict == if entry.evening == entry.later { "✓" } else { objection }
+    expect inspection.verdict
+      == if inspection.evening == inspection.later { "✓" } else { objection }
 
-    places = @places_of(entry.badge)
-    expect places.size == if entry.feature.ends_with("all over") { 0 } else { 1 }
-    expect places.all(place => entry.feature.ends_with(place))
+    places = @places_of(inspection.badge)
+    expect places.size == if inspection.feature.ends_with("all over") { 0 } else { 1 }
+    expect places.all(place => inspection.feature.ends_with(place))
 
-    if not entry.feature.ends_with("outline") { continue }
-    before = spots_of(entry.feature, evening)
-    for place, spot in spots_of(entry.feature, loom) {
+    if not inspection.feature.ends_with("outline") { continue }
+    before = spots_of(inspection.feature, evening)
+    for place, spot in spots_of(inspection.feature, loom) {
       if (spot.color == "bare") != (before[place].color == "bare") { flaws.push(spot.name) }
     }
   }

@@ -1,5 +1,5 @@
 // The weaving's clock, and the terminal's size.
-import ./game { Kept, LaterDay, Seed, joined_on }
+import ./game { LaterDay, OldStrips, Seed, joined_on }
 import ./moves { enter, lift, pass_night, sleep_anyway, weave }
 import ./sample_games { sample }
 import ./typist { read_screen, render, screen_after, type_keys }
@@ -31,10 +31,10 @@ test "the day's strips appear one by one, and end as they do when skipped" {
 
 test "any day is shown strip by strip, and may be skipped at any strip" (
   day: LaterDay,
-  kept: Kept,
+  old_strips: OldStrips,
   seed: Seed,
 ) {
-  var app = App { game: joined_on(day, kept, seed) }, session = ui.Session.new(screen_size)
+  var app = App { game: joined_on(day, old_strips, seed) }, session = ui.Session.new(screen_size)
   app.game.sleep()
   var evening = copy app
   evening.game.weave()

@@ -1,7 +1,7 @@
 // The words that tell what has happened, and ask before a costly step.
 import ./app { App, Keeping, Question }
 import ./game { Ending, Fate, Game }
-import ./ink { Line, alarm, calm, faint, plain, strong }
+import ./ink { TextLine, alarm, calm, faint, plain, strong }
 import ./suitors { Suitor }
 
 table remark(suitor: Suitor) -> Str {
@@ -19,9 +19,9 @@ fn names(group: [Suitor]) -> Text {
   group.map(suitor => suitor.title).join(" and ")
 }
 
-fn quote(suitor: Suitor) -> Line { [strong("{suitor.title}: "), plain("“{remark(suitor)}”")] }
+fn quote(suitor: Suitor) -> TextLine { [strong("{suitor.title}: "), plain("“{remark(suitor)}”")] }
 
-pub fn morning(state: Game) -> List<Line> {
+pub fn morning(state: Game) -> List<TextLine> {
   lost = state.night.work.basket.size
   loss = if lost == 0 {
     "The cloth is no shorter."
@@ -38,7 +38,7 @@ pub fn morning(state: Game) -> List<Line> {
     + objectors.first_items(2).map(quote)
 }
 
-pub fn ending(app: App, how: Ending) -> List<Line> {
+pub fn ending(app: App, how: Ending) -> List<TextLine> {
   headline = match how {
     :finished => "The cloth is done, and you must marry."
     :discovered => "Discovered! {names(app.game.objectors())} complained, and now they all know."
@@ -47,7 +47,7 @@ pub fn ending(app: App, how: Ending) -> List<Line> {
 
   score = app.game.score().with_noun("day", "days")
   span = if app.keeping is :off { "this sitting" } else { "ever" }
-  var scores: Line = [
+  var scores: TextLine = [
     strong("You held out for {score}."),
     faint("  Best {span}: {app.best_score()}"),
   ]

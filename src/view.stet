@@ -7,7 +7,7 @@ import ./cloth { Cloth, Piece, Square }
 import ./game { Game }
 import ./hall_view
 import ./help_view
-import ./ink { Line, alarm, faint, plain, strong }
+import ./ink { TextLine, alarm, faint, plain, strong }
 import ./keys
 import ./loom_view
 import ./story
@@ -116,7 +116,7 @@ fn marked_loom(state: Game, shown: Cloth, cursor: Square?) -> Frame {
 }
 
 // The three rows under the loom.
-fn footer(app: App, shown: Cloth) -> List<Line> {
+fn footer(app: App, shown: Cloth) -> List<TextLine> {
   match app.game.phase {
     :night => [pile_line(shown, app.cursor), basket_line(app), [plain(story.arrivals(app.game))]]
     :morning => story.morning(app.game)
@@ -131,12 +131,12 @@ fn message(app: App) -> Run? {
 }
 
 fn piece_run(piece: Piece) -> Run {
-  Run { text: "{piece.dye.name} {piece.length}", style: loom_view.ink(piece.dye) }
+  Run { text: "{piece.dye.name} {piece.length}", style: loom_view.dye_style(piece.dye) }
 }
 
 // Lists the strips at a square from the top down, since some may be wholly hidden.
-fn pile_line(woven: Cloth, square: Square) -> Line {
-  var line: Line = [faint("At {square.name()}   ")]
+fn pile_line(woven: Cloth, square: Square) -> TextLine {
+  var line: TextLine = [faint("At {square.name()}   ")]
   pile = woven.strips.filter(strip => strip.covers(square)).reversed()
   if pile.is_empty() { line.push(faint("bare")) }
   for depth, strip in pile.first_items(pile_in_sight) {
@@ -149,12 +149,12 @@ fn pile_line(woven: Cloth, square: Square) -> Line {
 }
 
 // Lists the newest piece first. The line starts at the piece in hand if that would be out of sight.
-fn basket_line(app: App) -> Line {
+fn basket_line(app: App) -> TextLine {
   basket = app.game.night.work.basket
   in_hand = if app.mode is :holding(held) { held.slot } else { none }
   end = if in_hand is some(slot) { min(slot + pieces_in_sight, basket.size) } else { basket.size }
   start = max(end - pieces_in_sight, 0)
-  var line: Line = [
+  var line: TextLine = [
     faint("Relays left "),
     strong("{app.game.night.work.relays_left}"),
     faint("   Basket  "),
@@ -170,8 +170,8 @@ fn basket_line(app: App) -> Line {
   line
 }
 
-fn hint_line(app: App) -> Line {
-  var line: Line = []
+fn hint_line(app: App) -> TextLine {
+  var line: TextLine = []
   for (key, action) in keys.hints(app) { line.extend([strong(key), faint(" {action}  ")]) }
   line
 }

@@ -178,7 +178,7 @@ fn Player.press_key(edit self, key: Str) {
   }
 }
 
-table Typing | keys: Str {
+table Typing | typed: Str {
   look       | tab
   lift       | lift_next
   undo       | undo
@@ -190,7 +190,7 @@ table Typing | keys: Str {
 
 // What can happen while a game is open. A number picks one of the copies, or of the earlier files.
 type Event =
-  | keys(player: u8, Typing)
+  | typing(player: u8, Typing)
   | file_removed
   | file_restored(u8)
   | file_cut_short
@@ -208,7 +208,7 @@ test "whatever becomes of the folder, a copy keeps its game or says not, and wip
     for event in events {
       if read_file_bytes(file) is some(contents) { backups.push_unique(contents) }
       match event {
-        :keys(player, typing) => for key in typing.keys.chars {
+        :typing(player, typing) => for key in typing.typed.chars {
           players[Int(player) % players.size].press_key("{key}")
         }
         :file_removed => remove_file(file)

@@ -26,7 +26,7 @@ test "a digit in the book starts that line's game afresh" {
       "0 of 5",
       "Antinous green in row 5",
     ]) == []
-    expect screen(run).entries()[0].evening == "1"
+    expect screen(run).inspections()[0].evening == "1"
     expect press(run, open_book) == page
   })
 }

@@ -110,9 +110,9 @@ test "whatever stops it, she comes back to what she saw or was typing, entered o
     run = first_launch()
     var typed = "", seen = 0
     simulate(() => {
-      for (keys, words) in steps {
-        run.type_text(keys)
-        typed.add(keys)
+      for (move, words) in steps {
+        run.type_text(move)
+        typed.add(move)
         if not becomes_true(2s, () => screen(run).contains(words)) { break }
         if not screen(run).contains("Not saved") { seen = typed.size }
       }
