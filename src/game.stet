@@ -37,10 +37,10 @@ pub type Game {
   // Every game ends, since day 126 weaves a whole cloth.
   claim @day < 126 or (@day == 126 and @phase is not :night)
 
-  // Nobody watches two features, so nobody can complain twice of one night.
+  // Nobody watches two features, so nobody can complain twice of one night. It's claimed in two
+  // forms. `Game.sleep` isn't proved without the first, and only the second can be run on a saved
+  // game as it's read.
   claim every suitor: Suitor { @watches.count(watch => watch.suitor == suitor) <= 1 }
-
-  // This says the same in a form that can be run on a saved game.
   claim every suitor in Suitor.all { @watches.count(watch => watch.suitor == suitor) <= 1 }
 
 pub Game is Bytes
