@@ -93,11 +93,11 @@ pub fn Onlooker.hear(edit self, key: Key) {
 }
 
 pub fn Onlooker.look(edit self, page: Page) {
-  title = page.panel_row(0)
+  title = page.title()
   @overlay = if title.is_empty() { List.filled_by(23, row => page.text(row)) } else { none }
   if @overlay is not none { return }
   @check_picked_game(page)
-  if page.text(20) == "You gave up." {
+  if page.news() == "You gave up." {
     @check_giving_up(page)
   } else if title.starts_with("Night") {
     if @stage is not :night { @begin_night(page) }
@@ -109,19 +109,19 @@ pub fn Onlooker.look(edit self, page: Page) {
     @check_day(page)
   }
 
-  @was_asked_to_give_up = page.text(22) == "Give up this game?"
+  @was_asked_to_give_up = page.message() == "Give up this game?"
 }
 
 fn Onlooker.check_picked_game(edit self, page: Page) {
   playing = game_number(page.text(0))
   if @offered is some(number) {
-    expect page.text(22) == "Give up game {playing} and start game {number}?"
+    expect page.message() == "Give up game {playing} and start game {number}?"
   } else {
-    expect not page.text(22).contains("start game")
+    expect not page.message().contains("start game")
   }
 
   if @starting.take() is some(number) {
-    expect playing == number and page.panel_row(0) == "Night 1 Score 0"
+    expect playing == number and page.title() == "Night 1 Score 0"
     @stage = :over
   }
 }
@@ -140,7 +140,7 @@ fn Onlooker.begin_night(edit self, page: Page) {
     expect strips_on(page) == left + @due_today()
   }
 
-  expect strips_on(page) < 24 and page.text(21) == "Relays left 3 Basket empty"
+  expect strips_on(page) < 24 and page.basket() == "Relays left 3 Basket empty"
   expect page.inspections().map(inspection => inspection.suitor)
     == guests.filter(guest => guest.1 <= @day).map(guest => guest.0)
   (@stage, @evening, @memorized) = (:night, page.loom(), memorized_on(page))
@@ -158,11 +158,11 @@ fn Onlooker.check_night(edit self, page: Page) {
   @check_suspicion_meter(page, @objectors.size)
 
   // A move that stands has left a strip in the basket, or used a relay.
-  @has_moved = page.text(21) != "Relays left 3 Basket empty"
-  @was_asked = page.text(22).contains("Sleep")
+  @has_moved = page.basket() != "Relays left 3 Basket empty"
+  @was_asked = page.message().contains("Sleep")
   if @was_asked {
     (kind, words) = @warning() else panic("there's nothing to warn of")
-    expect page.text(22) == words
+    expect page.message() == words
     @sights.add(kind)
   }
 }
@@ -217,7 +217,7 @@ fn Onlooker.check_morning(edit self, page: Page) {
     "{names(@objectors)} complained."
   }
 
-  expect page.text(20) == "{loss} {news}"
+  expect page.news() == "{loss} {news}"
   for place, name in @objectors.first_items(2) {
     row = page.text(21 + place)
     is_asking = @offered is not none or row is "Abandon this game and quit?" | "Give up this game?"
@@ -230,7 +230,7 @@ fn Onlooker.check_morning(edit self, page: Page) {
 fn Onlooker.check_day(edit self, page: Page) {
   @check_title(page, "Day")
   left = @left_at_dawn()
-  if page.text(20).starts_with("You weave") {
+  if page.news().starts_with("You weave") {
     expect page.loom().map(spot => spot.color) == @loom.map(spot => spot.color)
     return @check_cloth_meter(page, left, @due_today(), "today")
   }
@@ -254,15 +254,15 @@ fn Onlooker.check_giving_up(edit self, page: Page) {
 }
 
 fn Onlooker.check_ending(edit self, page: Page, headline: Str) {
-  expect page.text(20) == headline
+  expect page.news() == headline
   days = if @day == 2 { "1 day" } else { "{@day - 1} days" }
-  best = if @day - 1 > @earlier_best { "{@day - 1} A new best!" } else { "{@earlier_best}" }
-  expect page.text(21) == "You held out for {days}. Best this sitting: {best}"
+  best = if @day - 1 > @earlier_best { "{@day - 1}  A new best!" } else { "{@earlier_best}" }
+  expect page.scores() == "You held out for {days}.  Best this sitting: {best}"
   @stage = :over
 }
 
 fn Onlooker.check_title(self, page: Page, time_of_day: Str) {
-  expect page.panel_row(0) == "{time_of_day} {@day} Score {@day - 1}"
+  expect page.title() == "{time_of_day} {@day} Score {@day - 1}"
 }
 
 fn Onlooker.check_inspections(self, page: Page, is_night: Bool) {

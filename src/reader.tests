@@ -9,7 +9,8 @@ const bottom_edge = 19
 const panel_start = 39
 
 // The rows below the loom.
-const score_row = 21
+const news_row = 20
+const tally_row = 21
 const message_row = 22
 const hint_row = 23
 
@@ -54,8 +55,14 @@ pub fn Page.missing(self, phrases: [Str]) -> List<Str> {
   phrases.filter(phrase => not text.contains(phrase))
 }
 
+// By day, this says what has happened.
+pub fn Page.news(self) -> Str { @lines[news_row].trim() }
+
+// At night, this has the relays and the basket, with each run of blanks made into one space.
+pub fn Page.basket(self) -> Text { @text(tally_row) }
+
 // At an ending, this has the score and the best score.
-pub fn Page.scores(self) -> Str { @lines[score_row].trim() }
+pub fn Page.scores(self) -> Str { @lines[tally_row].trim() }
 
 // A question or a notice, if there is one.
 pub fn Page.message(self) -> Str { @lines[message_row].trim() }

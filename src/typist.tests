@@ -22,11 +22,13 @@ pub fn type_keys(edit app: App, typed: Str) -> Page {
   render(edit session, edit app)
 }
 
+// The screen after these keys, in the sample game.
 pub fn screen_after(typed: Str) -> Page {
   var app = sample()
   type_keys(edit app, typed)
 }
 
+// The screen after these keys, in game 7.
 pub fn game_7_after(typed: Str) -> Page {
   var app = App.new(7)
   type_keys(edit app, typed)
