@@ -34,8 +34,8 @@
     then that key.
 
 ### Saving
-13. Stopping never changes a game. If it was kept, I come back to the last move that I saw or the
-    one being made, even after a kill. So no complaint can be taken back.
+13. Stopping never changes a game. Unless the screen gave rule 16's warning, I come back to the last
+    move that I saw or the one being made, even after a kill. So no complaint can be taken back.
 14. Each game that ends with a score is entered in the book exactly once, wherever the program
     stops, and my best score never falls.
 15. A copy never overwrites a kept game or book that it neither read at its start nor wrote. It
